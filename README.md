@@ -1,0 +1,3 @@
+# From Letters to Glyphs
+
+Steps a headline through a font's reordering and joining rules.

@@ -1,0 +1,6 @@
+// What the user is looking at. This module knows nothing about the screen.
+import ./headline { Letter }
+
+pub type App { pub readonly letters: List<Letter> }
+
+pub fn App.new(text: Str) -> App { App { letters: headline.letters_of(text) } }

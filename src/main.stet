@@ -1,0 +1,48 @@
+// glyphs HEADLINE
+//
+// Reads the command line, and runs the view on the terminal.
+import cli
+import io
+import screen_io { ScreenIo }
+import terminal
+import extra/term_ui as ui
+import ./app { App }
+import ./view
+
+// Steps a headline through a font's reordering and joining rules.
+data Options {
+  headline: Headline,  // the text to shape
+}
+
+type Headline = Text where not it.is_empty(), "can't be empty"
+
+Options is cli.Cli { headline as "HEADLINE" }
+
+// How long the program has to finish after a signal such as SIGTERM.
+const time_to_stop = 5s
+
+// Takes over the terminal, runs the view until it ends, and then puts the terminal back.
+fn run_on_screen(edit app: App) -> ui.Ending {
+  (ending, received) = terminal.full_screen(time_to_stop, screen => with ScreenIo = screen.io() {
+    ui.run(edit app, (edit draft, edit provider) => with ui.View = edit provider {
+      view.show(edit draft)
+    })
+  })
+
+  // If a signal stopped the program, it exits by that signal once main has returned.
+  if received is some(signal) { Signals.exit_with_signal(signal) }
+  ending
+}
+
+fn main() -> u8 {
+  options = cli.read<Options>("glyphs") catch e { return cli.report(e) }
+  var app = App.new(options.headline)
+  ending = run_on_screen(edit app) catch e {
+    return io.report(1, "glyphs: can't use the terminal: {e}")
+  }
+
+  match ending {
+    :quit => 0
+    :interrupted => 130  // as a shell reports Ctrl-C
+  }
+}

@@ -1,0 +1,7 @@
+// A Session runs the view with no terminal.
+
+test "the headline is shown by glyph names" {
+  var app = App.new("कि"), session = ui.Session.new((80, 24))
+  frame = session.render((edit provider) => with ui.View = edit provider { show(edit app) })
+  expect frame.text().contains("uni0915 uni093F")
+}
