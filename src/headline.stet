@@ -1,6 +1,8 @@
 // A headline as a list of named characters.
+import ./font { Font }
 
-pub data Letter { char: Char, name: Text }
+// `is_known` is false if the rules file doesn't list the character.
+pub data Letter { char: Char, name: Text, is_known: Bool }
 
 pub fn code_point(char: Char) -> Text { "U+{hex_digits(char)}" }
 
@@ -11,9 +13,17 @@ fn default_name(char: Char) -> Text {
   if Int(char) <= 0xffff { "uni{hex_digits(char)}" } else { "u{hex_digits(char)}" }
 }
 
-pub fn letters_of(headline: Str) -> List<Letter> {
-  headline.char_list().map(char => Letter { char, name: default_name(char) })
+pub fn letters_of(font: Font, headline: Str) -> List<Letter> {
+  headline.char_list().map(char => match font.letter_names.get(char) {
+    some(name) => Letter { char, name, is_known: true }
+    none => Letter { char, name: default_name(char), is_known: false }
+  })
 }
 
 expect code_point('\u{94d}') == "U+094D"
-expect letters_of("A\u{200c}\u{1f600}").map(it => it.name) == ["uni0041", "uni200C", "u1F600"]
+
+test "a character that the font doesn't list is named after its code point" {
+  letters = letters_of(Font { letter_names: Map.of_pairs([('क', "ka")]) }, "क\u{200c}\u{1f600}")
+  expect letters.map(it => it.name) == ["ka", "uni200C", "u1F600"]
+  expect letters.map(it => it.is_known) == [true, false, false]
+}

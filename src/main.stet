@@ -1,22 +1,25 @@
-// glyphs HEADLINE
+// glyphs RULES HEADLINE
 //
 // Reads the command line, and runs the view on the terminal.
 import cli
 import io
 import screen_io { ScreenIo }
+import system
 import terminal
 import extra/term_ui as ui
 import ./app { App }
+import ./loading
 import ./view
 
 // Steps a headline through a font's reordering and joining rules.
 data Options {
+  rules: cli.File,     // the file of letter classes and shaping rules
   headline: Headline,  // the text to shape
 }
 
 type Headline = Text where not it.is_empty(), "can't be empty"
 
-Options is cli.Cli { headline as "HEADLINE" }
+Options is cli.Cli { rules as "RULES", headline as "HEADLINE" }
 
 // How long the program has to finish after a signal such as SIGTERM.
 const time_to_stop = 5s
@@ -36,7 +39,11 @@ fn run_on_screen(edit app: App) -> ui.Ending {
 
 fn main() -> u8 {
   options = cli.read<Options>("glyphs") catch e { return cli.report(e) }
-  var app = App.new(options.headline)
+  font = loading.load_font(options.rules.path()) catch e {
+    return io.report(1, "glyphs: {system.unquoted_line(e.message)}")
+  }
+
+  var app = App.new(font, options.headline)
   ending = run_on_screen(edit app) catch e {
     return io.report(1, "glyphs: can't use the terminal: {e}")
   }

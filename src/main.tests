@@ -1,9 +1,17 @@
 // These tests run the real main on a fake terminal. Time is simulated, so waiting takes no time.
 import sockets { FakeSignals }
-import system { FakeEnv, FakeLog, FakeStdin, FakeStdout }
+import system { FakeDisk, FakeEnv, FakeLog, FakeStdin, FakeStdout }
 import unix { FakeTerminal }
+import ./samples
 
-with Env = FakeEnv { vars: Map(), arguments: ["कि"] },
+fn disk_with_rules() -> FakeDisk {
+  var disk = FakeDisk.new()
+  disk.files["font.rules"] = samples.devanagari_file
+  disk
+}
+
+with Env = FakeEnv { vars: Map(), arguments: ["font.rules", "कि"] },
+  Fs, Disk = disk_with_rules(),
   Log = FakeLog.new(),
   Signals = FakeSignals.new(),
   Stdin = FakeStdin { input: [], stays_open: true },
@@ -15,7 +23,7 @@ test "q quits, and the terminal is put back" {
   run_as_written()
   Stdin.after(2s, "q")
   expect main() == 0 and Terminal.mode is :normal
-  expect Stdout.out.contains("uni0915")
+  expect Stdout.out.contains("i_sign")
 }
 
 test "Ctrl-C isn't a success" {
@@ -34,4 +42,16 @@ test "the terminal is put back after SIGTERM" {
 test "it says so if there's no terminal" {
   Terminal.attached = false
   expect main() == 1 and Log.lines.any(line => line.contains("can't use the terminal"))
+}
+
+test "a mistake in the rules is reported with its line" {
+  Fs.files["font.rules"] = "\nletters consonant: ka=915".bytes
+  expect main() == 1
+  expect Log.lines
+    == ["glyphs: font.rules: line 2: '915' isn't one character, or a code point such as U+0915"]
+}
+
+test "a missing rules file is reported" {
+  Fs.files.clear()
+  expect main() == 1 and Log.lines == ["glyphs: font.rules: no such file or folder"]
 }

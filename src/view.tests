@@ -1,7 +1,8 @@
 // A Session runs the view with no terminal.
+import ./samples
 
 test "the headline is shown by glyph names" {
-  var app = App.new("कि"), session = ui.Session.new((80, 24))
+  var app = App.new(samples.devanagari(), "कि"), session = ui.Session.new((80, 24))
   frame = session.render((edit provider) => with ui.View = edit provider { show(edit app) })
-  expect frame.text().contains("uni0915 uni093F")
+  expect frame.text().contains("ka i_sign")
 }

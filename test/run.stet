@@ -2,10 +2,13 @@
 //
 // Keep this to starting, a key or two and quitting. Test whole screens with a ui.Session.
 import exec
+import io
 import net
 import settings
 import tasks
 import extra/tui
+
+const rules: [u8] = embed "../examples/devanagari.rules"
 
 // Plays the program's output on `screen`, which is a terminal emulator, until that shows `text`.
 fn wait_for(terminal: net.Conn, edit screen: tui.Pane, text: Str) {
@@ -25,10 +28,11 @@ fn main() {
     input_permit: exec.any_input(),
   }
 
-  :started(child) = exec.start("{program} कि", options) else panic("it didn't start")
+  io.save("font.rules", rules)
+  :started(child) = exec.start("{program} font.rules कि", options) else panic("it didn't start")
   terminal = Exec.stream(child, :input) else panic("it has no terminal")
   var screen = tui.Pane.new(80, 24, 0)
-  wait_for(terminal, edit screen, "uni0915 uni093F")
+  wait_for(terminal, edit screen, "ka i_sign")
   terminal.add("q".bytes)
 
   // Read to the end, since it can't end while the terminal's buffer is full.

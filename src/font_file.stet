@@ -1,0 +1,161 @@
+// Reads a rules file. README.md describes the format.
+import ./font { Font }
+import ./glyph_set { GlyphSet }
+
+pub data Problem { line: Int, message: Text }
+
+pub Problem is Shown {
+  fn text(self) -> Text { "line {@line}: {@message}" }
+}
+
+// A problem whose line isn't known yet.
+type Mistake { message: Text }
+
+// A line can use what an earlier pass has read, wherever that is in the file.
+table Keyword | pass: Int {
+  letters     | 0
+  class       | 1
+}
+
+// A line of the form `KEYWORD NAME: BODY`.
+type Statement { line: Int, keyword: Keyword, name: Str, body: Str }
+
+type Reader {
+  font: Font = Font {},
+  classes: Map<Text, GlyphSet> = Map(),
+  // The names that letters have.
+  glyphs: Set<Text> = Set(),
+}
+
+const name_chars = ascii_set_where(c => c is 'a'..='z' | 'A'..='Z' | '0'..='9' | '_' | '.' | '-')
+
+pub fn parse(text: Str) -> Font {
+  var reader = Reader {}
+  for statement in statements(text).sorted_by(it => it.keyword.pass) {
+    reader.read(statement) catch e { fail Problem { line: statement.line, message: e.message } }
+  }
+
+  reader.font
+}
+
+fn statements(text: Str) -> List<Statement> {
+  var found = List<Statement>()
+  for index, line in text.trim_prefix("\u{feff}").lines() {
+    code = line.cut('#').0.trim()
+    if code.is_empty() { continue }
+    statement = parse_statement(index + 1, code) catch e {
+      fail Problem { line: index + 1, message: e.message }
+    }
+
+    found.push(statement)
+  }
+
+  found
+}
+
+fn parse_statement(line: Int, code: Str) -> Statement {
+  (head, some(body)) = code.cut(':') else fail Mistake { message: "expected KEYWORD NAME: ..." }
+  [word, name] = head.words().list() else fail Mistake { message: "expected KEYWORD NAME: ..." }
+  keyword = Keyword.from_name(word) else fail Mistake {
+    message: "'{word}' isn't one of {Keyword.all.map(it => it.name).join(", ")}",
+  }
+
+  check_name(name)
+  Statement { line, keyword, name, body: body.trim() }
+}
+
+// Names are ASCII so that any terminal can show them.
+fn check_name(name: Str) {
+  if name.is_empty() or not name.bytes.all(byte => name_chars.has(byte)) {
+    fail Mistake { message: "'{name}' isn't a name: use ASCII letters, digits, _ . and -" }
+  }
+
+  if name == "edge" {
+    fail Mistake { message: "'edge' is reserved for the edge of a cluster" }
+  }
+}
+
+fn Reader.read(edit self, statement: Statement) {
+  match statement.keyword {
+    :letters => @read_letters(statement)
+    :class => @read_class(statement)
+  }
+}
+
+fn Reader.read_letters(edit self, statement: Statement) {
+  @check_not_glyph(statement.name)
+  _ = @classes.get_or_insert(statement.name, GlyphSet { text: statement.name })
+  for word in statement.body.words() {
+    (name, some(code)) = word.cut('=')
+      else fail Mistake { message: "expected a letter such as ka=U+0915, but found '{word}'" }
+
+    char = parse_char(code)
+      else fail Mistake { message: "'{code}' isn't one character, or a code point such as U+0915" }
+
+    if @glyphs.has(name) { fail Mistake { message: "two letters are named '{name}'" } }
+    if @font.letter_names.get(char) is some(other) {
+      fail Mistake { message: "'{name}' is the same character as '{other}'" }
+    }
+
+    @add_glyph(name)
+    @font.letter_names[char] = name
+    edit class = @classes.get(statement.name) else panic("the class was added above")
+    class.names.add(name)
+  }
+}
+
+fn parse_char(code: Str) -> Char? {
+  if code.char_list() is [char] { return char }
+  digits = try code.strip_prefix("U+")
+  Char.of(try u32.of(try digits.parse_digits(16)))
+}
+
+fn Reader.add_glyph(edit self, name: Str) {
+  check_name(name)
+  if @classes.has(name) {
+    fail Mistake { message: "'{name}' is a class, so it can't be a glyph" }
+  }
+
+  @glyphs.add(name)
+}
+
+fn Reader.check_not_glyph(self, class: Str) {
+  if @glyphs.has(class) {
+    fail Mistake { message: "'{class}' is a glyph, so it can't be a class" }
+  }
+}
+
+fn Reader.read_class(edit self, statement: Statement) {
+  name = statement.name
+  @check_not_glyph(name)
+  if @classes.has(name) {
+    fail Mistake { message: "there's already a class named '{name}'" }
+  }
+
+  if @classes.any((_, class) => class.names.has(name)) {
+    fail Mistake { message: "the class '{name}' has to come before the classes that use it" }
+  }
+
+  var class = GlyphSet { text: name }
+  for word in statement.body.words() { class.include(@parse_member(word)) }
+  @classes[name] = class
+}
+
+// Reads `edge`, `*`, `*ENDING`, a class or a glyph's name.
+fn Reader.parse_member(self, word: Str) -> GlyphSet {
+  if word == "edge" { return GlyphSet { text: word, has_edge: true } }
+  if @classes.get(word) is some(class) { return class }
+  if parse_ending(word) is some(ending) {
+    return GlyphSet { text: word, endings: Set.of([ending]) }
+  }
+
+  check_name(word)
+  GlyphSet { text: word, names: Set.of([word]) }
+}
+
+// Returns what follows the star in `*ENDING`, or none if the word has no star.
+fn parse_ending(word: Str) -> Text? {
+  ending = try word.strip_prefix("*")
+  if not ending.is_empty() { check_name(ending) }
+  ending
+}

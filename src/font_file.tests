@@ -1,0 +1,43 @@
+const letters = "letters consonant: ka=U+0915 ssa=U+0937\nletters sign: virama=U+094D\n"
+
+// Returns what's wrong with a file that has these lines after the two of `letters`.
+fn problem_in(lines: Str) -> Text {
+  _ = parse(letters + lines) catch e { return e.text() }
+  "no problem"
+}
+
+test "a letter is given by its code point or by itself" {
+  parsed =
+    parse("\u{feff}# Two letters.\r\n\r\nletters consonant: ka=U+0915 kha=ख  # ka and kha\r\n")
+  expect parsed.letter_names == Map.of_pairs([('क', "ka"), ('ख', "kha")])
+}
+
+test "a line has a keyword and a name" {
+  expect problem_in("ka virama") == "line 3: expected KEYWORD NAME: ..."
+  expect problem_in("\nclass: ka") == "line 4: expected KEYWORD NAME: ..."
+  expect problem_in("group a: ka").starts_with("line 3: 'group' isn't one of letters, class")
+  expect problem_in("class क: ka").starts_with("line 3: 'क' isn't a name")
+  expect problem_in("class edge: ka") == "line 3: 'edge' is reserved for the edge of a cluster"
+}
+
+test "a letter has to be one character" {
+  expect problem_in("letters a: b") == "line 3: expected a letter such as ka=U+0915, but found 'b'"
+  code = each("", "कि", "U+", "U+D800", "U+110000", "U+FFFFFFFFFFFFFFFFFF", "0915")
+  expect problem_in("letters a: b={code}")
+    == "line 3: '{code}' isn't one character, or a code point such as U+0915"
+}
+
+test "a name or a character has one meaning" {
+  expect problem_in("letters a: ka=U+0916") == "line 3: two letters are named 'ka'"
+  expect problem_in("letters a: k=क") == "line 3: 'k' is the same character as 'ka'"
+  expect problem_in("letters a: sign=x") == "line 3: 'sign' is a class, so it can't be a glyph"
+  expect problem_in("letters ka: x=x") == "line 3: 'ka' is a glyph, so it can't be a class"
+  expect problem_in("class ka: ssa") == "line 3: 'ka' is a glyph, so it can't be a class"
+  expect problem_in("class sign: ka") == "line 3: there's already a class named 'sign'"
+}
+
+test "a class can use any letter, and the classes above it" {
+  expect problem_in("class a: sign x *.half\nclass b: a\nletters sign: x=x") == "no problem"
+  expect problem_in("class b: a\nclass a: ka")
+    == "line 4: the class 'a' has to come before the classes that use it"
+}

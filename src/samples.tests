@@ -1,0 +1,7 @@
+// The example fonts, for tests.
+import ./font { Font }
+import ./font_file
+
+pub const devanagari_file: [u8] = embed "../examples/devanagari.rules"
+
+pub fn devanagari() -> Font { font_file.parse(devanagari_file.utf8_lossy()) }
