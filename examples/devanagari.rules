@@ -17,3 +17,10 @@ letters bindu: candrabindu=U+0901 anusvara=U+0902 visarga=U+0903
 letters modifier: nukta=U+093C virama=U+094D
 letters joiner: zwnj=U+200C zwj=U+200D
 letters other: space=U+0020 comma=U+002C colon=U+003A danda=U+0964
+
+class mark: matra bindu modifier joiner
+
+# A letter starts a new cluster unless a join keeps it.
+join marks:        consonant|vowel|mark + mark
+join conjunct:     virama + consonant
+join zwj-conjunct: virama zwj + consonant

@@ -1,5 +1,5 @@
 // Reads a rules file. README.md describes the format.
-import ./font { Font }
+import ./font { Font, Join }
 import ./glyph_set { GlyphSet }
 
 pub data Problem { line: Int, message: Text }
@@ -15,6 +15,7 @@ type Mistake { message: Text }
 table Keyword | pass: Int {
   letters     | 0
   class       | 1
+  join        | 2
 }
 
 // A line of the form `KEYWORD NAME: BODY`.
@@ -79,6 +80,7 @@ fn Reader.read(edit self, statement: Statement) {
   match statement.keyword {
     :letters => @read_letters(statement)
     :class => @read_class(statement)
+    :join => @read_join(statement)
   }
 }
 
@@ -139,6 +141,25 @@ fn Reader.read_class(edit self, statement: Statement) {
   var class = GlyphSet { text: name }
   for word in statement.body.words() { class.include(@parse_member(word)) }
   @classes[name] = class
+}
+
+fn Reader.read_join(edit self, statement: Statement) {
+  (before, after) = statement.body.cut('+')
+  [next] = (after else "").words().list() else fail Mistake {
+    message: "expected one letter or class after a +, as in virama + consonant",
+  }
+
+  join = Join { name: statement.name, before: @parse_sets(before), next: @parse_set(next) }
+  @font.joins.push(join)
+}
+
+fn Reader.parse_sets(self, text: Str) -> List<GlyphSet> { text.words().map(it => @parse_set(it)) }
+
+// Reads `a|b`, or `!a|b` for everything else.
+fn Reader.parse_set(self, word: Str) -> GlyphSet {
+  var set = GlyphSet { text: word, is_negated: word.starts_with("!") }
+  for member in word.trim_prefix("!").split('|') { set.include(@parse_member(member)) }
+  set
 }
 
 // Reads `edge`, `*`, `*ENDING`, a class or a glyph's name.

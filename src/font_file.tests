@@ -41,3 +41,17 @@ test "a class can use any letter, and the classes above it" {
   expect problem_in("class b: a\nclass a: ka")
     == "line 4: the class 'a' has to come before the classes that use it"
 }
+
+test "a place in a pattern can have alternatives, and be negated" {
+  [join] = parse(letters + "join x: !sign|edge *.half|ka + *").joins else panic("there's one")
+  [first, second] = join.before else panic("there are two")
+  expect first.accepts("ka") and not first.accepts("virama") and not first.accepts(none)
+  expect second.accepts("ka") and second.accepts("ssa.half") and not second.accepts("ssa")
+  expect join.next.accepts("anything") and not join.next.accepts(none)
+}
+
+test "a join adds one letter" {
+  expect problem_in("join x: {each("ka", "ka +", "ka + ka ka")}")
+    == "line 3: expected one letter or class after a +, as in virama + consonant"
+  expect problem_in("join x: ka| + ka").starts_with("line 3: '' isn't a name")
+}

@@ -3,7 +3,8 @@ import extra/term_ui as ui
 import ./app { App }
 
 pub fn show(edit app: App) {
-  ui.panel("Headline", height: :fill, () => ui.text(app.letters.map(it => it.name).join(" ")))
+  syllables = app.spans.map(span => app.letters[span.start..span.end].map(it => it.name).join(" "))
+  ui.panel("Headline", height: :fill, () => ui.text(syllables.join(" │ ")))
   if ui.is_pressed(:char('q'), help: "quit") { ui.quit() }
   ui.key_help()
 }
