@@ -1,6 +1,7 @@
 // Reads a rules file. README.md describes the format.
 import ./font { Font, Join }
 import ./glyph_set { GlyphSet }
+import ./rule { Action, Direction, Output, Outputs, Rule, Slot }
 
 pub data Problem { line: Int, message: Text }
 
@@ -16,6 +17,9 @@ table Keyword | pass: Int {
   letters     | 0
   class       | 1
   join        | 2
+  replace     | 2
+  move        | 2
+  remove      | 2
 }
 
 // A line of the form `KEYWORD NAME: BODY`.
@@ -24,7 +28,7 @@ type Statement { line: Int, keyword: Keyword, name: Str, body: Str }
 type Reader {
   font: Font = Font {},
   classes: Map<Text, GlyphSet> = Map(),
-  // The names that letters have.
+  // The names of the letters, and of the glyphs that rules make.
   glyphs: Set<Text> = Set(),
 }
 
@@ -81,6 +85,19 @@ fn Reader.read(edit self, statement: Statement) {
     :letters => @read_letters(statement)
     :class => @read_class(statement)
     :join => @read_join(statement)
+    :replace => {
+      (pattern, outputs) = statement.body.cut_text("->")
+      action: Action = :replace(@read_outputs(outputs else ""))
+      @read_rule(statement, pattern, action)
+    }
+    :move => {
+      (pattern, path) = statement.body.cut_text("->")
+      @read_rule(statement, pattern, @parse_move(path else ""))
+    }
+    :remove => {
+      if statement.body.contains("->") { fail Mistake { message: "a remove rule has no ->" } }
+      @read_rule(statement, statement.body, :remove)
+    }
   }
 }
 
@@ -151,6 +168,77 @@ fn Reader.read_join(edit self, statement: Statement) {
 
   join = Join { name: statement.name, before: @parse_sets(before), next: @parse_set(next) }
   @font.joins.push(join)
+}
+
+fn Reader.read_outputs(edit self, text: Str) -> Outputs {
+  var outputs = List<Output>()
+  for word in text.words() {
+    if parse_ending(word) is some(ending) {
+      outputs.push(:suffixed(ending))
+    } else {
+      @add_glyph(word)
+      outputs.push(:named(word))
+    }
+  }
+
+  Outputs.of(outputs) else fail Mistake { message: "expected -> and the glyphs to put there" }
+}
+
+fn Reader.parse_move(self, text: Str) -> Action {
+  if text.words().list() is [way, "over", crossed] and Direction.from_name(way) is some(direction) {
+    return :move(direction, @parse_set(crossed))
+  }
+
+  fail Mistake { message: "expected -> left over GLYPHS, or -> right over GLYPHS" }
+}
+
+fn Reader.read_rule(edit self, statement: Statement, pattern: Str, take action: Action) {
+  if @font.rules.first_where(it => it.name == statement.name) is some(other) {
+    fail Mistake { message: "line {other.line} already has a rule named '{other.name}'" }
+  }
+
+  (before, rest) = pattern.cut('[')
+  (inside, after) = (rest else "").cut(']')
+  target = @parse_sets(inside)
+  if target.is_empty() or after is none {
+    fail Mistake { message: "expected the glyphs to change in brackets, as in [ka virama] ssa" }
+  }
+
+  slots = lay_out(@parse_sets(before), target, @parse_sets(after else ""), action)
+  @font.rules.push(Rule {
+    name: statement.name,
+    line: statement.line,
+    text: statement.body.words().list().join(" "),
+    slots,
+    target_size: target.size,
+    action,
+  })
+}
+
+// Returns a pattern's slots from left to right. A move needs a glyph to pass over, so that's a slot
+// too.
+fn lay_out(
+  before: [GlyphSet],
+  target: [GlyphSet],
+  after: [GlyphSet],
+  action: Action,
+) -> List<Slot> {
+  var slots = List<Slot>()
+  for i, wanted in before {
+    slots.push(Slot { offset: i - before.size, wanted, role: :neighbor })
+  }
+
+  for i, wanted in target { slots.push(Slot { offset: i, wanted, role: :target }) }
+  for i, wanted in after {
+    slots.push(Slot { offset: target.size + i, wanted, role: :neighbor })
+  }
+
+  if action is :move(direction, wanted) {
+    offset = if direction is :left { -1 } else { target.size }
+    slots.push(Slot { offset, wanted, role: :crossed })
+  }
+
+  slots.sorted_by(it => it.offset)
 }
 
 fn Reader.parse_sets(self, text: Str) -> List<GlyphSet> { text.words().map(it => @parse_set(it)) }

@@ -55,3 +55,55 @@ test "a join adds one letter" {
     == "line 3: expected one letter or class after a +, as in virama + consonant"
   expect problem_in("join x: ka| + ka").starts_with("line 3: '' isn't a name")
 }
+
+fn layout(line: Str) -> Text {
+  [only] = parse(letters + line).rules else panic("there's one")
+  only.slots.map(slot => "{slot.offset} {slot.role.name} {slot.wanted.text}").join(", ")
+}
+
+test "a pattern's places count from its target" {
+  expect layout("replace x: edge [ka virama] !ssa -> k")
+    == "-1 neighbor edge, 0 target ka, 1 target virama, 2 neighbor !ssa"
+  expect layout("remove x:[sign]") == "0 target sign"
+}
+
+test "a move's pattern includes the first glyph that it passes" {
+  expect layout("move x: [sign] edge -> left over ka")
+    == "-1 crossed ka, 0 target sign, 1 neighbor edge"
+  expect layout("move x: [ka sign] -> right over ssa")
+    == "0 target ka, 1 target sign, 2 crossed ssa"
+}
+
+test "rules keep the file's order, whatever their kinds" {
+  rules = parse("remove c: [ka]\nreplace a:  [ka]   -> *.alt x\n{letters}remove b: [ssa]").rules
+  expect rules.map(it => "{it.line} {it.name} {it.text}")
+    == ["1 c [ka]", "2 a [ka] -> *.alt x", "5 b [ssa]"]
+  expect rules[1].action == :replace([:suffixed(".alt"), :named("x")])
+}
+
+test "a rule needs a target" {
+  expect problem_in("remove x: {each("", "ka", "[]", "[ka", "ka]", "]ka[")}")
+    == "line 3: expected the glyphs to change in brackets, as in [ka virama] ssa"
+}
+
+test "a rule's action has to suit its keyword" {
+  expect problem_in("replace x: [ka]{each("", " ->")}")
+    == "line 3: expected -> and the glyphs to put there"
+  expect problem_in("move x: [ka] -> {each("up over ka", "left", "left over ka ssa")}")
+    == "line 3: expected -> left over GLYPHS, or -> right over GLYPHS"
+  expect problem_in("remove x: [ka] -> ssa") == "line 3: a remove rule has no ->"
+}
+
+test "a rule has its own name, and makes glyphs and not classes" {
+  expect problem_in("remove x: [ka]\nremove x: [ssa]")
+    == "line 4: line 3 already has a rule named 'x'"
+  expect problem_in("replace x: [ka] -> sign")
+    == "line 3: 'sign' is a class, so it can't be a glyph"
+  expect problem_in("remove x: [ka] [ssa]").starts_with("line 3: '[ssa]' isn't a name")
+}
+
+test "any line is read or refused" (keyword: Keyword, picks: List<u8>) {
+  pieces = ["[", "]", " ", "->", "ka", "sign", "!", "|", "*", "+", "=", "edge", "left over ", "क"]
+  problem = problem_in("{keyword.name} x: {picks.map(it => pieces[it % pieces.size]).join("")}")
+  expect problem == "no problem" or problem.starts_with("line 3: ")
+}
