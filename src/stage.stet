@@ -1,0 +1,131 @@
+// One cluster between two steps, and what a rule does to it.
+//
+// Characters are known by their positions in the headline, and rules by theirs in the font.
+import ./clusters { Span }
+import ./glyph_set { GlyphSet }
+import ./headline { Letter }
+import ./rule { Outputs, Rule }
+
+pub data Glyph {
+  name: Text,
+  // The characters that it stands for.
+  characters: Set<Size>,
+  // The rules that made or moved it, or a glyph that it was made from.
+  shaped_by: Set<Size> = Set(),
+}
+
+pub data Removal { glyph: Frozen<Glyph>, rule: Size }
+
+// Every step keeps its own Stage, so the glyphs that a step leaves alone are shared.
+pub type Stage {
+  pub readonly span: Span,
+  pub readonly glyphs: List<Frozen<Glyph>>,
+  pub readonly removals: List<Removal> = [],
+}
+  // Each of the cluster's characters is in a glyph or was removed by a rule, and no other is here.
+  claim every character: Size {
+    (@span.start <= character < @span.end)
+      == (holds(@glyphs, character) or was_removed(@removals, character))
+  }
+
+pub spec fn holds(glyphs: [Frozen<Glyph>], character: Size) -> Bool {
+  any glyph in glyphs { glyph.characters.has(character) }
+}
+
+pub spec fn was_removed(removals: [Removal], character: Size) -> Bool {
+  any removal in removals { removal.glyph.characters.has(character) }
+}
+
+// The cluster as it was typed, with a glyph for each letter.
+pub fn Stage.typed(letters: [Letter], span: Span) -> Stage {
+  claim result.span == span and result.removals.is_empty()
+  claim result.glyphs.size == span.end - span.start
+  claim every i, glyph in result.glyphs {
+    glyph.name == letters[span.start + i].name and glyph.characters.has(span.start + i)
+  }
+
+  var glyphs = List<Frozen<Glyph>>()
+  for at in span.start..span.end {
+    glyphs.push(Frozen.of(Glyph { name: letters[at].name, characters: Set.of([Size(at)]) }))
+  }
+
+  Stage { span, glyphs }
+}
+
+// Returns the cluster after the rule at position `index` has changed the target that begins at
+// `at`.
+pub fn Stage.after(self, rule: Rule, index: Size, at: Size) -> Stage {
+  require at + rule.target_size <= @glyphs.size
+  claim result.span == @span
+
+  end = at + rule.target_size
+  match rule.action {
+    :replace(outputs) => @replaced(at, end, outputs, index)
+    :move(_, _) => @moved(at, end, @landing(rule, at), index)
+    :remove => @removed(at, end, index)
+  }
+}
+
+// Returns where the target that begins at `at` begins once the rule has fired.
+pub fn Stage.landing(self, rule: Rule, at: Size) -> Size {
+  require at + rule.target_size <= @glyphs.size
+  claim result + rule.target_size <= @glyphs.size
+
+  :move(direction, crossed) = rule.action else return at
+  match direction {
+    :left => at - crossable(@glyphs[..at].reversed(), crossed)
+    :right => at + crossable(@glyphs[at + rule.target_size..], crossed)
+  }
+}
+
+// Counts the glyphs at the start of `path` that a move may pass over.
+fn crossable(path: [Frozen<Glyph>], crossed: GlyphSet) -> Size {
+  path.find_where(glyph => not crossed.accepts(glyph.name)) else path.size
+}
+
+fn Stage.replaced(self, at: Size, end: Size, outputs: Outputs, rule: Size) -> Stage {
+  require at < end <= @glyphs.size
+
+  merged = merge(@glyphs[at..end], rule)
+  made = outputs.map(output => Frozen.of(Glyph { ..merged, name: output.name_for(merged.name) }))
+  Stage { ..self, glyphs: @glyphs[..at] + made + @glyphs[end..] }
+}
+
+// Returns one glyph that stands for all of `target`, and has the name of its first.
+fn merge(target: [Frozen<Glyph>], rule: Size) -> Glyph {
+  claim every character: Size { result.characters.has(character) == holds(target, character) }
+
+  var merged = Glyph { name: target[0].name, characters: Set(), shaped_by: Set.of([rule]) }
+  for glyph in target {
+    merged.characters.add_all(glyph.characters)
+    merged.shaped_by.add_all(glyph.shaped_by)
+  }
+
+  merged
+}
+
+fn Stage.moved(self, at: Size, end: Size, landing: Size, rule: Size) -> Stage {
+  require at < end <= @glyphs.size
+
+  target = @glyphs[at..end].map(glyph => marked(glyph, rule))
+  others = @glyphs[..at] + @glyphs[end..]
+  Stage { ..self, glyphs: others[..landing] + target + others[landing..] }
+}
+
+fn marked(glyph: Frozen<Glyph>, rule: Size) -> Frozen<Glyph> {
+  var changed = glyph.value
+  changed.shaped_by.add(rule)
+  Frozen.of(changed)
+}
+
+fn Stage.removed(self, at: Size, end: Size, rule: Size) -> Stage {
+  require at < end <= @glyphs.size
+
+  Stage {
+    span: @span,
+    glyphs: @glyphs[..at] + @glyphs[end..],
+    removals: @removals + @glyphs[at..end].map(glyph => Removal { glyph, rule }),
+  }
+}
+
+pub fn Stage.names(self) -> Text { @glyphs.map(it => it.name).join(" ") }
