@@ -1,0 +1,55 @@
+import ./font_file
+import ./samples
+
+fn Shaping.drawn(self) -> Text { @clusters.map(it => it.result.names()).join(" | ") }
+
+// Returns the rules that matched at each step of the first cluster.
+fn Shaping.contests(self) -> List<Text> {
+  @clusters[0].steps.map(step => step.matches.map(it => @font.rules[it.rule].name).join(" "))
+}
+
+fn hindi(text: Str) -> Text { shape(samples.devanagari(), text).drawn() }
+
+fn with_rules(lines: Str, text: Str) -> Shaping {
+  shape(font_file.parse("letters l: a=a b=b c=c\njoin all: l + l\n{lines}"), text)
+}
+
+test "the i sign is drawn before its own consonants, and no further" {
+  expect hindi("कवि") == "ka | i_sign va"
+  expect hindi("स्थिति") == "i_sign sa.half tha | i_sign ta"
+  expect hindi("क्\u{200c}षि") == "ka virama | i_sign ssa"
+}
+
+test "consonants join" {
+  expect hindi("राष्ट्र") == "ra aa_sign | ssa.half tta.rakar"
+  expect hindi("लक्ष्मी") == "la | k_ssa.half ma ii_sign"
+  expect hindi("क्\u{200d}ष") == "ka.half ssa"
+  expect hindi("ज\u{93c}\u{094d}यादा") == "ja.nukta.half ya aa_sign | da aa_sign"
+}
+
+test "a leading ra is drawn last" {
+  expect hindi("आर्थिक") == "aa | i_sign tha reph | ka"
+  expect hindi("वर्षों") == "va | ssa o_sign reph_anusvara"
+}
+
+test "a sign with no letter gets a dotted circle" {
+  expect hindi("क\u{200b}ि") == "ka | uni200B | i_sign dotted_circle"
+}
+
+test "the earliest rule wins, and the others are kept" {
+  expect shape(samples.devanagari(), "क्षि").contests() == ["kssa half i-first", "i-first"]
+}
+
+test "an earlier rule fires as soon as a later one makes it match" {
+  shaped = with_rules("replace x: [a c] -> a_c\nremove y: [b]", "abcb")
+  expect shaped.contests() == ["y", "x y", "y"] and shaped.drawn() == "a_c"
+}
+
+test "rules that undo or feed each other still end" {
+  expect with_rules("replace x: [a] -> b\nreplace y: [b] -> a", "a").contests() == ["x", "y"]
+  expect with_rules("replace x: [a] -> a a", "aa").drawn() == "a a a a"
+  swaps = "move x: [a] -> left over b\nmove y: [b] -> left over a"
+  expect with_rules(swaps, "ba").contests() == ["x", "y"]
+}
+
+test "a cluster can end up empty" { expect with_rules("remove x: [*]", "abc").drawn() == "" }
