@@ -1,11 +1,49 @@
 // What the user is looking at. This module knows nothing about the screen.
-import ./clusters { Span }
 import ./font { Font }
-import ./headline { Letter }
+import ./shaping { Cluster, Shaping }
+import ./stage { Stage }
 
-pub type App { pub readonly letters: List<Letter>, pub readonly spans: List<Span> }
+pub type Headline = Text where not it.is_empty(), "can't be empty"
 
-pub fn App.new(font: Font, text: Str) -> App {
-  letters = headline.letters_of(font, text)
-  App { letters, spans: clusters.split(font.joins, letters) }
+pub type App {
+  // The App is copied for each key, so this is shared.
+  pub readonly shaped: Frozen<Shaping>,
+  pub readonly cluster_index: Size = 0,
+  // How many of the cluster's steps are done. The screen shows the next one, or else the result.
+  pub readonly steps_done: Size = 0,
+}
+
+pub fn App.new(take font: Font, headline: Headline) -> App {
+  App { shaped: Frozen.of(shaping.shape(font, headline)) }
+}
+
+pub fn App.cluster(self) -> read Cluster { @shaped.clusters[@cluster_index] }
+
+pub fn App.stage(self) -> read Stage { @cluster().stage(@steps_done) }
+
+// Stepping carries on into the next cluster, so one key goes through the whole headline.
+pub fn App.step_forward(edit self) {
+  if @steps_done < @cluster().steps.size { @steps_done += 1 } else { @next_cluster() }
+}
+
+pub fn App.step_back(edit self) {
+  if @steps_done > 0 {
+    @steps_done -= 1
+  } else if @cluster_index > 0 {
+    @previous_cluster()
+    @steps_done = @cluster().steps.size
+  }
+}
+
+pub fn App.next_cluster(edit self) {
+  if @cluster_index + 1 < @shaped.clusters.size { @open_cluster(@cluster_index + 1) }
+}
+
+pub fn App.previous_cluster(edit self) {
+  if @cluster_index > 0 { @open_cluster(@cluster_index - 1) }
+}
+
+fn App.open_cluster(edit self, index: Size) {
+  @cluster_index = index
+  @steps_done = 0
 }

@@ -7,7 +7,7 @@ import screen_io { ScreenIo }
 import system
 import terminal
 import extra/term_ui as ui
-import ./app { App }
+import ./app { App, Headline }
 import ./loading
 import ./view
 
@@ -16,8 +16,6 @@ data Options {
   rules: cli.File,     // the file of letter classes and shaping rules
   headline: Headline,  // the text to shape
 }
-
-type Headline = Text where not it.is_empty(), "can't be empty"
 
 Options is cli.Cli { rules as "RULES", headline as "HEADLINE" }
 

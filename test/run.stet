@@ -32,7 +32,9 @@ fn main() {
   :started(child) = exec.start("{program} font.rules कि", options) else panic("it didn't start")
   terminal = Exec.stream(child, :input) else panic("it has no terminal")
   var screen = tui.Pane.new(80, 24, 0)
-  wait_for(terminal, edit screen, "ka i_sign")
+  wait_for(terminal, edit screen, "Step 1 of 1")
+  terminal.add(" ".bytes)
+  wait_for(terminal, edit screen, "drawn   i_sign(2) ka(1)")
   terminal.add("q".bytes)
 
   // Read to the end, since it can't end while the terminal's buffer is full.
