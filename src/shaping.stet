@@ -22,6 +22,20 @@ pub fn Cluster.stage(self, count: Size) -> read Stage {
   if count < @steps.size { @steps[count].before } else { @result }
 }
 
+// Returns the positions of the steps at which a rule fires.
+pub fn Cluster.steps_won_by(self, rule: Size) -> List<Size> {
+  var won = List<Size>()
+  for at, step in @steps {
+    if step.winner().rule == rule { won.push(at) }
+  }
+
+  won
+}
+
+pub fn Cluster.first_step_matching(self, rule: Size) -> Size? {
+  @steps.find_where(step => step.matches.any(it => it.rule == rule))
+}
+
 pub fn shape(take font: Font, text: Str) -> Shaping {
   letters = headline.letters_of(font, text)
   spans = clusters.split(font.joins, letters)

@@ -1,0 +1,109 @@
+// Works out why a rule does or doesn't fire. A rule is known by `index`, its position in the font.
+import ./matching { Fault, fault, fits, matches, matches_at }
+import ./rule { Rule, Slot }
+import ./shaping { Cluster }
+import ./stage { Glyph }
+
+// A place where some of a rule's target is present, but the pattern doesn't match. `at` is negative
+// if the target would have to begin before the cluster does.
+pub data NearMiss { at: Int, blocker: Slot, fault: Fault }
+
+pub type Verdict =
+  | fires(at: Size)
+  | outranked(at: Size, winner: Size)
+  | blocked(NearMisses)  // the nearest comes first
+  | absent               // none of its target is in the cluster
+
+pub type NearMisses = List<NearMiss> where it.size > 0
+
+pub fn NearMiss.blocker_position(self) -> Int { @at + @blocker.offset }
+
+// Judges a rule at the step that's about to be taken on `glyphs`.
+pub fn verdict(rules: [Rule], index: Size, glyphs: [Frozen<Glyph>]) -> Verdict {
+  require index < rules.size
+
+  // A rule that matches is never called blocked, and one that doesn't is never said to match.
+  claim (result is :fires(_) | :outranked(_, _)) == matches(rules[index], index, glyphs)
+  claim if result is :fires(at) {
+    matches_at(rules[index], index, glyphs, at)
+      and every earlier in 0..index { not matches(rules[earlier], earlier, glyphs) }
+  }
+
+  claim if result is :outranked(_, winner) {
+    winner < index
+      and matches(rules[winner], winner, glyphs)
+      and every earlier in 0..winner { not matches(rules[earlier], earlier, glyphs) }
+  }
+
+  claim if result is :blocked(misses) {
+    every miss in misses { really_blocks(miss, rules[index], index, glyphs) }
+  }
+
+  rule = rules[index]
+  at = matching.first_place(rule, index, glyphs) else {
+    misses = NearMisses.of(near_misses(rule, index, glyphs)) else return :absent
+    return :blocked(misses)
+  }
+
+  for earlier in 0..index {
+    if matching.first_place(rules[earlier], earlier, glyphs) is not none {
+      return :outranked(at, earlier)
+    }
+  }
+
+  :fires(at)
+}
+
+// The blame falls on a place that's in the rule's pattern, and that the cluster doesn't satisfy.
+spec fn really_blocks(miss: NearMiss, rule: Rule, index: Size, glyphs: [Frozen<Glyph>]) -> Bool {
+  rule.slots.has(miss.blocker) and not fits(miss.blocker, index, glyphs, miss.at)
+}
+
+fn near_misses(rule: Rule, index: Size, glyphs: [Frozen<Glyph>]) -> List<NearMiss> {
+  claim every miss in result { really_blocks(miss, rule, index, glyphs) }
+
+  var misses = List<NearMiss>()
+  for at in 1 - rule.target_size..glyphs.size {
+    if near_miss(rule, index, glyphs, at) is some(miss) { misses.push(miss) }
+  }
+
+  misses.sorted_by(miss => distance(rule, index, glyphs, miss.at))
+}
+
+// Blames the failing place that's closest to the part of the target that's present.
+fn near_miss(rule: Rule, index: Size, glyphs: [Frozen<Glyph>], at: Int) -> NearMiss? {
+  claim if result is some(miss) { really_blocks(miss, rule, index, glyphs) }
+
+  present = try rule.slots.first_where(slot => {
+    slot.role is :target and fault(slot, index, glyphs, at) is none | some(:already_shaped)
+  })
+
+  rule.slots
+    .filter_map(slot => NearMiss { at, blocker: slot, fault: try fault(slot, index, glyphs, at) })
+    .min_by(miss => (miss.blocker.offset - present.offset).abs())
+}
+
+// How far a place is from matching: its faults in the target, and then its faults in all.
+fn distance(rule: Rule, index: Size, glyphs: [Frozen<Glyph>], at: Int) -> (Int, Int) {
+  (
+    rule.slots.count(slot => slot.role is :target and fault(slot, index, glyphs, at) is not none),
+    rule.slots.count(slot => fault(slot, index, glyphs, at) is not none),
+  )
+}
+
+// Returns how many steps are done when a rule first fires, or else first matches, or else comes
+// nearest to matching. It's none if no part of the rule's target is ever in the cluster.
+pub fn nearest_step(rule: Rule, index: Size, cluster: Cluster) -> Size? {
+  if cluster.steps_won_by(index).first() is some(step) { return step }
+  if cluster.first_step_matching(index) is some(step) { return step }
+
+  var nearest: (Size, (Int, Int))? = none
+  for done in 0..=cluster.steps.size {
+    glyphs = cluster.stage(done).glyphs
+    [miss, ..] = near_misses(rule, index, glyphs) else continue
+    gap = distance(rule, index, glyphs, miss.at)
+    if nearest is not some((_, best)) or gap < best { nearest = (done, gap) }
+  }
+
+  nearest?.0
+}
