@@ -1,4 +1,5 @@
 // What the user is looking at. This module knows nothing about the screen.
+import ./diagnosis { Verdict }
 import ./font { Font }
 import ./shaping { Cluster, Shaping }
 import ./stage { Stage }
@@ -11,6 +12,8 @@ pub type App {
   pub readonly cluster_index: Size = 0,
   // How many of the cluster's steps are done. The screen shows the next one, or else the result.
   pub readonly steps_done: Size = 0,
+  // The selected rule stays the same from one step or cluster to the next.
+  pub readonly rule_index: Size = 0,
 }
 
 pub fn App.new(take font: Font, headline: Headline) -> App {
@@ -46,4 +49,16 @@ pub fn App.previous_cluster(edit self) {
 fn App.open_cluster(edit self, index: Size) {
   @cluster_index = index
   @steps_done = 0
+}
+
+pub fn App.select_rule(edit self, index: Size) { @rule_index = index }
+
+pub fn App.verdict(self, rule: Size) -> Verdict {
+  diagnosis.verdict(@shaped.font.rules, rule, @stage().glyphs)
+}
+
+// Goes to the step that says most about the selected rule, if there is one.
+pub fn App.go_to_nearest_step(edit self) {
+  rule = @shaped.font.rules.get(@rule_index) else return
+  @steps_done = diagnosis.nearest_step(rule, @rule_index, @cluster()) else return
 }

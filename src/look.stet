@@ -4,12 +4,14 @@ import ./stage { Glyph }
 
 pub const plain = Style {}
 pub const muted = Style { dim: true }
-pub const strong = Style { bold: true }
 pub const selected = Style { reverse: true }
 pub const good = Style { color: :green, bold: true }
 pub const caution = Style { color: :yellow }
+pub const bad = Style { color: :red, bold: true }
 
 pub fn run(text: Str, style: Style = plain) -> Run { Run { text, style } }
+
+pub fn numbered_name(glyph: Glyph) -> Text { "{glyph.name}({character_numbers(glyph)})" }
 
 // Returns the numbers of a glyph's characters, counting from 1, as in "2-4,7".
 pub fn character_numbers(glyph: Glyph) -> Text {

@@ -54,7 +54,7 @@ fn show_result(app: App) {
   cluster = app.cluster()
   rules = app.shaped.font.rules
   removals = cluster.result.removals.first_items(glyphs_in_view).map(it => {
-    "{it.glyph.name}({look.character_numbers(it.glyph.value)}) by {rules[it.rule].name}"
+    "{look.numbered_name(it.glyph.value)} by {rules[it.rule].name}"
   })
 
   field("rule", [run("no rule matches", look.muted)])

@@ -1,9 +1,12 @@
 // A Session runs the view with no terminal.
 import extra/tui { Frame }
+import ./font_file
 import ./samples
 
 const right = "\x1b[C"
 const left = "\x1b[D"
+const down = "\x1b[B"
+const page_down = "\x1b[6~"
 
 fn render(edit session: ui.Session, edit app: App) -> Frame {
   session.render((edit provider) => with ui.View = edit provider { show(edit app) })
@@ -61,4 +64,71 @@ test "a very long cluster is shown around its change" {
   screen = screen_after("क{"\u{902}".repeat(40)}\u{200d}{"\u{902}".repeat(40)}", "")
   expect screen.contains("(29 more) anusvara(30)") and screen.contains("[zwj(42)]")
   expect screen.contains("(28 more)")
+}
+
+fn to_rule(name: Str) -> Text {
+  down.repeat(
+    samples.devanagari().rules.find_where(it => it.name == name) else panic("it's a rule")
+  )
+}
+
+// Returns the panel at the bottom right as one line, without its border or scrollbar.
+fn details_of(screen: Str) -> Text {
+  screen.lines()
+    .filter_map(line => line.split_text("││").get(1))
+    .join(" ")
+    .replace("│", "")
+    .replace("┃", "")
+    .words()
+    .list()
+    .join(" ")
+}
+
+fn details_after(headline: Str, keys: Str) -> Text { details_of(screen_after(headline, keys)) }
+
+test "a blocked rule names the neighbor, and shows the whole pattern" {
+  expect details_after("क्\u{200c}ष", to_rule("kssa")).ends_with(
+    "[ka virama ssa] -> k_ssa Blocked by zwnj(3). "
+      + "The rule needs ssa there. It found character 3, zwnj (U+200C). "
+      + "finds needs ok ka(1) [ka] ok virama(2) [virama] NO zwnj(3) [ssa] "
+      + "It never matches in this cluster."
+  )
+}
+
+test "a neighbor that a rule made names that rule" {
+  expect details_after("क्र्ष", "l" + to_rule("kssa"))
+    .contains("The rule needs ka there. It found ka.rakar, which was shaped by rakar.")
+}
+
+test "a cluster's edge names the character beyond it" {
+  details = details_after("क\u{200b}ि", "nn" + to_rule("i-first"))
+  expect details.contains("Blocked by the cluster's start. The rule only moves over base|half")
+  expect details.contains("character 2, uni200B (U+200B), which the rules file doesn't list.")
+  expect details_after("क्", to_rule("half")).contains("The headline ends here.")
+}
+
+test "an outranked rule names the winner, and Enter goes back to where it lost" {
+  later = details_after("क्षि", "l" + to_rule("half"))
+  expect later.contains("it matches at step 1, but kssa wins.")
+  expect details_after("क्षि", "l" + to_rule("half") + "\r").contains("Matches, but kssa is earlier")
+}
+
+test "the list gives each rule's state, and the steps where it fires" {
+  rows = screen_after("क्षि", "").lines().map(it => it.words().list().join(" "))
+  expect rows.any(it => it.contains("kssa fires 1"))
+    and rows.any(it => it.contains("nukta blocked"))
+}
+
+test "a long explanation scrolls" {
+  font = font_file.parse("letters l: a=a\nremove long: [a] {"edge ".repeat(12)} a")
+  var app = App.new(font, "a"), session = ui.Session.new((80, 24))
+  expect not render(edit session, edit app).text().contains("It never matches")
+  session.send_keys(page_down.repeat(3))
+  expect render(edit session, edit app).text().contains("It never matches")
+}
+
+test "a font needn't have rules" {
+  var app = App.new(font_file.parse(""), "a"), session = ui.Session.new((80, 24))
+  session.send_keys("{down}\r")
+  expect render(edit session, edit app).text().contains("The rules file has no shaping rules.")
 }

@@ -1,0 +1,70 @@
+// Puts a diagnosis into words.
+import ./diagnosis { NearMiss }
+import ./headline
+import ./look
+import ./shaping { Cluster, Shaping }
+import ./stage { Glyph, Stage }
+
+// Says in a few words what's in the way.
+pub fn blocker_name(stage: Stage, miss: NearMiss) -> Text {
+  glyph = stage.glyphs.get(miss.blocker_position()) else {
+    return if miss.blocker_position() < 0 { "the cluster's start" } else { "the cluster's end" }
+  }
+
+  look.numbered_name(glyph.value)
+}
+
+// Says what's wrong with the blocker, and how it came to be there.
+pub fn blocker_reason(shaped: Shaping, stage: Stage, miss: NearMiss) -> Text {
+  position = miss.blocker_position()
+  needs = match miss.blocker.role {
+    :target | :neighbor => "The rule needs {miss.blocker.wanted.text} there."
+    :crossed => "The rule only moves over {miss.blocker.wanted.text}."
+  }
+
+  match miss.fault {
+    :wrong_glyph => "{needs} {origin(shaped, stage.glyphs[position].value)}"
+    :cluster_ends => "{needs} {beyond_edge(shaped, stage, is_start: position < 0)}"
+    :already_shaped => "This rule has already shaped that glyph, and never does so twice."
+  }
+}
+
+fn origin(shaped: Shaping, glyph: Glyph) -> Text {
+  rules = glyph.shaped_by.keys().sorted().map(it => shaped.font.rules[it].name)
+  if rules.is_empty() {
+    return "It found {character(shaped, glyph.characters.key_at(0))}."
+  }
+
+  "It found {glyph.name}, which was shaped by {rules.join(", ")}."
+}
+
+fn beyond_edge(shaped: Shaping, stage: Stage, is_start: Bool) -> Text {
+  span = stage.span
+  if is_start {
+    if span.start == 0 { return "The headline starts here." }
+    "No join ties this cluster to {character(shaped, span.start - 1)}."
+  } else {
+    if span.end == shaped.letters.size { return "The headline ends here." }
+    "No join ties this cluster to {character(shaped, span.end)}."
+  }
+}
+
+fn character(shaped: Shaping, at: Size) -> Text {
+  letter = shaped.letters[at]
+  warning = if letter.is_known { "" } else { ", which the rules file doesn't list" }
+  "character {at + 1}, {letter.name} ({headline.code_point(letter.char)}){warning}"
+}
+
+// Says what becomes of a rule over all of a cluster's steps.
+pub fn rule_outcome(shaped: Shaping, cluster: Cluster, rule: Size) -> Text {
+  won = cluster.steps_won_by(rule)
+  if not won.is_empty() {
+    return "In this cluster it fires at {if won.size == 1 { "step" } else { "steps" }} {step_numbers(won)}."
+  }
+
+  step = cluster.first_step_matching(rule) else return "It never matches in this cluster."
+  winner = shaped.font.rules[cluster.steps[step].winner().rule]
+  "It never fires in this cluster: it matches at step {step + 1}, but {winner.name} wins."
+}
+
+pub fn step_numbers(steps: [Size]) -> Text { steps.map(it => "{it + 1}").join(",") }

@@ -1,0 +1,99 @@
+// The font's rules, and why the selected one does or doesn't fire at the current step.
+import extra/term_ui as ui
+import extra/tui { Style }
+import ./app { App }
+import ./diagnosis { NearMisses, Verdict }
+import ./explanation
+import ./look
+import ./matching
+
+const columns = [
+  ui.TableColumn { title: "Rule" },
+  ui.TableColumn { title: "Now", width: :fixed(9) },
+  ui.TableColumn { title: "Fires", width: :fixed(5) },
+]
+
+table status(verdict: Verdict) -> (Str, Style) {
+  :fires(_)        => ("fires", look.good)
+  :outranked(_, _) => ("outranked", look.caution)
+  :blocked(_)      => ("blocked", look.bad)
+  :absent          => ("-", look.muted)
+}
+
+pub fn show_list(edit app: App) {
+  count = app.shaped.font.rules.size
+  chosen = ui.table_list("rules", columns, count, app.rule_index, (row, column) => match column {
+    0 => ui.label(app.shaped.font.rules[row].name)
+    1 => {
+      (word, style) = status(app.verdict(row))
+      ui.label(word, style: style)
+    }
+    else => ui.label(explanation.step_numbers(app.cluster().steps_won_by(row)))
+  })
+
+  app.select_rule(chosen)
+}
+
+pub fn show_details(app: App) {
+  rules = app.shaped.font.rules
+  rule = rules.get(app.rule_index) else return ui.text("The rules file has no shaping rules.")
+  verdict = app.verdict(app.rule_index)
+  style = status(verdict).1
+
+  ui.styled_text([look.run("line {rule.line}: ", look.muted), look.run(rule.text)])
+  match verdict {
+    :fires(at) => {
+      ui.text("Fires: no earlier rule matches.", style: style)
+      show_comparison(app, at)
+    }
+    :outranked(at, winner) => {
+      ui.text(
+        "Matches, but {rules[winner].name} is earlier, on line {rules[winner].line}.",
+        style: style,
+      )
+      show_comparison(app, at)
+    }
+    :blocked(misses) => show_misses(app, misses)
+    :absent => ui.text("Nothing that it changes is in the cluster now.")
+  }
+
+  ui.text(explanation.rule_outcome(app.shaped.value, app.cluster(), app.rule_index))
+}
+
+fn show_misses(app: App, misses: NearMisses) {
+  stage = app.stage()
+  nearest = misses[0]
+  ui.text("Blocked by {explanation.blocker_name(stage, nearest)}.", style: look.bad)
+  ui.text(explanation.blocker_reason(app.shaped.value, stage, nearest))
+  show_comparison(app, nearest.at)
+
+  others = Set.of(misses[1..].map(it => explanation.blocker_name(stage, it))).keys()
+  if not others.is_empty() {
+    ui.text("Elsewhere, blocked by {others.join(", ")}.", style: look.muted)
+  }
+}
+
+// Sets each place in the selected rule's pattern beside what the cluster has there.
+fn show_comparison(app: App, at: Int) {
+  slots = app.shaped.font.rules[app.rule_index].slots
+  glyphs = app.stage().glyphs
+  wanted = slots.map(slot => match slot.role {
+    :target => "[{slot.wanted.text}]"
+    :neighbor => "{slot.wanted.text}"
+    :crossed => "over {slot.wanted.text}"
+  })
+
+  // What's found comes first, so that a long pattern can't push it out of sight.
+  found = slots.map(slot => match glyphs.get(at + slot.offset) {
+    some(glyph) => look.numbered_name(glyph.value)
+    none => "(edge)"
+  })
+
+  width = (found.map(it => it.size) + ["finds".size]).max() else panic("it has the heading")
+  ui.label("      {"finds".pad_end(width)}  needs", style: look.muted)
+  for i, slot in slots {
+    is_met = matching.fault(slot, app.rule_index, glyphs, at) is none
+    row = "  {if is_met { "ok" } else { "NO" }}  {found[i].pad_end(width)}  {wanted[i]}"
+    ui.label(row, style: if is_met { look.plain } else { look.bad })
+  }
+}
