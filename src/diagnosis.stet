@@ -87,8 +87,12 @@ fn near_miss(rule: Rule, index: Size, glyphs: [Frozen<Glyph>], at: Int) -> NearM
 fn distance(rule: Rule, index: Size, glyphs: [Frozen<Glyph>], at: Int) -> (Int, Int) {
   (
     rule.slots.count(slot => slot.role is :target and fault(slot, index, glyphs, at) is not none),
-    rule.slots.count(slot => fault(slot, index, glyphs, at) is not none),
+    fault_count(rule, index, glyphs, at),
   )
+}
+
+pub fn fault_count(rule: Rule, index: Size, glyphs: [Frozen<Glyph>], at: Int) -> Int {
+  rule.slots.count(slot => fault(slot, index, glyphs, at) is not none)
 }
 
 // Returns how many steps are done when a rule first fires, or else first matches, or else comes

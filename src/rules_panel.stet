@@ -2,7 +2,7 @@
 import extra/term_ui as ui
 import extra/tui { Style }
 import ./app { App }
-import ./diagnosis { NearMisses, Verdict }
+import ./diagnosis { NearMisses }
 import ./explanation
 import ./look
 import ./matching
@@ -13,11 +13,20 @@ const columns = [
   ui.TableColumn { title: "Fires", width: :fixed(5) },
 ]
 
-table status(verdict: Verdict) -> (Str, Style) {
-  :fires(_)        => ("fires", look.good)
-  :outranked(_, _) => ("outranked", look.caution)
-  :blocked(_)      => ("blocked", look.bad)
-  :absent          => ("-", look.muted)
+// Most rules share a virama with most clusters, so "blocked" is kept for those that fail in just
+// one place.
+fn status(app: App, index: Size) -> (Str, Style) {
+  match app.verdict(index) {
+    :fires(_) => ("fires", look.good)
+    :outranked(_, _) => ("outranked", look.caution)
+    :blocked(misses) => {
+      if misses[0].fault is :already_shaped { return ("done", look.muted) }
+      rule = app.shaped.font.rules[index]
+      faults = diagnosis.fault_count(rule, index, app.stage().glyphs, misses[0].at)
+      if faults == 1 { ("blocked", look.bad) } else { ("no match", look.muted) }
+    }
+    :absent => ("no match", look.muted)
+  }
 }
 
 pub fn show_list(edit app: App) {
@@ -25,7 +34,7 @@ pub fn show_list(edit app: App) {
   chosen = ui.table_list("rules", columns, count, app.rule_index, (row, column) => match column {
     0 => ui.label(app.shaped.font.rules[row].name)
     1 => {
-      (word, style) = status(app.verdict(row))
+      (word, style) = status(app, row)
       ui.label(word, style: style)
     }
     else => ui.label(explanation.step_numbers(app.cluster().steps_won_by(row)))
@@ -37,19 +46,17 @@ pub fn show_list(edit app: App) {
 pub fn show_details(app: App) {
   rules = app.shaped.font.rules
   rule = rules.get(app.rule_index) else return ui.text("The rules file has no shaping rules.")
-  verdict = app.verdict(app.rule_index)
-  style = status(verdict).1
 
   ui.styled_text([look.run("line {rule.line}: ", look.muted), look.run(rule.text)])
-  match verdict {
+  match app.verdict(app.rule_index) {
     :fires(at) => {
-      ui.text("Fires: no earlier rule matches.", style: style)
+      ui.text("Fires: no earlier rule matches.", style: look.good)
       show_comparison(app, at)
     }
     :outranked(at, winner) => {
       ui.text(
         "Matches, but {rules[winner].name} is earlier, on line {rules[winner].line}.",
-        style: style,
+        style: look.caution,
       )
       show_comparison(app, at)
     }

@@ -132,3 +132,13 @@ test "a font needn't have rules" {
   session.send_keys("{down}\r")
   expect render(edit session, edit app).text().contains("The rules file has no shaping rules.")
 }
+
+test "only a rule that fails in one place is listed as blocked" {
+  screen = screen_after("क्\u{200c}ष", "").words().list().join(" ")
+  expect screen.contains("kssa blocked") and screen.contains("jnya no match")
+  expect screen_after("कि", "l" + to_rule("i-first"))
+    .words()
+    .list()
+    .join(" ")
+    .contains("i-first done 1")
+}
