@@ -6,6 +6,9 @@ import ./stage { Stage }
 
 pub type Headline = Text where not it.is_empty(), "can't be empty"
 
+// What the lower half of the screen lists.
+pub type Pane = rules | characters
+
 pub type App {
   // The App is copied for each key, so this is shared.
   pub readonly shaped: Frozen<Shaping>,
@@ -14,6 +17,9 @@ pub type App {
   pub readonly steps_done: Size = 0,
   // The selected rule stays the same from one step or cluster to the next.
   pub readonly rule_index: Size = 0,
+  // The selected character, counted from the start of the cluster.
+  pub readonly character_index: Size = 0,
+  pub readonly pane: Pane = :rules,
 }
 
 pub fn App.new(take font: Font, headline: Headline) -> App {
@@ -49,9 +55,19 @@ pub fn App.previous_cluster(edit self) {
 fn App.open_cluster(edit self, index: Size) {
   @cluster_index = index
   @steps_done = 0
+  @character_index = 0
 }
 
 pub fn App.select_rule(edit self, index: Size) { @rule_index = index }
+
+pub fn App.select_character(edit self, index: Size) { @character_index = index }
+
+// Returns the selected character's position in the headline.
+pub fn App.character(self) -> Size { @stage().span.start + @character_index }
+
+pub fn App.switch_pane(edit self) {
+  @pane = if @pane is :rules { :characters } else { :rules }
+}
 
 pub fn App.verdict(self, rule: Size) -> Verdict {
   diagnosis.verdict(@shaped.font.rules, rule, @stage().glyphs)

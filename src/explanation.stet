@@ -2,8 +2,9 @@
 import ./diagnosis { NearMiss }
 import ./headline
 import ./look
-import ./shaping { Cluster, Shaping }
-import ./stage { Glyph, Stage }
+import ./rule { Rule }
+import ./shaping { Cluster, Shaping, Step }
+import ./stage { Glyph, Stage, names_of }
 
 // Says in a few words what's in the way.
 pub fn blocker_name(stage: Stage, miss: NearMiss) -> Text {
@@ -49,7 +50,7 @@ fn beyond_edge(shaped: Shaping, stage: Stage, is_start: Bool) -> Text {
   }
 }
 
-fn character(shaped: Shaping, at: Size) -> Text {
+pub fn character(shaped: Shaping, at: Size) -> Text {
   letter = shaped.letters[at]
   warning = if letter.is_known { "" } else { ", which the rules file doesn't list" }
   "character {at + 1}, {letter.name} ({headline.code_point(letter.char)}){warning}"
@@ -68,3 +69,23 @@ pub fn rule_outcome(shaped: Shaping, cluster: Cluster, rule: Size) -> Text {
 }
 
 pub fn step_numbers(steps: [Size]) -> Text { steps.map(it => "{it + 1}").join(",") }
+
+// Says what a step does to its target, as in "ka virama becomes ka.half".
+pub fn change(rules: [Rule], step: Step, after: Stage) -> Text {
+  at = step.winner().at
+  fired = rules[step.winner().rule]
+  target = names_of(step.target(rules))
+  match fired.action {
+    :replace(outputs) => "{target} becomes {names_of(after.glyphs[at..at + outputs.size])}"
+    :move(direction, _) => {
+      landing = step.before.landing(fired, at)
+      crossed = match direction {
+        :left => step.before.glyphs[landing..at]
+        :right => after.glyphs[at..landing]
+      }
+
+      "{target} moves {direction.name} over {names_of(crossed)}"
+    }
+    :remove => "{target} is removed"
+  }
+}

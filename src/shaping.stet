@@ -4,7 +4,7 @@ import ./font { Font }
 import ./headline { Letter }
 import ./matching { Match, lists_matches, matches }
 import ./rule { Rule }
-import ./stage { Stage }
+import ./stage { Glyph, Stage }
 
 // `matches` has every rule that matched `before`. The first of them fired.
 pub data Step { before: Stage, matches: List<Match> } where matches.size > 0
@@ -14,6 +14,12 @@ pub data Cluster { steps: List<Step>, result: Stage }
 pub data Shaping { font: Font, letters: List<Letter>, clusters: List<Cluster> }
 
 pub fn Step.winner(self) -> Match { @matches[0] }
+
+// Returns the glyphs that the step changes.
+pub fn Step.target(self, rules: [Rule]) -> [Frozen<Glyph>] {
+  winner = @winner()
+  @before.glyphs[winner.at..winner.at + rules[winner.rule].target_size]
+}
 
 // Returns the cluster as it was after `count` steps.
 pub fn Cluster.stage(self, count: Size) -> read Stage {

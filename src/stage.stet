@@ -128,4 +128,6 @@ fn Stage.removed(self, at: Size, end: Size, rule: Size) -> Stage {
   }
 }
 
-pub fn Stage.names(self) -> Text { @glyphs.map(it => it.name).join(" ") }
+pub fn Stage.names(self) -> Text { names_of(@glyphs) }
+
+pub fn names_of(glyphs: [Frozen<Glyph>]) -> Text { glyphs.map(it => it.name).join(" ") }

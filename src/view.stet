@@ -2,12 +2,13 @@
 import extra/term_ui as ui
 import extra/tui { Key }
 import ./app { App }
+import ./characters_panel
 import ./headline_panel
 import ./look
 import ./rules_panel
 import ./step_panel
 
-const key_line = "←→ step  n/p cluster  ↑↓ select  Enter nearest step  q quit"
+const key_line = "←→ step  n/p cluster  ↑↓ select  Tab rules/characters  q quit"
 const list_width = 31
 const scroll_rows = 4
 
@@ -15,9 +16,15 @@ pub fn show(edit app: App) {
   ui.intercept_keys(event => event is :key(key, :plain) and press(edit app, key))
   headline_panel.show(app)
   step_panel.show(app)
-  ui.row(height: :fill, () => {
-    ui.panel("Rules", width: :fixed(list_width), () => rules_panel.show_list(edit app))
-    show_details("Why", app, () => rules_panel.show_details(app))
+  ui.row(height: :fill, () => match app.pane {
+    :rules => {
+      ui.panel("Rules", width: :fixed(list_width), () => rules_panel.show_list(edit app))
+      show_details("Why", app, () => rules_panel.show_details(app))
+    }
+    :characters => {
+      ui.panel("Characters", width: :fixed(list_width), () => characters_panel.show_list(edit app))
+      show_details("Trace", app, () => characters_panel.show_details(app))
+    }
   })
 
   ui.label(key_line, style: look.muted)
@@ -26,9 +33,10 @@ pub fn show(edit app: App) {
 fn show_details(title: Str, app: App, content: fn()) {
   ui.panel(title, width: :fill, padding: (1, 0), () => {
     // The component's name makes each new subject start at its top.
-    ui.component("{app.cluster_index} {app.steps_done} {app.rule_index}", () => {
-      ui.scroll("details", takes_focus: false, content)
-    })
+    ui.component(
+      "{app.cluster_index} {app.steps_done} {app.rule_index} {app.character_index} {title}",
+      () => { ui.scroll("details", takes_focus: false, content) },
+    )
   })
 }
 
@@ -39,7 +47,8 @@ fn press(edit app: App, key: Key) -> Bool {
     :left | :char('h') => app.step_back()
     :char('n') => app.next_cluster()
     :char('p') => app.previous_cluster()
-    :enter => app.go_to_nearest_step()
+    :tab => app.switch_pane()
+    :enter if app.pane is :rules => app.go_to_nearest_step()
     :page_down => ui.scroll_by("details", scroll_rows)
     :page_up => ui.scroll_by("details", -scroll_rows)
     :char('q') => ui.quit()

@@ -142,3 +142,21 @@ test "only a rule that fails in one place is listed as blocked" {
     .join(" ")
     .contains("i-first done 1")
 }
+
+test "a character's trace lists each step that changes it" {
+  expect details_after("आर्थिक", "n\t{down}")
+    == "This is character 3, virama (U+094D). Step 1, reph: ra virama becomes reph "
+      + "Step 2, reph-last: reph moves right over tha i_sign It's drawn as reph."
+  expect details_after("स्थि", "\t{down.repeat(3)}").contains("i_sign moves left over sa.half tha")
+}
+
+test "a removed character names the rule that removed it" {
+  screen = screen_after("क्\u{200d}ष", "\t{down}{down}")
+  expect screen.contains("(removed)")
+  expect details_of(screen).ends_with("Step 2, joiners: zwj is removed It's removed by joiners.")
+}
+
+test "another cluster starts at its first character, and keeps the selected rule" {
+  expect details_after("स्थिक", "\t{down.repeat(3)}n").starts_with("This is character 5, ka")
+  expect details_after("स्थिक", to_rule("kssa") + "\tn\t{down}").contains("[ja virama nya]")
+}
