@@ -20,10 +20,27 @@ pub type App {
   // The selected character, counted from the start of the cluster.
   pub readonly character_index: Size = 0,
   pub readonly pane: Pane = :rules,
+  // A message that stays until the next key.
+  pub notice: Text = "",
 }
 
 pub fn App.new(take font: Font, headline: Headline) -> App {
   App { shaped: Frozen.of(shaping.shape(font, headline)) }
+}
+
+// Shapes the headline again with an edited font, staying on the same character and rule.
+pub fn App.replace_font(edit self, take font: Font) {
+  character = @character()
+  rule_name: Text? = @shaped.font.rules.get(@rule_index)?.name
+  var text = ""
+  for letter in @shaped.letters { text.push_char(letter.char) }
+
+  @shaped = Frozen.of(shaping.shape(font, text))
+  index = @shaped.clusters.find_where(it => character < it.result.span.end)
+  @open_cluster(index else panic("the clusters cover the headline"))
+  @character_index = character - @stage().span.start
+  @rule_index = @shaped.font.rules.find_where(it => it.name == rule_name) else 0
+  @notice = "Reloaded the rules."
 }
 
 pub fn App.cluster(self) -> read Cluster { @shaped.clusters[@cluster_index] }

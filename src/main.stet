@@ -22,11 +22,21 @@ Options is cli.Cli { rules as "RULES", headline as "HEADLINE" }
 // How long the program has to finish after a signal such as SIGTERM.
 const time_to_stop = 5s
 
+fn reload(edit app: App, rules_path: Path) {
+  font = loading.load_font(rules_path) catch e {
+    app.notice = "Kept the old rules. {e.message}"
+    return
+  }
+
+  app.replace_font(font)
+}
+
 // Takes over the terminal, runs the view until it ends, and then puts the terminal back.
-fn run_on_screen(edit app: App) -> ui.Ending {
+fn run_on_screen(edit app: App, rules_path: Path) -> ui.Ending {
   (ending, received) = terminal.full_screen(time_to_stop, screen => with ScreenIo = screen.io() {
     ui.run(edit app, (edit draft, edit provider) => with ui.View = edit provider {
       view.show(edit draft)
+      if ui.is_pressed(:char('r')) { reload(edit draft, rules_path) }
     })
   })
 
@@ -42,7 +52,7 @@ fn main() -> u8 {
   }
 
   var app = App.new(font, options.headline)
-  ending = run_on_screen(edit app) catch e {
+  ending = run_on_screen(edit app, options.rules.path()) catch e {
     return io.report(1, "glyphs: can't use the terminal: {e}")
   }
 

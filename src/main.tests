@@ -1,6 +1,7 @@
 // These tests run the real main on a fake terminal. Time is simulated, so waiting takes no time.
 import sockets { FakeSignals }
 import system { FakeDisk, FakeEnv, FakeLog, FakeStdin, FakeStdout }
+import tasks
 import unix { FakeTerminal }
 import ./samples
 
@@ -54,4 +55,28 @@ test "a mistake in the rules is reported with its line" {
 test "a missing rules file is reported" {
   Fs.files.clear()
   expect main() == 1 and Log.lines == ["glyphs: font.rules: no such file or folder"]
+}
+
+// Runs the program, and changes its rules file just before r is pressed.
+fn reload_with(rules: Str) {
+  run_as_written()
+  Stdin.after(2s, "r")
+  Stdin.after(3s, "q")
+  _ = tasks.all(
+    () => { expect main() == 0 },
+    () => {
+      _ = tasks.sleep(1s)
+      io.save("font.rules", rules)
+    },
+  )
+}
+
+test "r reads the rules again" {
+  reload_with("letters l: renamed=क")
+  expect Stdout.out.contains("renamed") and Stdout.out.contains("Reloaded the rules.")
+}
+
+test "a mistake in an edited file doesn't end the program" {
+  reload_with("oops")
+  expect Stdout.out.contains("Kept the old rules. font.rules: line 1: expected KEYWORD")
 }

@@ -8,12 +8,16 @@ import ./look
 import ./rules_panel
 import ./step_panel
 
-const key_line = "←→ step  n/p cluster  ↑↓ select  Tab rules/characters  q quit"
+const key_line = "←→ step  n/p cluster  ↑↓ select  Tab rules/characters  r reload  q quit"
 const list_width = 31
 const scroll_rows = 4
 
 pub fn show(edit app: App) {
-  ui.intercept_keys(event => event is :key(key, :plain) and press(edit app, key))
+  ui.intercept_keys(event => {
+    app.notice.clear()
+    event is :key(key, :plain) and press(edit app, key)
+  })
+
   headline_panel.show(app)
   step_panel.show(app)
   ui.row(height: :fill, () => match app.pane {
@@ -27,7 +31,11 @@ pub fn show(edit app: App) {
     }
   })
 
-  ui.label(key_line, style: look.muted)
+  if app.notice.is_empty() {
+    ui.label(key_line, style: look.muted)
+  } else {
+    ui.text(app.notice, style: look.caution)
+  }
 }
 
 fn show_details(title: Str, app: App, content: fn()) {

@@ -160,3 +160,16 @@ test "another cluster starts at its first character, and keeps the selected rule
   expect details_after("स्थिक", "\t{down.repeat(3)}n").starts_with("This is character 5, ka")
   expect details_after("स्थिक", to_rule("kssa") + "\tn\t{down}").contains("[ja virama nya]")
 }
+
+test "a reload stays on the same character and rule, though the clusters have changed" {
+  var app = App.new(samples.devanagari(), "कस्थि"), session = ui.Session.new((80, 24))
+  session.send_keys(to_rule("half") + "nl\t{down}{down}")
+  _ = render(edit session, edit app)
+  app.replace_font(font_file.parse("remove first: [uni093F]\nremove half: [uni094D]"))
+  screen = render(edit session, edit app).text()
+  expect screen.contains("Cluster 4 of 5") and screen.contains("This is character 4")
+  expect screen.contains("Reloaded the rules.") and app.rule_index == 1
+
+  session.send_keys("x")
+  expect render(edit session, edit app).text().contains("q quit")
+}
