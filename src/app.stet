@@ -25,7 +25,16 @@ pub type App {
 }
 
 pub fn App.new(take font: Font, headline: Headline) -> App {
-  App { shaped: Frozen.of(shaping.shape(font, headline)) }
+  notice = warning(font) else ""
+  App { shaped: Frozen.of(shaping.shape(font, headline)), notice }
+}
+
+// A misspelled name would otherwise look like a rule that's blocked for no reason.
+fn warning(font: Font) -> Text? {
+  (line, name) = try font.unknown_names.first()
+  others = font.unknown_names.size - 1
+  more = if others > 0 { " The file has {others} more like it." } else { "" }
+  "Line {line} uses {name}, which isn't a class, a letter or a rule's result.{more}"
 }
 
 // Shapes the headline again with an edited font, staying on the same character and rule.
@@ -40,7 +49,7 @@ pub fn App.replace_font(edit self, take font: Font) {
   @open_cluster(index else panic("the clusters cover the headline"))
   @character_index = character - @stage().span.start
   @rule_index = @shaped.font.rules.find_where(it => it.name == rule_name) else 0
-  @notice = "Reloaded the rules."
+  @notice = warning(@shaped.font) else "Reloaded the rules."
 }
 
 pub fn App.cluster(self) -> read Cluster { @shaped.clusters[@cluster_index] }

@@ -1,6 +1,7 @@
 // Reads a rules file. README.md describes the format.
 import ./font { Font, Join }
 import ./glyph_set { GlyphSet }
+import ./headline
 import ./rule { Action, Direction, Output, Outputs, Rule, Slot }
 
 pub data Problem { line: Int, message: Text }
@@ -30,17 +31,20 @@ type Reader {
   classes: Map<Text, GlyphSet> = Map(),
   // The names of the letters, and of the glyphs that rules make.
   glyphs: Set<Text> = Set(),
+  // The endings that rules add to names.
+  endings: Set<Text> = Set(),
 }
 
 const name_chars = ascii_set_where(c => c is 'a'..='z' | 'A'..='Z' | '0'..='9' | '_' | '.' | '-')
 
 pub fn parse(text: Str) -> Font {
   var reader = Reader {}
-  for statement in statements(text).sorted_by(it => it.keyword.pass) {
+  all = statements(text)
+  for statement in all.sorted_by(it => it.keyword.pass) {
     reader.read(statement) catch e { fail Problem { line: statement.line, message: e.message } }
   }
 
-  reader.font
+  Font { ..reader.font, unknown_names: reader.unknown_names(all) }
 }
 
 fn statements(text: Str) -> List<Statement> {
@@ -174,6 +178,7 @@ fn Reader.read_outputs(edit self, text: Str) -> Outputs {
   var outputs = List<Output>()
   for word in text.words() {
     if parse_ending(word) is some(ending) {
+      @endings.add(ending)
       outputs.push(:suffixed(ending))
     } else {
       @add_glyph(word)
@@ -267,4 +272,47 @@ fn parse_ending(word: Str) -> Text? {
   ending = try word.strip_prefix("*")
   if not ending.is_empty() { check_name(ending) }
   ending
+}
+
+const separators = ascii_set(" \t[]|!+")
+
+fn Reader.unknown_names(self, all: [Statement]) -> List<(Int, Text)> {
+  var first_lines = Map<Text, Int>()
+  for statement in all {
+    for word in wanted_words(statement) {
+      if not @is_possible(word) { _ = first_lines.get_or_insert(word, statement.line) }
+    }
+  }
+
+  first_lines.map((name, line) => (line, name))
+}
+
+// Returns the words of a line that stand for glyphs to look for.
+fn wanted_words(statement: Statement) -> List<Str> {
+  (pattern, action) = statement.body.cut_text("->")
+  words = pattern.split_in(separators)
+  wanted = match statement.keyword {
+    :letters => List<Str>()
+    :class | :join | :replace | :remove => words
+    :move => words + (action else "").words().list()[2..].flat_map(it => it.split_in(separators))
+  }
+
+  wanted.filter(it => not it.is_empty())
+}
+
+fn Reader.is_possible(self, word: Str) -> Bool {
+  if word == "edge" or @classes.has(word) { return true }
+  if word.strip_prefix("*") is some(ending) {
+    return @glyphs.any(it => it.ends_with(ending))
+      or @endings.any(it => it.ends_with(ending) or (it != "" and ending.ends_with(it)))
+  }
+
+  // Several rules may each have added an ending.
+  var stem = word
+  while not @glyphs.has(stem) and not headline.is_default_name(stem) {
+    added = @endings.filter(it => it != "" and stem.ends_with(it)).keys()
+    stem = stem.trim_suffix(added.max_by(it => it.size) else return false)
+  }
+
+  true
 }

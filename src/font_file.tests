@@ -1,3 +1,5 @@
+import ./samples
+
 const letters = "letters consonant: ka=U+0915 ssa=U+0937\nletters sign: virama=U+094D\n"
 
 // Returns what's wrong with a file that has these lines after the two of `letters`.
@@ -106,4 +108,34 @@ test "any line is read or refused" (keyword: Keyword, picks: List<u8>) {
   pieces = ["[", "]", " ", "->", "ka", "sign", "!", "|", "*", "+", "=", "edge", "left over ", "क"]
   problem = problem_in("{keyword.name} x: {picks.map(it => pieces[it % pieces.size]).join("")}")
   expect problem == "no problem" or problem.starts_with("line 3: ")
+}
+
+test "a name that no glyph can have is noted where it's first used" {
+  parsed = parse(
+    letters + """
+      class half: *.hlaf kaa.half
+      replace a: [ka viram] !consonnant|ssa -> *.half
+      move b: [viram] -> left over halves
+      join c: uni915 + sing
+      """
+  )
+  expect parsed.unknown_names == [
+    (3, "*.hlaf"),
+    (3, "kaa.half"),
+    (4, "viram"),
+    (4, "consonnant"),
+    (5, "halves"),
+    (6, "uni915"),
+    (6, "sing"),
+  ]
+}
+
+test "names that rules make, and those of unlisted characters, are known" {
+  parsed = parse(
+    letters + """
+      remove a: edge [ka.alt.half|k.alt|*.half|*.alt.half|uni200B|u1F600] *
+      replace b: [ka] -> *.alt *.half k *
+      """
+  )
+  expect parsed.unknown_names.is_empty() and samples.devanagari().unknown_names.is_empty()
 }

@@ -13,6 +13,11 @@ fn default_name(char: Char) -> Text {
   if Int(char) <= 0xffff { "uni{hex_digits(char)}" } else { "u{hex_digits(char)}" }
 }
 
+pub fn is_default_name(name: Str) -> Bool {
+  code = name.trim_prefix("u").trim_prefix("ni").parse_digits(16) else return false
+  u32.of(code) is some(number) and Char.of(number) is some(char) and default_name(char) == name
+}
+
 pub fn letters_of(font: Font, headline: Str) -> List<Letter> {
   headline.char_list().map(char => match font.letter_names.get(char) {
     some(name) => Letter { char, name, is_known: true }

@@ -173,3 +173,13 @@ test "a reload stays on the same character and rule, though the clusters have ch
   session.send_keys("x")
   expect render(edit session, edit app).text().contains("q quit")
 }
+
+test "a misspelled name is pointed out at the start" {
+  var app = App.new(font_file.parse("remove x: [zwjj|zwnjj]"), "a")
+  var session = ui.Session.new((100, 24))
+  expect render(edit session, edit app)
+    .text()
+    .contains(
+      "Line 1 uses zwjj, which isn't a class, a letter or a rule's result. The file has 1 more like it."
+    )
+}
