@@ -20,6 +20,7 @@ pub type App {
   // The selected character, counted from the start of the cluster.
   pub readonly character_index: Size = 0,
   pub readonly pane: Pane = :rules,
+  pub is_help_open: Bool = false,
   // A message that stays until the next key.
   pub notice: Text = "",
 }

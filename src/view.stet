@@ -8,14 +8,36 @@ import ./look
 import ./rules_panel
 import ./step_panel
 
-const key_line = "←→ step  n/p cluster  ↑↓ select  Tab rules/characters  r reload  q quit"
+const key_line = "←→ step  n/p cluster  ↑↓ select  Tab rules/characters  ? help  q quit"
 const list_width = 31
 const scroll_rows = 4
+
+const help = """
+  → l Space   Next step, and then the next cluster
+  ← h         Previous step
+  n p         Next or previous cluster
+  ↑ ↓         Select a rule or a character
+  Enter       Go to the step where the rule comes nearest to firing
+  Tab         Switch between rules and characters
+  PgUp PgDn   Scroll the explanation
+  r           Read the rules file again
+  q           Quit
+
+  ka.half(1-2) is a glyph made from characters 1 and 2.
+
+  fires       The earliest rule that matches at this step
+  outranked   It matches too, but comes later in the file
+  blocked     Its pattern fails in just one place
+  done        It has already shaped this glyph
+
+  Press any key to go back.
+  """
 
 pub fn show(edit app: App) {
   ui.intercept_keys(event => {
     app.notice.clear()
-    event is :key(key, :plain) and press(edit app, key)
+    :key(key, :plain) = event else return false
+    replace(edit app.is_help_open, false) or press(edit app, key)
   })
 
   headline_panel.show(app)
@@ -35,6 +57,10 @@ pub fn show(edit app: App) {
     ui.label(key_line, style: look.muted)
   } else {
     ui.text(app.notice, style: look.caution)
+  }
+
+  if app.is_help_open {
+    ui.dialog("help", "Help", width: :fixed(72), () => ui.text(help))
   }
 }
 
@@ -59,6 +85,7 @@ fn press(edit app: App, key: Key) -> Bool {
     :enter if app.pane is :rules => app.go_to_nearest_step()
     :page_down => ui.scroll_by("details", scroll_rows)
     :page_up => ui.scroll_by("details", -scroll_rows)
+    :char('?') => app.is_help_open = true
     :char('q') => ui.quit()
     else => return false
   }

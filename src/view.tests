@@ -183,3 +183,28 @@ test "a misspelled name is pointed out at the start" {
       "Line 1 uses zwjj, which isn't a class, a letter or a rule's result. The file has 1 more like it."
     )
 }
+
+test "any key closes the help, and does nothing else" {
+  expect screen_after("किला", "?").contains("Press any key to go back.")
+  expect screen_after("किला", "?{each("n", "?", down, "\r")}") == screen_after("किला", "")
+}
+
+test "any keys at any size show only ASCII and borders" (
+  picks: List<u8>,
+  keys: List<u8>,
+  columns: u8,
+  rows: u8,
+) {
+  letters = "कषरतिु\u{94d}\u{94d}\u{902}\u{93c}\u{200c}\u{200d}\u{200b} \n\x1bঅ😀".char_list()
+  all_keys = ["l", "l", "h", "n", "p", down, down, "\x1b[A", "\x1b[F", "\r", "\t", "?", page_down]
+  var text = "र"
+  for pick in picks.first_items(30) { text.push_char(letters[pick % letters.size]) }
+
+  var app = App.new(samples.devanagari(), text)
+  var session = ui.Session.new((columns % 100, rows % 40))
+  for key in keys.first_items(30) {
+    session.send_keys(all_keys[key % all_keys.size])
+    screen = render(edit session, edit app).text()
+    expect screen.char_list().all(it => Int(it) < 128 or "╭╮╰╯─│┃…←→↑↓".contains("{it}"))
+  }
+}
