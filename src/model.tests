@@ -1,0 +1,220 @@
+// Compares the program with a plain model, written from README.md, on random fonts. The model
+// shares no code with the program, which gets each font as the text of a rules file.
+import random { Rng }
+import ./diagnosis
+import ./font_file
+import ./rule { Rule }
+import ./shaping { Cluster }
+import ./stage { Stage }
+import ./tracing
+
+// In the model, the place beyond a cluster holds a glyph named "edge".
+type Want { words: List<Text>, is_negated: Bool }
+type Effect = put(List<Text>) | go_left(Want) | go_right(Want) | drop
+type ModelRule { before: List<Want>, target: List<Want>, after: List<Want>, effect: Effect }
+type ModelJoin { before: List<Want>, next: Want }
+type Piece { name: Text, characters: List<Int>, rules: List<Int> = [] }
+
+const words: List<Text> = ["a", "a", "b", "b", "c", "ab", "*", "*.x", "edge"]
+const results: List<Text> = ["a", "b", "c", "*", "*.x"]
+const declarations = "letters ab: a=a b=b\nletters other: c=c\n"
+
+fn pick(edit rng: Rng, items: [Text], low: Int, high: Int) -> List<Text> {
+  List.filled_by(rng.between(low, high), _ => items[rng.below(items.size)])
+}
+
+fn some_want(edit rng: Rng) -> Want {
+  Want { words: pick(edit rng, words, 1, 2), is_negated: rng.chance(0.15) }
+}
+
+fn some_wants(edit rng: Rng, low: Int, high: Int) -> List<Want> {
+  List.filled_by(rng.between(low, high), _ => some_want(edit rng))
+}
+
+fn some_rule(edit rng: Rng) -> ModelRule {
+  effect: Effect = match rng.below(6) {
+    0 => :go_left(some_want(edit rng))
+    1 => :go_right(some_want(edit rng))
+    2 => :drop
+    else => :put(pick(edit rng, results, 1, 2))
+  }
+
+  context = rng.below(3)
+  before = some_wants(edit rng, 0, context)
+  target = some_wants(edit rng, 1, 2)
+  ModelRule { before, target, after: some_wants(edit rng, 0, context), effect }
+}
+
+fn written(wants: [Want]) -> Text {
+  wants.map(it => "{if it.is_negated { "!" } else { "" }}{it.words.join("|")}").join(" ")
+}
+
+fn file_for(joins: [ModelJoin], rules: [ModelRule]) -> Text {
+  var file: Text = declarations
+  for join in joins {
+    file.add("join j: {written(join.before)} + {written([join.next])}\n")
+  }
+
+  for i, rule in rules {
+    pattern = "r{i}: {written(rule.before)} [{written(rule.target)}] {written(rule.after)}"
+    file.add(match rule.effect {
+      :put(names) => "replace {pattern} -> {names.join(" ")}\n"
+      :go_left(want) => "move {pattern} -> left over {written([want])}\n"
+      :go_right(want) => "move {pattern} -> right over {written([want])}\n"
+      :drop => "remove {pattern}\n"
+    })
+  }
+
+  file
+}
+
+fn Want.takes(self, name: Str) -> Bool {
+  @is_negated != @words.any(word => match word {
+    "*" => name != "edge"
+    "*.x" => name.ends_with(".x")
+    "ab" => name == "a" or name == "b"
+    else => name == word
+  })
+}
+
+fn lines_up(wants: [Want], pieces: [Piece], from: Int) -> Bool {
+  for i, want in wants {
+    if not want.takes(pieces.get(from + i)?.name else "edge") { return false }
+  }
+
+  true
+}
+
+fn model_clusters(joins: [ModelJoin], letters: [Text]) -> List<List<Piece>> {
+  var clusters = List<List<Piece>>()
+  for at, name in letters {
+    is_joined = clusters.last() is some(last)
+      and joins.any(
+        it => it.next.takes(name) and lines_up(it.before, last, last.size - it.before.size)
+      )
+    if not is_joined { clusters.push([]) }
+    clusters[clusters.size - 1].push(Piece { name, characters: [at] })
+  }
+
+  clusters
+}
+
+// Returns the pieces after the rule has fired at `at`, or none if it doesn't match there.
+fn fire(rule: ModelRule, index: Int, pieces: [Piece], at: Int) -> List<Piece>? {
+  end = at + rule.target.size
+  if end > pieces.size or pieces[at..end].any(it => it.rules.has(index)) { return none }
+  if not lines_up(rule.before + rule.target + rule.after, pieces, at - rule.before.size) {
+    return none
+  }
+
+  var left = copy pieces[..at], right = copy pieces[end..]
+  target = pieces[at..end].map(it => Piece { ..it, rules: it.rules + [index] })
+  match rule.effect {
+    :drop => return left + right
+    :put(names) => return left
+      + names.map(name => Piece {
+        name: name.replace("*", target[0].name),
+        characters: Set.of(target.flat_map(it => it.characters)).keys().sorted(),
+        rules: target.flat_map(it => it.rules),
+      })
+      + right
+    :go_left(want) => while left.size > 0 and want.takes(left[left.size - 1].name) {
+      right.insert(0, left.remove(left.size - 1))
+    }
+    :go_right(want) => while right.size > 0 and want.takes(right[0].name) {
+      left.push(right.remove(0))
+    }
+  }
+
+  if left.size == at { none } else { left + target + right }
+}
+
+fn fire_leftmost(rule: ModelRule, index: Int, pieces: [Piece]) -> List<Piece>? {
+  for at in 0..pieces.size {
+    if fire(rule, index, pieces, at) is some(after) { return after }
+  }
+
+  none
+}
+
+fn expect_same_glyphs(stage: Stage, pieces: [Piece]) {
+  expect stage.glyphs.map(it => "{it.name} {it.characters.keys().sorted()}")
+    == pieces.map(it => "{it.name} {it.characters}")
+}
+
+// Returns how many steps it compared.
+fn compare(rules: [ModelRule], real: [Rule], typed: [Piece], cluster: Cluster) -> Int {
+  var pieces = copy typed
+  for done in 0..=cluster.steps.size {
+    stage = cluster.stage(done)
+    expect_same_glyphs(stage, pieces)
+
+    var matching = List<Int>()
+    for index, rule in rules {
+      if fire_leftmost(rule, index, pieces) is not none { matching.push(index) }
+      has_target = pieces.any(piece => rule.target.any(it => it.takes(piece.name)))
+      expected = if matching.first() == index {
+        "fires"
+      } else if matching.has(index) {
+        "outranked by {matching[0]}"
+      } else if has_target {
+        "blocked"
+      } else {
+        "absent"
+      }
+
+      expect expected == match diagnosis.verdict(real, index, stage.glyphs) {
+        :fires(_) => "fires"
+        :outranked(_, winner) => "outranked by {winner}"
+        :blocked(_) => "blocked"
+        :absent => "absent"
+      }
+    }
+
+    expect matching.is_empty() == (done == cluster.steps.size)
+    winner = matching.first() else break
+    expect cluster.steps[done].matches.map(it => Int(it.rule)) == matching
+    pieces = fire_leftmost(rules[winner], winner, pieces) else panic("it matched")
+
+    // A character that leaves the glyphs is put down to the rule that just fired.
+    for character in stage.span.start..stage.span.end {
+      was_drawn = stage.glyphs.any(it => it.characters.has(character))
+      if was_drawn and not pieces.any(it => it.characters.has(character)) {
+        expect tracing.fate(cluster.result, character).removed_by.last() == winner
+      }
+    }
+  }
+
+  cluster.steps.size
+}
+
+// Returns how many steps it compared.
+fn compare_random_font(seed: Int) -> Int {
+  var rng = random.new(u64.wrap(seed))
+  joins = List.filled_by(rng.between(1, 5), _ => {
+    before = some_wants(edit rng, 0, 2)
+    ModelJoin { before, next: some_want(edit rng) }
+  })
+
+  rules = List.filled_by(rng.between(1, 6), _ => some_rule(edit rng))
+  letters = pick(edit rng, ["a", "b", "c"], 1, 12)
+
+  shaped = shaping.shape(font_file.parse(file_for(joins, rules)), letters.join(""))
+  expected = model_clusters(joins, letters)
+  expect shaped.clusters.size == expected.size
+
+  var steps = 0
+  for i, cluster in shaped.clusters {
+    steps += compare(rules, shaped.font.rules, expected[i], cluster)
+  }
+
+  steps
+}
+
+test "every step and verdict agrees with the model" (seed: Int) { _ = compare_random_font(seed) }
+
+test "the model is compared on thousands of steps" {
+  var steps = 0
+  for seed in 0..1000 { steps += compare_random_font(seed) }
+  expect steps > 3000
+}
