@@ -5,3 +5,7 @@ import ./font_file
 pub const devanagari_file: [u8] = embed "../examples/devanagari.rules"
 
 pub fn devanagari() -> Font { font_file.parse(devanagari_file.utf8_lossy()) }
+
+const tamil_file: [u8] = embed "../examples/tamil.rules"
+
+pub fn tamil() -> Font { font_file.parse(tamil_file.utf8_lossy()) }

@@ -53,3 +53,9 @@ test "rules that undo or feed each other still end" {
 }
 
 test "a cluster can end up empty" { expect with_rules("remove x: [*]", "abc").drawn() == "" }
+
+test "a Tamil vowel sign is split around its letter" {
+  expect samples.tamil().unknown_names.is_empty()
+  expect shape(samples.tamil(), "கொழும்பு").drawn() == "e_sign ka aa_sign | llla.u | ma.pulli | pa.u"
+  expect shape(samples.tamil(), "க்ஷோஸ்ரீ").drawn() == "ee_sign k_ssa aa_sign | sh_rii"
+}
