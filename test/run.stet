@@ -1,6 +1,4 @@
 // Types into the built program, PROGRAM, on a terminal of its own, and checks what it draws.
-//
-// Keep this to starting, a key or two and quitting. Test whole screens with a ui.Session.
 import exec
 import io
 import net
@@ -18,7 +16,8 @@ fn wait_for(terminal: net.Conn, edit screen: tui.Pane, text: Str) {
   }
 }
 
-fn main() {
+// Starts the program on a headline. At each turn, types the keys and waits for the text.
+fn play(headline: Str, turns: [(Str, Str)]) {
   program = settings.program("PROGRAM") else panic("PROGRAM isn't set")
   options = exec.Start {
     input: :terminal,
@@ -28,16 +27,33 @@ fn main() {
     input_permit: exec.any_input(),
   }
 
-  io.save("font.rules", rules)
-  :started(child) = exec.start("{program} font.rules कि", options) else panic("it didn't start")
+  :started(child) = exec.start("{program} font.rules {exec.any_argument(headline)}", options)
+    else panic("it didn't start")
   terminal = Exec.stream(child, :input) else panic("it has no terminal")
   var screen = tui.Pane.new(80, 24, 0)
-  wait_for(terminal, edit screen, "Step 1 of 1")
-  terminal.add(" ".bytes)
-  wait_for(terminal, edit screen, "drawn   i_sign(2) ka(1)")
+  wait_for(terminal, edit screen, "q quit")
+  for (keys, text) in turns {
+    terminal.add(keys.bytes)
+    wait_for(terminal, edit screen, text)
+  }
+
   terminal.add("q".bytes)
 
   // Read to the end, since it can't end while the terminal's buffer is full.
   while tasks.limit_waits(10s, () => terminal.next()) is not none {}
   if not exec.wait_for_end(child) is :exited(0) { panic("it didn't end cleanly") }
+}
+
+fn main() {
+  io.save("font.rules", rules)
+
+  // The example in README.md.
+  play("शिक्\u{200c}षा नीति", [
+    ("n\x1b[B\x1b[B", "Blocked by zwnj(5)."),
+    ("r", "Reloaded the rules."),
+  ])
+
+  // Nearly the 128 KiB that Linux allows in one argument, and then a single huge cluster.
+  play("आर्थिक स्थिति ".repeat(3400), [("n", "Cluster 2 of 23800")])
+  play("{"स्".repeat(500)}ति", [(" ", "Step 2 of 501"), ("\t", "This is character 1, sa")])
 }
