@@ -6,7 +6,7 @@ import ./headline { Letter }
 pub data Span { start: Size, end: Size } where start < end
 
 // Returns whether `join` keeps the letter at `at` in the cluster that begins at `start`.
-pub fn keeps(join: Join, letters: [Letter], start: Size, at: Size) -> Bool {
+fn keeps(join: Join, letters: [Letter], start: Size, at: Size) -> Bool {
   for index, wanted in join.before {
     position = at - join.before.size + index
     name: Str? = if position >= start { letters[position].name } else { none }
@@ -16,15 +16,17 @@ pub fn keeps(join: Join, letters: [Letter], start: Size, at: Size) -> Bool {
   join.next.accepts(letters[at].name)
 }
 
-pub fn split(joins: [Join], letters: [Letter]) -> List<Span> {
-  // The clusters are the whole headline, in order, with no gap or overlap.
-  claim result.is_empty() == letters.is_empty()
-  claim if result.size > 0 {
-    result[0].start == 0 and result[result.size - 1].end == letters.size
-  }
+// Says that the spans are the whole headline, in order, with no gap or overlap.
+pub spec fn covers(spans: [Span], size: Int) -> Bool {
+  if spans.size == 0 { return size == 0 }
+  spans[0].start == 0
+    and spans[spans.size - 1].end == size
+    and (every i in 1..spans.size { spans[i].start == spans[i - 1].end })
+    and every span in spans { span.end <= size }
+}
 
-  claim every i in 1..result.size { result[i].start == result[i - 1].end }
-  claim every span in result { span.end <= letters.size }
+pub fn split(joins: [Join], letters: [Letter]) -> List<Span> {
+  claim covers(result, letters.size)
 
   var spans = List<Span>(), start: Size = 0
   for end in 1..=letters.size {

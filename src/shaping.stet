@@ -1,5 +1,5 @@
 // Runs a headline through a font's rules, and keeps every step.
-import ./clusters { Span }
+import ./clusters { Span, covers }
 import ./font { Font }
 import ./headline { Letter }
 import ./matching { Match, lists_matches, matches }
@@ -43,6 +43,11 @@ pub fn Cluster.first_step_matching(self, rule: Size) -> Size? {
 }
 
 pub fn shape(take font: Font, text: Str) -> Shaping {
+  // The clusters are the whole headline, in order, and each is shaped by the font's rules.
+  claim result.letters.map(it => it.char) == text.char_list()
+  claim covers(result.clusters.map(it => it.result.span), result.letters.size)
+  claim every cluster in result.clusters { is_shaped(cluster, result.font.rules) }
+
   letters = headline.letters_of(font, text)
   spans = clusters.split(font.joins, letters)
   shaped = spans.map(span => shape_cluster(font.rules, letters, span))
@@ -52,13 +57,7 @@ pub fn shape(take font: Font, text: Str) -> Shaping {
 // This ends because a step replaces its target with glyphs that one more rule has shaped, and no
 // rule changes a glyph that it has shaped.
 fn shape_cluster(rules: [Rule], letters: [Letter], span: Span) -> Cluster {
-  // With Stage's claim, this keeps each character traceable and in its own cluster.
-  claim result.result.span == span and every step in result.steps { step.before.span == span }
-
-  // Each step lists the rules that matched, and fires the earliest. At the end none matches.
-  claim every step in result.steps { lists_matches(step.matches, rules, step.before.glyphs) }
-  claim every i, step in result.steps { follows(result.stage(i + 1), step, rules) }
-  claim every index, rule in rules { not matches(rule, index, result.result.glyphs) }
+  claim result.result.span == span and is_shaped(result, rules)
 
   var steps = List<Step>(), current = Stage.typed(letters, span)
   loop {
@@ -67,6 +66,18 @@ fn shape_cluster(rules: [Rule], letters: [Letter], span: Span) -> Cluster {
     next = current.after(rules[winner.rule], winner.rule, winner.at)
     steps.push(Step { before: replace(edit current, next), matches: found })
   }
+}
+
+spec fn is_shaped(cluster: Cluster, rules: [Rule]) -> Bool {
+  // With Stage's claim, this keeps each character traceable and in its own cluster.
+  keeps_span = every step in cluster.steps { step.before.span == cluster.result.span }
+
+  // Each step lists the rules that matched, and fires the earliest. At the end none matches.
+  lists_all = every step in cluster.steps { lists_matches(step.matches, rules, step.before.glyphs) }
+  fires_first = every i, step in cluster.steps { follows(cluster.stage(i + 1), step, rules) }
+  is_finished = every index, rule in rules { not matches(rule, index, cluster.result.glyphs) }
+
+  keeps_span and lists_all and fires_first and is_finished
 }
 
 spec fn follows(next: Stage, step: Step, rules: [Rule]) -> Bool {
