@@ -1,3 +1,100 @@
 # From Letters to Glyphs
 
-Steps a headline through a font's reordering and joining rules.
+Steps a headline through a font's reordering and joining rules, to find why a cluster of letters displays wrongly. It shows glyph names, so your terminal's font doesn't matter.
+
+    stet build
+    tmp/main examples/devanagari.rules $'शिक्\xe2\x80\x8cषा नीति'
+    tmp/main examples/tamil.rules 'கொழும்பு'
+
+The first headline has an invisible non-joiner pasted into it, so its ka and ssa don't join. Press `n` for the second cluster, and `↓` twice for the rule `kssa`:
+
+```
+╭ Cluster 2 of 6 ──────────────────────────────────────────────────────────────╮
+│ typed   sha i_sign │ ka virama zwnj │ ssa aa_sign │ space │ na ii_sign │ ta… │
+│ drawn   i_sign sha │ ka virama      │ ssa aa_sign │ space │ na ii_sign │ i_… │
+╰──────────────────────────────────────────────────────────────────────────────╯
+╭ Step 1 of 1 ─────────────────────────────────────────────────────────────────╮
+│ rule    joiners  [joiner]                                                    │
+│ before  ka(3) virama(4) [zwnj(5)]                                            │
+│ after   ka(3) virama(4) []                                                   │
+│ also    no other rule matches                                                │
+╰──────────────────────────────────────────────────────────────────────────────╯
+╭ Rules ──────────────────────╮╭ Why ──────────────────────────────────────────╮
+│Rule         Now       Fires ││ line 35: [ka virama ssa] -> k_ssa             │
+│stray-sign   blocked        ┃││ Blocked by zwnj(5).                           │
+│nukta        blocked        ┃││ The rule needs ssa there. It found character  │
+│kssa         blocked        ┃││ 5, zwnj (U+200C).                             │
+│jnya         no match       ┃││       finds      needs                        │
+│reph         no match       ┃││   ok  ka(3)      [ka]                         │
+│shra         no match        ││   ok  virama(4)  [virama]                     │
+│rakar        blocked         ││   NO  zwnj(5)    [ssa]                        │
+│tta          no match        ││ It never matches in this cluster.             │
+│dya          no match        ││                                               │
+│ddha         no match        ││                                               │
+╰─────────────────────────────╯╰───────────────────────────────────────────────╯
+←→ step  n/p cluster  ↑↓ select  Tab rules/characters  ? help  q quit
+```
+
+`zwnj(5)` is a glyph that stands for character 5 of the headline. The "also" line names the other rules that match at this step, and lose.
+
+| Key | Does |
+|-|-|
+| `→` `l` Space, `←` `h` | Next or previous step, carrying on through the clusters |
+| `n`, `p` | Next or previous cluster |
+| `↑`, `↓` | Select a rule to see why it does or doesn't fire, or a character to trace it |
+| Tab | Switch between rules and characters |
+| Enter | Go to the step where the selected rule fires, loses, or comes nearest to matching |
+| Page Up, Page Down | Scroll the explanation |
+| `r` | Read the rules file again, after you've edited it |
+| `?`, `q` | Help, quit |
+
+## The rules file
+
+```
+# Letters, by class. Give a code point or the character. A class may take several lines.
+letters consonant: ka=U+0915 ra=र ssa=U+0937
+letters mark:      virama=U+094D i_sign=U+093F zwj=U+200D
+
+# A class of any glyphs, and of the classes above it.
+class base: consonant k_ssa *.half
+
+# A letter starts a new cluster, unless the cluster so far ends as a join says.
+join marks:    consonant|mark + mark
+join conjunct: consonant virama + consonant
+
+# Shaping rules, in order. A rule changes what's in brackets. The rest are neighbors.
+replace kssa:    [ka virama ssa] -> k_ssa
+replace reph:    edge [ra virama] base -> reph
+replace half:    [base virama] base|zwj -> *.half
+move    i-first: [i_sign] -> left over base
+move    r-last:  [reph] -> right over base|i_sign
+remove  joiner:  [zwj]
+```
+
+| In a pattern | Matches |
+|-|-|
+| `ka`, `consonant` | That glyph, or any in that class |
+| `*`, `*.half` | Any glyph, or any whose name ends so |
+| `edge` | The place beyond either end of the cluster |
+| `a\|b`, `!a\|b` | Either one, or neither. As a neighbor, `!a` matches the edge too |
+
+- After `->`, `*` is the name of the first glyph in the brackets, so `*.half` makes `ka.half`. Several names split a glyph, and each part stands for all of its characters.
+- A move passes every glyph of the given kind that's in its way. It matches only if there's at least one.
+- At each step, the earliest rule that matches anywhere in the cluster fires, at its leftmost match. Then the search starts again from the first rule.
+- A rule never changes a glyph that it has made or moved, or one made from such a glyph.
+- A character that the file doesn't list gets a name such as `uni200B`, which patterns can use.
+
+The examples are small teaching fonts. The program doesn't read OpenType files.
+
+## What's proved, and what's tested
+
+Proved, for every font and headline:
+- The clusters are the whole headline, in order. At every step, each of a cluster's characters is in one of its glyphs or recorded as removed, and no other cluster's character is there.
+- Each step records exactly the rules that match, in the supplied order, and fires the first. When shaping ends, no rule matches.
+- A rule is judged to fire or be outranked exactly when it matches. What's blamed for blocking a rule is a place in its pattern that the cluster really doesn't satisfy.
+
+These take the rules as they were read, and share with the code its test of whether a name fits a place in a pattern.
+
+Tested against a separate model, on random fonts: reading the rules, that test of names, where clusters break, the names and order of the glyphs after each step, which glyph or rule each character ends up with, and that shaping ends. Tested by examples: which blocker is shown when there are several, and the screen and its keys. Indexes and arithmetic are checked at run time.
+
+Every step is kept, so time and memory grow with the square of a single cluster's length. A 128 KB headline opens in under 0.1 s, and one cluster of 6,000 letters in 1.5 s.
