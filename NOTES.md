@@ -15,7 +15,7 @@
 
 ## Other rules
 - The headline isn't normalized, since the exact characters are often the fault. Characters are numbered from 1, by code point.
-- An empty headline is refused, with exit code 2. A rules file that can't be read or has a mistake gives 1, with the first mistake's line.
+- A headline that's empty or isn't UTF-8 is refused, with exit code 2. A rules file that can't be read or has a mistake gives 1, with the first mistake's line.
 - Names are ASCII letters, digits, `_`, `.` and `-`. No name is both a class and a glyph, no two rules or letters share a name, and `edge` is reserved.
 - A name in a class or pattern that no letter or rule gives is a warning on the bottom line, and not an error.
 - A join sees only the letters of its own cluster, as they were typed.
@@ -23,4 +23,3 @@
 - The list says "blocked" if that place has just one fault, "done" if the rule has already shaped the glyph, and otherwise "no match".
 - A reload goes to the first step of the selected character's cluster, and keeps the selected rule by its name. If the file now has a mistake, the old rules stay.
 - The step panel shows at most 12 glyphs on each side of a change, and counts the rest.
-- Bytes of the headline that aren't UTF-8 appear as the unlisted character `uniFFFD`.

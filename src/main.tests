@@ -80,3 +80,8 @@ test "a mistake in an edited file doesn't end the program" {
   reload_with("oops")
   expect Stdout.out.contains("Kept the old rules. font.rules: line 1: expected KEYWORD")
 }
+
+test "a headline that's empty, or has a byte that isn't UTF-8, is refused" {
+  Env.arguments = ["font.rules", each("", "a\u{10feff}")]  // That's how the byte 0xFF arrives.
+  expect main() == 2 and Log.lines.any(line => line.contains("HEADLINE"))
+}
