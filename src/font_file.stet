@@ -37,23 +37,29 @@ type Reader {
 
 const name_chars = ascii_set_where(c => c is 'a'..='z' | 'A'..='Z' | '0'..='9' | '_' | '.' | '-')
 
+// Lines aren't read in the file's order, so this reads them all before it reports the first
+// mistake.
 pub fn parse(text: Str) -> Font {
-  var reader = Reader {}
-  all = statements(text)
+  var reader = Reader {}, problems = List<Problem>()
+  all = statements(text, edit problems)
   for statement in all.sorted_by(it => it.keyword.pass) {
-    reader.read(statement) catch e { fail Problem { line: statement.line, message: e.message } }
+    reader.read(statement) catch e {
+      problems.push(Problem { line: statement.line, message: e.message })
+    }
   }
 
+  if problems.min_by(it => it.line) is some(first) { fail first }
   Font { ..reader.font, unknown_names: reader.unknown_names(all) }
 }
 
-fn statements(text: Str) -> List<Statement> {
+fn statements(text: Str, edit problems: List<Problem>) -> List<Statement> {
   var found = List<Statement>()
   for index, line in text.trim_prefix("\u{feff}").lines() {
     code = line.cut('#').0.trim()
     if code.is_empty() { continue }
     statement = parse_statement(index + 1, code) catch e {
-      fail Problem { line: index + 1, message: e.message }
+      problems.push(Problem { line: index + 1, message: e.message })
+      continue
     }
 
     found.push(statement)

@@ -104,6 +104,34 @@ test "a rule has its own name, and makes glyphs and not classes" {
   expect problem_in("remove x: [ka] [ssa]").starts_with("line 3: '[ssa]' isn't a name")
 }
 
+test "a mistake in a letter is reported before a later line's missing colon" {
+  expect parse("letters l: a=zz\nreplace r [a] -> b") fails Problem { line: 1, .. }
+}
+
+// One for each point at which the reader can notice a mistake.
+const bad_lines: List<Text> = [
+  "replace r [ka] -> b",
+  "letters l: a=zz",
+  "class c: ka!",
+  "join j: ka",
+  "replace r: [ka]",
+  "move m: [ka] -> up",
+  "remove d: ka",
+]
+
+test "of two mistakes of any kinds, the first is reported" {
+  first = bad_lines[each(0..bad_lines.size)]
+  second = bad_lines[each(0..bad_lines.size)]
+  expect problem_in(first).starts_with("line 3: ")
+  expect problem_in("{first}\n{second}") == problem_in(first)
+}
+
+test "a good line isn't blamed because a line that it uses has a mistake" {
+  users = "replace r: [early] late -> x\nclass early: more\n"
+  broken = each("letters more: m=zz", "letters more m=m", "class late: early ka!", "class late ka")
+  expect problem_in(users + broken).starts_with("line 5: ")
+}
+
 test "any line is read or refused" (keyword: Keyword, picks: List<u8>) {
   pieces = ["[", "]", " ", "->", "ka", "sign", "!", "|", "*", "+", "=", "edge", "left over ", "क"]
   problem = problem_in("{keyword.name} x: {picks.map(it => pieces[it % pieces.size]).join("")}")
