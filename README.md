@@ -35,13 +35,14 @@ The first headline has an invisible non-joiner pasted into it, so its ka and ssa
 ←→ step  n/p cluster  ↑↓ select  Tab rules/characters  ? help  q quit
 ```
 
-`zwnj(5)` is a glyph that stands for character 5 of the headline. The "also" line names the other rules that match at this step, and lose.
+`zwnj(5)` is a glyph that stands for character 5 of the headline. The "also" line names the other rules that match at this step, and lose. If they don't all fit, it counts the rest, and `a` lists them.
 
 | Key | Does |
 |-|-|
 | `→` `l` Space, `←` `h` | Next or previous step, carrying on through the clusters |
 | `n`, `p` | Next or previous cluster |
 | `↑`, `↓` | Select a rule to see why it does or doesn't fire, or a character to trace it |
+| `a` | List all the rules that match at this step |
 | Tab | Switch between rules and characters |
 | Enter | Go to the step where the selected rule fires, loses, or comes nearest to matching |
 | Page Up, Page Down | Scroll the explanation |

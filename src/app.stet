@@ -9,6 +9,8 @@ pub type Headline = Text where not it.is_empty(), "can't be empty"
 // What the lower half of the screen lists.
 pub type Pane = rules | characters
 
+pub type Dialog = help | matches
+
 pub type App {
   // The App is copied for each key, so this is shared.
   pub readonly shaped: Frozen<Shaping>,
@@ -20,7 +22,7 @@ pub type App {
   // The selected character, counted from the start of the cluster.
   pub readonly character_index: Size = 0,
   pub readonly pane: Pane = :rules,
-  pub is_help_open: Bool = false,
+  pub dialog: Dialog? = none,
   // A message that stays until the next key.
   pub notice: Text = "",
 }

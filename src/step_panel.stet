@@ -5,40 +5,77 @@ import ./app { App }
 import ./look { run }
 import ./rule { Rule }
 import ./shaping { Step }
-import ./stage { Glyph, Stage }
+import ./stage { Glyph, Removal, Stage }
 
 // In a very long cluster, only this many glyphs are shown on each side of a change.
 const glyphs_in_view = 12
 
-pub fn show(app: App) {
+const name_width = 6
+const name_gap = 2
+
+// The most rows that the rule may take, and that the rules that it beat may.
+const rows_for_rules = 2
+
+// The space that a field's text may take.
+type Room { columns: Size, rows: Size }
+
+// Draws the panel in at most `rows`, unless that's less than a row for each field. Whatever has no
+// room is counted, so that no field can push another off the screen.
+pub fn show(app: App, columns: Size, rows: Int) {
+  // There's a border all around, and a blank column at each side.
+  room = Room { columns: max(columns - 4 - name_width - name_gap, 1), rows: max(rows - 2, 4) }
   steps = app.cluster().steps
   if steps.get(app.steps_done) is some(step) {
     title = "Step {app.steps_done + 1} of {steps.size}"
-    ui.panel(title, padding: (1, 0), () => show_step(app, step))
+    ui.panel(title, padding: (1, 0), () => show_step(app, step, room))
   } else {
     ui.panel(
       "Result after {steps.size.with_noun("step", "steps")}",
       padding: (1, 0),
-      () => show_result(app),
+      () => show_result(app, room),
     )
   }
 }
 
-fn show_step(app: App, step: Step) {
+fn show_step(app: App, step: Step, room: Room) {
   rules = app.shaped.font.rules
   winner = step.winner()
   fired = rules[winner.rule]
   after = app.cluster().stage(app.steps_done + 1)
-  others = step.matches[1..].map(it => rules[it.rule].name)
+  landing = step.before.landing(fired, winner.at)
 
-  field("rule", [run(fired.name, look.good), run("  {fired.text}")])
-  field("before", glyph_runs(step.before, winner.at, fired.target_size))
-  field("after", glyph_runs(after, step.before.landing(fired, winner.at), result_size(fired)))
-  if others.is_empty() {
-    field("also", [run("no other rule matches", look.muted)])
-  } else {
-    field("also", [run(others.join(", "), look.caution), run("  (later in the file)", look.muted)])
-  }
+  rule_room = Room { ..room, rows: min(room.rows / 4, rows_for_rules) }
+  rule = [run(fired.name, look.good), run("  {fired.text}")]
+  also = loser_runs(step.matches[1..].map(it => rules[it.rule].name), rule_room)
+  rows_left = room.rows - rule_room.rows_taken_by(rule) - rule_room.rows_taken_by(also)
+  glyph_room = Room { ..room, rows: rows_left / 2 }
+
+  field("rule", rule, rule_room)
+  field("before", glyph_runs(step.before, winner.at, fired.target_size, glyph_room), glyph_room)
+  field("after", glyph_runs(after, landing, result_size(fired), glyph_room), glyph_room)
+  field("also", also, rule_room)
+}
+
+fn loser_runs(names: [Text], room: Room) -> List<Run> {
+  if names.is_empty() { return [run("no other rule matches", look.muted)] }
+
+  // Each name takes at least three cells, with its comma.
+  room.longest_fit(min(names.size, room.columns * room.rows / 3), count => {
+    shown = run(names[..count].join(", "), look.caution)
+    if count == names.size { return [shown, run("  (later in the file)", look.muted)] }
+    gap = if count == 0 { "" } else { "  " }
+    [shown, run("{gap}({names.size - count} more: press a for all)", look.muted)]
+  })
+}
+
+// Lists every rule that matches at this step, however many there are.
+pub fn show_matches(app: App) {
+  step = app.cluster().steps.get(app.steps_done) else return ui.text("No rule matches.")
+  ui.scroll_list("matches", step.matches.size, i => {
+    rule = app.shaped.font.rules[step.matches[i].rule]
+    (outcome, style) = if i == 0 { ("fires", look.good) } else { ("outranked", look.caution) }
+    ui.styled_text([run(rule.name, style), run(" on line {rule.line}, {outcome}", look.muted)])
+  })
 }
 
 // How many glyphs a rule leaves for its target.
@@ -50,38 +87,54 @@ fn result_size(fired: Rule) -> Size {
   }
 }
 
-fn show_result(app: App) {
+fn show_result(app: App, room: Room) {
   cluster = app.cluster()
-  rules = app.shaped.font.rules
-  removals = cluster.result.removals.first_items(glyphs_in_view).map(it => {
-    "{look.numbered_name(it.glyph.value)} by {rules[it.rule].name}"
-  })
-
-  field("rule", [run("no rule matches", look.muted)])
-  field("typed", glyph_runs(cluster.stage(0), 0, none))
-  field("drawn", glyph_runs(cluster.result, 0, none))
-  if removals.is_empty() {
-    field("gone", [run("nothing was removed", look.muted)])
-  } else {
-    field("gone", [
-      run(removals.join(", ")),
-      left_out(cluster.result.removals.size - removals.size),
-    ])
-  }
+  share = Room { ..room, rows: (room.rows - 1) / 3 }
+  field("rule", [run("no rule matches", look.muted)], Room { ..room, rows: 1 })
+  field("typed", glyph_runs(cluster.stage(0), 0, none, share), share)
+  field("drawn", glyph_runs(cluster.result, 0, none, share), share)
+  field("gone", removal_runs(cluster.result.removals, app.shaped.font.rules, share), share)
 }
 
-fn field(name: Str, take runs: List<Run>) {
-  ui.row(gap: 2, () => {
-    ui.label(name, style: look.muted, width: :fixed(6))
+fn removal_runs(removals: [Removal], rules: [Rule], room: Room) -> List<Run> {
+  if removals.is_empty() { return [run("nothing was removed", look.muted)] }
+  room.longest_fit(min(removals.size, glyphs_in_view), count => {
+    shown = removals[..count].map(it => {
+      "{look.numbered_name(it.glyph.value)} by {rules[it.rule].name}"
+    })
+
+    [run(shown.join(", ")), left_out(removals.size - count)]
+  })
+}
+
+fn field(name: Str, take runs: List<Run>, room: Room) {
+  ui.row(height: :at_most(room.rows), gap: name_gap, () => {
+    ui.label(name, style: look.muted, width: :fixed(name_width))
     ui.styled_text(runs, width: :fill)
   })
 }
 
+fn Room.rows_taken_by(self, runs: [Run]) -> Int { min(tui.wrap(runs, @columns).size, @rows) }
+
+// Returns the text for the largest count, up to `most`, that has room.
+fn Room.longest_fit(self, most: Size, text_for: fn(Size) -> List<Run>) -> List<Run> {
+  for count in reverse 1..most + 1 {
+    runs = text_for(count)
+    if tui.wrap(runs, @columns).size <= @rows { return runs }
+  }
+
+  text_for(0)
+}
+
 // Lists the glyphs around `start`, with brackets around the `changed` ones that begin there.
-fn glyph_runs(stage: Stage, start: Size, changed: Size?) -> List<Run> {
+fn glyph_runs(stage: Stage, start: Size, changed: Size?, room: Room) -> List<Run> {
+  room.longest_fit(glyphs_in_view, count => glyphs_around(stage, start, changed, count))
+}
+
+fn glyphs_around(stage: Stage, start: Size, changed: Size?, each_side: Size) -> List<Run> {
   end = start + (changed else 0)
-  first = max(start - glyphs_in_view, 0)
-  last = min(end + glyphs_in_view, stage.glyphs.size)
+  first = max(start - each_side, 0)
+  last = min(end + each_side, stage.glyphs.size)
   var words = List<List<Run>>()
   if first > 0 { words.push([run("({first} more)", look.muted)]) }
   for glyph in stage.glyphs[first..start] { words.push(one_glyph(glyph.value, look.plain)) }

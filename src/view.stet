@@ -12,12 +12,16 @@ const key_line = "←→ step  n/p cluster  ↑↓ select  Tab rules/characters 
 const list_width = 31
 const scroll_rows = 4
 
+// The step panel leaves rows for the headline, for the lists and for the bottom line.
+const rows_beside_step = 4 + 5 + 1
+
 const help = """
   → l Space   Next step, and then the next cluster
   ← h         Previous step
   n p         Next or previous cluster
   ↑ ↓         Select a rule or a character
   Enter       Go to the step where the rule comes nearest to firing
+  a           List all the rules that match at this step
   Tab         Switch between rules and characters
   PgUp PgDn   Scroll the explanation
   r           Read the rules file again
@@ -37,11 +41,24 @@ pub fn show(edit app: App) {
   ui.intercept_keys(event => {
     app.notice.clear()
     :key(key, :plain) = event else return false
-    replace(edit app.is_help_open, false) or press(edit app, key)
+    if app.dialog is some(:matches) and key is :up | :down | :page_up | :page_down { return false }
+    app.dialog.take() is not none or press(edit app, key)
   })
 
+  ui.with_size((columns, rows) => show_panels(edit app, columns, rows))
+  match app.dialog {
+    some(:help) => ui.dialog("help", "Help", width: :fixed(72), () => ui.text(help))
+    some(:matches) => ui.dialog("matches", "Rules that match", width: :fixed(72), () => {
+      step_panel.show_matches(app)
+      ui.label("↑↓ PgUp PgDn scroll. Press any other key to go back.", style: look.muted)
+    })
+    none => {}
+  }
+}
+
+fn show_panels(edit app: App, columns: Size, rows: Size) {
   headline_panel.show(app)
-  step_panel.show(app)
+  step_panel.show(app, columns, rows - rows_beside_step)
   ui.row(height: :fill, () => match app.pane {
     :rules => {
       ui.panel("Rules", width: :fixed(list_width), () => rules_panel.show_list(edit app))
@@ -57,10 +74,6 @@ pub fn show(edit app: App) {
     ui.label(key_line, style: look.muted)
   } else {
     ui.text(app.notice, style: look.caution)
-  }
-
-  if app.is_help_open {
-    ui.dialog("help", "Help", width: :fixed(72), () => ui.text(help))
   }
 }
 
@@ -85,7 +98,8 @@ fn press(edit app: App, key: Key) -> Bool {
     :enter if app.pane is :rules => app.go_to_nearest_step()
     :page_down => ui.scroll_by("details", scroll_rows)
     :page_up => ui.scroll_by("details", -scroll_rows)
-    :char('?') => app.is_help_open = true
+    :char('a') => app.dialog = :matches
+    :char('?') => app.dialog = :help
     :char('q') => ui.quit()
     else => return false
   }

@@ -1,5 +1,6 @@
 // A Session runs the view with no terminal.
 import extra/tui { Frame }
+import ./font { Font }
 import ./font_file
 import ./samples
 
@@ -12,8 +13,8 @@ fn render(edit session: ui.Session, edit app: App) -> Frame {
   session.render((edit provider) => with ui.View = edit provider { show(edit app) })
 }
 
-fn frame_after(headline: Str, keys: Str) -> Frame {
-  var app = App.new(samples.devanagari(), headline), session = ui.Session.new((80, 24))
+fn frame_after(headline: Str, keys: Str, rows: Int = 24) -> Frame {
+  var app = App.new(samples.devanagari(), headline), session = ui.Session.new((80, rows))
   session.send_keys(keys)
   render(edit session, edit app)
 }
@@ -61,9 +62,13 @@ test "the current cluster stays in view in a long headline" {
 }
 
 test "a very long cluster is shown around its change" {
-  screen = screen_after("क{"\u{902}".repeat(40)}\u{200d}{"\u{902}".repeat(40)}", "")
+  headline = "क{"\u{902}".repeat(40)}\u{200d}{"\u{902}".repeat(40)}"
+  screen = frame_after(headline, "", rows: 30).text()
   expect screen.contains("(29 more) anusvara(30)") and screen.contains("[zwj(42)]")
   expect screen.contains("(28 more)")
+
+  short = screen_after(headline, "")
+  expect short.contains("(30 more) anusvara(31)") and short.contains("anusvara(53) (29 more)")
 }
 
 fn to_rule(name: Str) -> Text {
@@ -189,6 +194,63 @@ test "any key closes the help, and does nothing else" {
   expect screen_after("किला", "?{each("n", "?", down, "\r")}") == screen_after("किला", "")
 }
 
+// Returns a font in which `count` rules all remove a b that comes before an a, named `a_name`.
+fn crowded_font(count: Size, a_name: Str = "a") -> Font {
+  var file = "letters l: {a_name}=a b=b\njoin all: l + l\n"
+  for n in 1..count + 1 { file.add("remove akhand-ligature-{n}: [b] {a_name}\n") }
+  font_file.parse(file)
+}
+
+test "each rule that loses is named or counted, and the lists keep their rows" {
+  count = each(2, 5, 6, 7, 60, 1000)
+  a_name = "a".repeat(each(1, 30, 300))
+  size = each((80, 24), (50, 17), (200, 60))
+  var app = App.new(crowded_font(count, a_name), "{"a".repeat(30)}b{"a".repeat(30)}")
+  var session = ui.Session.new(size)
+  screen = render(edit session, edit app).text()
+  expect screen.contains("[b(31)]") and screen.contains("q quit") == (size.0 >= 80)
+  expect screen.contains("fires     1") and screen.contains("outranked")
+
+  // A name may be wrapped at a hyphen, so the spaces are left out.
+  (_, some(below)) = screen.cut_text("│ also") else panic("the step has an also line")
+  also = below.cut_text("╰").0.replace("│", "").words().list().join("")
+  named = also.count("akhand")
+  rest = if named == count - 1 { "laterinthefile" } else { "{count - 1 - named}more:pressaforall" }
+  expect also == "{List.filled_by(named, i => "akhand-ligature-{i + 2}").join(",")}({rest})"
+}
+
+test "a lists every rule that matches, however many there are" {
+  var app = App.new(crowded_font(60), "ba"), session = ui.Session.new((80, 24))
+  expect render(edit session, edit app).text().contains("(54 more: press a for all)")
+
+  (scroll_key, presses) = each((page_down, 2), (down, 39))
+  var seen = ""
+  for key in ["a"] + List.filled(presses, scroll_key) {
+    session.send_keys(key)
+    seen.add(render(edit session, edit app).text())
+  }
+
+  expect seen.contains("akhand-ligature-1 on line 3, fires")
+  for n in 2..=60 {
+    expect seen.contains("akhand-ligature-{n} on line {n + 2}, outranked")
+  }
+}
+
+test "the list of matches has only this step's, and closes without changing anything else" {
+  screen = screen_after("क्षि", "a")
+  expect screen.count(" on line ") == 3 and screen.contains("kssa on line 35, fires")
+  expect screen_after("क्षि", "lla").contains("No rule matches.")
+  expect screen_after("क्षि", "la{down}n") == screen_after("क्षि", "l")
+  expect screen_after("क्षि", "{down}aa{down}") == screen_after("क्षि", down + down)
+}
+
+test "a result counts the removals that have no room" {
+  var app = App.new(font_file.parse("join all: * + *\nremove x: [*]"), "a".repeat(40))
+  var session = ui.Session.new((80, 24))
+  session.send_keys("l".repeat(40))
+  expect render(edit session, edit app).text().contains("uni0061(11) by x (29 more)")
+}
+
 test "any keys at any size show only ASCII and borders" (
   picks: List<u8>,
   keys: List<u8>,
@@ -196,7 +258,22 @@ test "any keys at any size show only ASCII and borders" (
   rows: u8,
 ) {
   letters = "कषरतिु\u{94d}\u{94d}\u{902}\u{93c}\u{200c}\u{200d}\u{200b} \n\x1bঅ😀".char_list()
-  all_keys = ["l", "l", "h", "n", "p", down, down, "\x1b[A", "\x1b[F", "\r", "\t", "?", page_down]
+  all_keys = [
+    "l",
+    "l",
+    "h",
+    "n",
+    "p",
+    down,
+    down,
+    "\x1b[A",
+    "\x1b[F",
+    "\r",
+    "\t",
+    "?",
+    "a",
+    page_down,
+  ]
   var text = "र"
   for pick in picks.first_items(30) { text.push_char(letters[pick % letters.size]) }
 
