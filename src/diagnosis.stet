@@ -1,5 +1,5 @@
 // Works out why a rule does or doesn't fire. A rule is known by `index`, its position in the font.
-import ./matching { Fault, fault, fits, matches, matches_at }
+import ./matching { Fault, fault, first_matches_at, fits, matches }
 import ./rule { Rule, Slot }
 import ./shaping { Cluster }
 import ./stage { Glyph }
@@ -24,9 +24,12 @@ pub fn verdict(rules: [Rule], index: Size, glyphs: [Frozen<Glyph>]) -> Verdict {
 
   // A rule that matches is never called blocked, and one that doesn't is never said to match.
   claim (result is :fires(_) | :outranked(_, _)) == matches(rules[index], index, glyphs)
-  claim if result is :fires(at) {
-    matches_at(rules[index], index, glyphs, at)
-      and every earlier in 0..index { not matches(rules[earlier], earlier, glyphs) }
+  claim if result is :fires(at) | :outranked(at, _) {
+    first_matches_at(rules[index], index, glyphs, at)
+  }
+
+  claim if result is :fires(_) {
+    every earlier in 0..index { not matches(rules[earlier], earlier, glyphs) }
   }
 
   claim if result is :outranked(_, winner) {

@@ -29,6 +29,11 @@ pub spec fn matches(rule: Rule, index: Size, glyphs: [Frozen<Glyph>]) -> Bool {
   any at in 0..glyphs.size { matches_at(rule, index, glyphs, at) }
 }
 
+pub spec fn first_matches_at(rule: Rule, index: Size, glyphs: [Frozen<Glyph>], at: Int) -> Bool {
+  matches_at(rule, index, glyphs, at)
+    and every earlier in 0..at { not matches_at(rule, index, glyphs, earlier) }
+}
+
 // Returns what's wrong with one place in a pattern, if the rule's target begins at `at`.
 pub fn fault(slot: Slot, index: Size, glyphs: [Frozen<Glyph>], at: Int) -> Fault? {
   claim (result is none) == fits(slot, index, glyphs, at)
@@ -45,10 +50,7 @@ pub fn fault(slot: Slot, index: Size, glyphs: [Frozen<Glyph>], at: Int) -> Fault
 // Returns the leftmost place where the rule matches.
 pub fn first_place(rule: Rule, index: Size, glyphs: [Frozen<Glyph>]) -> Size? {
   claim (result is not none) == matches(rule, index, glyphs)
-  claim if result is some(at) {
-    matches_at(rule, index, glyphs, at)
-      and every earlier in 0..at { not matches_at(rule, index, glyphs, earlier) }
-  }
+  claim if result is some(at) { first_matches_at(rule, index, glyphs, at) }
 
   for at in 0..glyphs.size - rule.target_size + 1 {
     if rule.slots.all(slot => fault(slot, index, glyphs, at) is none) { return at }
@@ -57,10 +59,11 @@ pub fn first_place(rule: Rule, index: Size, glyphs: [Frozen<Glyph>]) -> Size? {
   none
 }
 
-// Says that `found` lists just the rules that match, in the supplied order.
+// Says that `found` lists just the rules that match, in the supplied order, each at its leftmost
+// match.
 pub spec fn lists_matches(found: [Match], rules: [Rule], glyphs: [Frozen<Glyph>]) -> Bool {
   (every one in found {
-    one.rule < rules.size and matches_at(rules[one.rule], one.rule, glyphs, one.at)
+    one.rule < rules.size and first_matches_at(rules[one.rule], one.rule, glyphs, one.at)
   })
     and (every index in 0..rules.size {
       if matches(rules[index], index, glyphs) {

@@ -129,9 +129,9 @@ fn fire(rule: ModelRule, index: Int, pieces: [Piece], at: Int) -> List<Piece>? {
   if left.size == at { none } else { left + target + right }
 }
 
-fn fire_leftmost(rule: ModelRule, index: Int, pieces: [Piece]) -> List<Piece>? {
+fn leftmost_match(rule: ModelRule, index: Int, pieces: [Piece]) -> Int? {
   for at in 0..pieces.size {
-    if fire(rule, index, pieces, at) is some(after) { return after }
+    if fire(rule, index, pieces, at) is not none { return at }
   }
 
   none
@@ -149,32 +149,30 @@ fn compare(rules: [ModelRule], real: [Rule], typed: [Piece], cluster: Cluster) -
     stage = cluster.stage(done)
     expect_same_glyphs(stage, pieces)
 
-    var matching = List<Int>()
+    // Each rule that matches, and where.
+    var matching = List<(Int, Int)>()
     for index, rule in rules {
-      if fire_leftmost(rule, index, pieces) is not none { matching.push(index) }
-      has_target = pieces.any(piece => rule.target.any(it => it.takes(piece.name)))
-      expected = if matching.first() == index {
-        "fires"
-      } else if matching.has(index) {
-        "outranked by {matching[0]}"
-      } else if has_target {
+      expected = if leftmost_match(rule, index, pieces) is some(at) {
+        matching.push((index, at))
+        if matching.size == 1 { "fires at {at}" } else { "outranked at {at} by {matching[0].0}" }
+      } else if pieces.any(piece => rule.target.any(it => it.takes(piece.name))) {
         "blocked"
       } else {
         "absent"
       }
 
       expect expected == match diagnosis.verdict(real, index, stage.glyphs) {
-        :fires(_) => "fires"
-        :outranked(_, winner) => "outranked by {winner}"
+        :fires(at) => "fires at {at}"
+        :outranked(at, winner) => "outranked at {at} by {winner}"
         :blocked(_) => "blocked"
         :absent => "absent"
       }
     }
 
     expect matching.is_empty() == (done == cluster.steps.size)
-    winner = matching.first() else break
-    expect cluster.steps[done].matches.map(it => Int(it.rule)) == matching
-    pieces = fire_leftmost(rules[winner], winner, pieces) else panic("it matched")
+    (winner, place) = matching.first() else break
+    expect cluster.steps[done].matches.map(it => (Int(it.rule), Int(it.at))) == matching
+    pieces = fire(rules[winner], winner, pieces, place) else panic("it matched")
 
     // A character that leaves the glyphs is put down to the rule that just fired.
     for character in stage.span.start..stage.span.end {
