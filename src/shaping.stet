@@ -1,10 +1,11 @@
 // Runs a headline through a font's rules, and keeps every step.
 import ./clusters { Span, covers }
+import ./effects { is_effect }
 import ./font { Font }
 import ./headline { Letter }
 import ./matching { Match, lists_matches, matches }
 import ./rule { Rule }
-import ./stage { Glyph, Stage }
+import ./stage { Glyph, Stage, is_typed }
 
 // `matches` has every rule that matched `before`. The first of them fired.
 pub data Step { before: Stage, matches: List<Match> } where matches.size > 0
@@ -46,7 +47,7 @@ pub fn shape(take font: Font, text: Str) -> Shaping {
   // The clusters are the whole headline, in order, and each is shaped by the font's rules.
   claim result.letters.map(it => it.char) == text.char_list()
   claim covers(result.clusters.map(it => it.result.span), result.letters.size)
-  claim every cluster in result.clusters { is_shaped(cluster, result.font.rules) }
+  claim every cluster in result.clusters { is_shaped(cluster, result.letters, result.font.rules) }
 
   letters = headline.letters_of(font, text)
   spans = clusters.split(font.joins, letters)
@@ -57,7 +58,7 @@ pub fn shape(take font: Font, text: Str) -> Shaping {
 // This ends because a step replaces its target with glyphs that one more rule has shaped, and no
 // rule changes a glyph that it has shaped.
 fn shape_cluster(rules: [Rule], letters: [Letter], span: Span) -> Cluster {
-  claim result.result.span == span and is_shaped(result, rules)
+  claim result.result.span == span and is_shaped(result, letters, rules)
 
   var steps = List<Step>(), current = Stage.typed(letters, span)
   loop {
@@ -68,19 +69,21 @@ fn shape_cluster(rules: [Rule], letters: [Letter], span: Span) -> Cluster {
   }
 }
 
-spec fn is_shaped(cluster: Cluster, rules: [Rule]) -> Bool {
+spec fn is_shaped(cluster: Cluster, letters: [Letter], rules: [Rule]) -> Bool {
   // With Stage's claim, this keeps each character traceable and in its own cluster.
   keeps_span = every step in cluster.steps { step.before.span == cluster.result.span }
+  starts_as_typed = is_typed(cluster.stage(0), letters)
 
-  // Each step lists the rules that matched, and fires the earliest. At the end none matches.
+  // Each step lists the rules that matched, and fires the earliest at its leftmost match. At the
+  // end none matches.
   lists_all = every step in cluster.steps { lists_matches(step.matches, rules, step.before.glyphs) }
   fires_first = every i, step in cluster.steps { follows(cluster.stage(i + 1), step, rules) }
   is_finished = every index, rule in rules { not matches(rule, index, cluster.result.glyphs) }
 
-  keeps_span and lists_all and fires_first and is_finished
+  keeps_span and starts_as_typed and lists_all and fires_first and is_finished
 }
 
 spec fn follows(next: Stage, step: Step, rules: [Rule]) -> Bool {
-  winner = step.matches[0]
-  identical(next, step.before.after(rules[winner.rule], winner.rule, winner.at))
+  first = step.matches[0]
+  first.rule < rules.size and is_effect(step.before, next, rules[first.rule], first.rule, first.at)
 }

@@ -2,6 +2,7 @@
 //
 // Characters are known by their positions in the headline, and rules by theirs in the font.
 import ./clusters { Span }
+import ./effects
 import ./glyph_set { GlyphSet }
 import ./headline { Letter }
 import ./rule { Outputs, Rule }
@@ -36,13 +37,21 @@ pub spec fn was_removed(removals: [Removal], character: Size) -> Bool {
   any removal in removals { removal.glyph.characters.has(character) }
 }
 
-// The cluster as it was typed, with a glyph for each letter.
+// Says that the stage is the cluster as it was typed, with a glyph for each letter.
+pub spec fn is_typed(stage: Stage, letters: [Letter]) -> Bool {
+  start = stage.span.start
+  stage.span.end <= letters.size
+    and stage.removals.size == 0
+    and stage.glyphs.size == stage.span.end - start
+    and every i, glyph in stage.glyphs {
+      glyph.name == letters[start + i].name
+        and glyph.shaped_by.size == 0
+        and every character: Size { glyph.characters.has(character) == (character == start + i) }
+    }
+}
+
 pub fn Stage.typed(letters: [Letter], span: Span) -> Stage {
-  claim result.span == span and result.removals.is_empty()
-  claim result.glyphs.size == span.end - span.start
-  claim every i, glyph in result.glyphs {
-    glyph.name == letters[span.start + i].name and glyph.characters.has(span.start + i)
-  }
+  claim result.span == span and is_typed(result, letters)
 
   var glyphs = List<Frozen<Glyph>>()
   for at in span.start..span.end {
@@ -56,7 +65,7 @@ pub fn Stage.typed(letters: [Letter], span: Span) -> Stage {
 // `at`.
 pub fn Stage.after(self, rule: Rule, index: Size, at: Size) -> Stage {
   require at + rule.target_size <= @glyphs.size
-  claim result.span == @span
+  claim result.span == @span and effects.is_effect(self, result, rule, index, at)
 
   end = at + rule.target_size
   match rule.action {
@@ -70,6 +79,12 @@ pub fn Stage.after(self, rule: Rule, index: Size, at: Size) -> Stage {
 pub fn Stage.landing(self, rule: Rule, at: Size) -> Size {
   require at + rule.target_size <= @glyphs.size
   claim result + rule.target_size <= @glyphs.size
+  claim match rule.action {
+    :move(direction, crossed) => {
+      effects.lands_at(@glyphs, at, at + rule.target_size, direction, crossed, result)
+    }
+    :replace(_) | :remove => result == at
+  }
 
   :move(direction, crossed) = rule.action else return at
   match direction {
@@ -85,6 +100,7 @@ fn crossable(path: [Frozen<Glyph>], crossed: GlyphSet) -> Size {
 
 fn Stage.replaced(self, at: Size, end: Size, outputs: Outputs, rule: Size) -> Stage {
   require at < end <= @glyphs.size
+  claim effects.is_replacement(@glyphs, result.glyphs, at, end, outputs, rule)
 
   merged = merge(@glyphs[at..end], rule)
   made = outputs.map(output => Frozen.of(Glyph { ..merged, name: output.name_for(merged.name) }))
@@ -93,7 +109,7 @@ fn Stage.replaced(self, at: Size, end: Size, outputs: Outputs, rule: Size) -> St
 
 // Returns one glyph that stands for all of `target`, and has the name of its first.
 fn merge(target: [Frozen<Glyph>], rule: Size) -> Glyph {
-  claim every character: Size { result.characters.has(character) == holds(target, character) }
+  claim result.name == target[0].name and effects.stands_for(result, target, rule)
 
   var merged = Glyph { name: target[0].name, characters: Set(), shaped_by: Set.of([rule]) }
   for glyph in target {
@@ -106,6 +122,7 @@ fn merge(target: [Frozen<Glyph>], rule: Size) -> Glyph {
 
 fn Stage.moved(self, at: Size, end: Size, landing: Size, rule: Size) -> Stage {
   require at < end <= @glyphs.size
+  claim effects.is_move(@glyphs, result.glyphs, at, end, landing, rule)
 
   target = @glyphs[at..end].map(glyph => marked(glyph, rule))
   others = @glyphs[..at] + @glyphs[end..]
@@ -113,6 +130,8 @@ fn Stage.moved(self, at: Size, end: Size, landing: Size, rule: Size) -> Stage {
 }
 
 fn marked(glyph: Frozen<Glyph>, rule: Size) -> Frozen<Glyph> {
+  claim effects.is_marked(result.value, glyph.value, rule)
+
   var changed = glyph.value
   changed.shaped_by.add(rule)
   Frozen.of(changed)
