@@ -14,6 +14,7 @@ type Effect = put(List<Text>) | go_left(Want) | go_right(Want) | drop
 type ModelRule { before: List<Want>, target: List<Want>, after: List<Want>, effect: Effect }
 type ModelJoin { before: List<Want>, next: Want }
 type Piece { name: Text, characters: List<Int>, rules: List<Int> = [] }
+type Change { rule: Int, target: List<Piece>, is_removal: Bool }
 
 const words: List<Text> = ["a", "a", "b", "b", "c", "ab", "*", "*.x", "edge"]
 const results: List<Text> = ["a", "b", "c", "*", "*.x"]
@@ -142,12 +143,29 @@ fn expect_same_glyphs(stage: Stage, pieces: [Piece]) {
     == pieces.map(it => "{it.name} {it.characters}")
 }
 
+fn expect_same_fates(stage: Stage, pieces: [Piece], changes: [Change]) {
+  for character in stage.span.start..stage.span.end {
+    fate = tracing.fate(stage, character)
+    expect fate.glyphs == pieces.filter(it => it.characters.has(character)).map(it => it.name)
+
+    var removers = List<Int>()
+    for change in changes {
+      for piece in change.target {
+        if change.is_removal and piece.characters.has(character) { removers.push(change.rule) }
+      }
+    }
+
+    expect fate.removed_by.map(it => Int(it)) == removers
+  }
+}
+
 // Returns how many steps it compared.
 fn compare(rules: [ModelRule], real: [Rule], typed: [Piece], cluster: Cluster) -> Int {
-  var pieces = copy typed
+  var pieces = copy typed, changes = List<Change>()
   for done in 0..=cluster.steps.size {
     stage = cluster.stage(done)
     expect_same_glyphs(stage, pieces)
+    expect_same_fates(stage, pieces, changes)
 
     // Each rule that matches, and where.
     var matching = List<(Int, Int)>()
@@ -172,15 +190,19 @@ fn compare(rules: [ModelRule], real: [Rule], typed: [Piece], cluster: Cluster) -
     expect matching.is_empty() == (done == cluster.steps.size)
     (winner, place) = matching.first() else break
     expect cluster.steps[done].matches.map(it => (Int(it.rule), Int(it.at))) == matching
-    pieces = fire(rules[winner], winner, pieces, place) else panic("it matched")
+    fired = rules[winner]
+    target = copy pieces[place..place + fired.target.size]
+    changes.push(Change { rule: winner, target, is_removal: fired.effect is :drop })
+    pieces = fire(fired, winner, pieces, place) else panic("it matched")
+  }
 
-    // A character that leaves the glyphs is put down to the rule that just fired.
-    for character in stage.span.start..stage.span.end {
-      was_drawn = stage.glyphs.any(it => it.characters.has(character))
-      if was_drawn and not pieces.any(it => it.characters.has(character)) {
-        expect tracing.fate(cluster.result, character).removed_by.last() == winner
-      }
+  for character in cluster.result.span.start..cluster.result.span.end {
+    var steps = List<Int>()
+    for at, change in changes {
+      if change.target.any(it => it.characters.has(character)) { steps.push(at) }
     }
+
+    expect tracing.steps_changing(cluster, real, character).map(it => Int(it)) == steps
   }
 
   cluster.steps.size

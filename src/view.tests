@@ -161,6 +161,15 @@ test "a removed character names the rule that removed it" {
   expect details_of(screen).ends_with("Step 2, joiners: zwj is removed It's removed by joiners.")
 }
 
+test "a character that's split and loses a part names its glyphs and that rule" {
+  font = font_file.parse("letters l: a=a\nreplace split: [a] -> x y z\nremove lost: [y]")
+  var app = App.new(font, "a"), session = ui.Session.new((80, 24))
+  session.send_keys("\t")
+  expect details_of(render(edit session, edit app).text())
+    == "This is character 1, a (U+0061). Step 1, split: a becomes x y z Step 2, lost: y is removed "
+      + "It's drawn as x and z. Part of it is removed by lost."
+}
+
 test "another cluster starts at its first character, and keeps the selected rule" {
   expect details_after("स्थिक", "\t{down.repeat(3)}n").starts_with("This is character 5, ka")
   expect details_after("स्थिक", to_rule("kssa") + "\tn\t{down}").contains("[ja virama nya]")
