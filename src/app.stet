@@ -98,8 +98,22 @@ pub fn App.switch_pane(edit self) {
   @pane = if @pane is :rules { :characters } else { :rules }
 }
 
+// Judges a rule at the step that's on the screen.
 pub fn App.verdict(self, rule: Size) -> Verdict {
-  diagnosis.verdict(@shaped.font.rules, rule, @stage().glyphs)
+  // The verdict agrees with the step: on which rule fires and where, and on which ones lose.
+  claim match @shaped.clusters[@cluster_index].steps.get(@steps_done) {
+    some(step) => diagnosis.agrees(result, rule, step.matches)
+    none => result is :blocked(_) | :absent
+  }
+
+  judged = diagnosis.verdict(@shaped.font.rules, rule, @stage().glyphs)
+  if @cluster().steps.get(@steps_done) is some(step) {
+    proof diagnosis.verdict_agrees(
+      judged, rule, step.matches, @shaped.font.rules, step.before.glyphs,
+    )
+  }
+
+  judged
 }
 
 // Goes to the step that says most about the selected rule, if there is one.

@@ -1,5 +1,5 @@
 // Works out why a rule does or doesn't fire. A rule is known by `index`, its position in the font.
-import ./matching { Fault, fault, first_matches_at, fits, matches }
+import ./matching { Fault, Match, fault, first_matches_at, fits, lists_matches, matches }
 import ./rule { Rule, Slot }
 import ./shaping { Cluster }
 import ./stage { Glyph }
@@ -22,22 +22,7 @@ pub fn NearMiss.blocker_position(self) -> Int { @at + @blocker.offset }
 pub fn verdict(rules: [Rule], index: Size, glyphs: [Frozen<Glyph>]) -> Verdict {
   require index < rules.size
 
-  // A rule that matches is never called blocked, and one that doesn't is never said to match.
-  claim (result is :fires(_) | :outranked(_, _)) == matches(rules[index], index, glyphs)
-  claim if result is :fires(at) | :outranked(at, _) {
-    first_matches_at(rules[index], index, glyphs, at)
-  }
-
-  claim if result is :fires(_) {
-    every earlier in 0..index { not matches(rules[earlier], earlier, glyphs) }
-  }
-
-  claim if result is :outranked(_, winner) {
-    winner < index
-      and matches(rules[winner], winner, glyphs)
-      and every earlier in 0..winner { not matches(rules[earlier], earlier, glyphs) }
-  }
-
+  claim ranks_rightly(result, rules, index, glyphs)
   claim if result is :blocked(misses) {
     every miss in misses { really_blocks(miss, rules[index], index, glyphs) }
   }
@@ -55,6 +40,50 @@ pub fn verdict(rules: [Rule], index: Size, glyphs: [Frozen<Glyph>]) -> Verdict {
   }
 
   :fires(at)
+}
+
+// A rule that matches is never called blocked, and one that doesn't is never said to match. It
+// fires if it's the earliest that matches, and otherwise it's the earliest that outranks it.
+pub spec fn ranks_rightly(
+  verdict: Verdict,
+  rules: [Rule],
+  index: Size,
+  glyphs: [Frozen<Glyph>],
+) -> Bool {
+  index < rules.size and match verdict {
+    :fires(at) => first_matches_at(rules[index], index, glyphs, at)
+      and every earlier in 0..index { not matches(rules[earlier], earlier, glyphs) }
+    :outranked(at, winner) => first_matches_at(rules[index], index, glyphs, at)
+      and winner < index
+      and matches(rules[winner], winner, glyphs)
+      and every earlier in 0..winner { not matches(rules[earlier], earlier, glyphs) }
+    :blocked(_) | :absent => not matches(rules[index], index, glyphs)
+  }
+}
+
+// Says that a verdict tells the same story as a step's matches, of which the first fires.
+pub spec fn agrees(verdict: Verdict, index: Size, found: [Match]) -> Bool {
+  match verdict {
+    :fires(at) => found.size > 0 and found[0].rule == index and found[0].at == at
+    :outranked(at, winner) => found.size > 0
+      and found[0].rule == winner
+      and any i in 1..found.size { found[i].rule == index and found[i].at == at }
+    :blocked(_) | :absent => every one in found { one.rule != index }
+  }
+}
+
+pub proof fn verdict_agrees(
+  verdict: Verdict,
+  index: Size,
+  found: [Match],
+  rules: [Rule],
+  glyphs: [Frozen<Glyph>],
+) {
+  require ranks_rightly(verdict, rules, index, glyphs), lists_matches(found, rules, glyphs)
+  claim agrees(verdict, index, found)
+
+  prove every i in 0..found.size { found[0].rule <= found[i].rule }
+  prove every one in found { matches(rules[one.rule], one.rule, glyphs) }
 }
 
 // The blame falls on a place that's in the rule's pattern, and that the cluster doesn't satisfy.

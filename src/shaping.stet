@@ -12,7 +12,14 @@ pub data Step { before: Stage, matches: List<Match> } where matches.size > 0
 
 pub data Cluster { steps: List<Step>, result: Stage }
 
-pub data Shaping { font: Font, letters: List<Letter>, clusters: List<Cluster> }
+pub type Shaping {
+  pub readonly font: Font,
+  pub readonly letters: List<Letter>,
+  pub readonly clusters: List<Cluster>,
+}
+  // The clusters are the whole headline, in order, and each is shaped by the font's rules.
+  claim covers(@clusters.map(it => it.result.span), @letters.size)
+  claim every cluster in @clusters { is_shaped(cluster, @letters, @font.rules) }
 
 pub fn Step.winner(self) -> Match { @matches[0] }
 
@@ -44,10 +51,8 @@ pub fn Cluster.first_step_matching(self, rule: Size) -> Size? {
 }
 
 pub fn shape(take font: Font, text: Str) -> Shaping {
-  // The clusters are the whole headline, in order, and each is shaped by the font's rules.
   claim result.letters.map(it => it.char) == text.char_list()
-  claim covers(result.clusters.map(it => it.result.span), result.letters.size)
-  claim every cluster in result.clusters { is_shaped(cluster, result.letters, result.font.rules) }
+  claim identical(result.font, old font)
 
   letters = headline.letters_of(font, text)
   spans = clusters.split(font.joins, letters)
