@@ -2,7 +2,7 @@
 import ./font { Font, Join }
 import ./glyph_set { GlyphSet }
 import ./headline
-import ./rule { Action, Direction, Output, Outputs, Rule, Slot }
+import ./rule { Action, Direction, Output, Outputs, Pattern, Rule }
 
 pub data Problem { line: Int, message: Text }
 
@@ -215,41 +215,9 @@ fn Reader.read_rule(edit self, statement: Statement, pattern: Str, take action: 
     fail Mistake { message: "expected the glyphs to change in brackets, as in [ka virama] ssa" }
   }
 
-  slots = lay_out(@parse_sets(before), target, @parse_sets(after else ""), action)
-  @font.rules.push(Rule {
-    name: statement.name,
-    line: statement.line,
-    text: statement.body.words().list().join(" "),
-    slots,
-    target_size: target.size,
-    action,
-  })
-}
-
-// Returns a pattern's slots from left to right. A move needs a glyph to pass over, so that's a slot
-// too.
-fn lay_out(
-  before: [GlyphSet],
-  target: [GlyphSet],
-  after: [GlyphSet],
-  action: Action,
-) -> List<Slot> {
-  var slots = List<Slot>()
-  for i, wanted in before {
-    slots.push(Slot { offset: i - before.size, wanted, role: :neighbor })
-  }
-
-  for i, wanted in target { slots.push(Slot { offset: i, wanted, role: :target }) }
-  for i, wanted in after {
-    slots.push(Slot { offset: target.size + i, wanted, role: :neighbor })
-  }
-
-  if action is :move(direction, wanted) {
-    offset = if direction is :left { -1 } else { target.size }
-    slots.push(Slot { offset, wanted, role: :crossed })
-  }
-
-  slots.sorted_by(it => it.offset)
+  places = Pattern { before: @parse_sets(before), target, after: @parse_sets(after else "") }
+  text = statement.body.words().list().join(" ")
+  @font.rules.push(Rule.new(statement.name, statement.line, text, places, action))
 }
 
 fn Reader.parse_sets(self, text: Str) -> List<GlyphSet> { text.words().map(it => @parse_set(it)) }

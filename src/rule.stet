@@ -1,16 +1,32 @@
 // A shaping rule: a pattern, and what to do where it matches.
 import ./glyph_set { GlyphSet }
 
-pub data Rule {
-  name: Text,
-  line: Int,
+pub type Rule {
+  pub readonly name: Text,
+  pub readonly line: Int,
   // The pattern and the action, as they're written in the rules file.
-  text: Text,
-  slots: List<Slot>,
+  pub readonly text: Text,
+  pub readonly slots: List<Slot>,
   // How many glyphs the rule changes. These are its target.
-  target_size: Size,
-  action: Action,
+  pub readonly target_size: Size,
+  pub readonly action: Action,
 } where target_size >= 1
+  claim is_laid_out(@slots, @target_size)
+
+// The slots go from left to right. Each glyph of the target has one, and the rest are beside it.
+pub spec fn is_laid_out(slots: [Slot], target_size: Int) -> Bool {
+  (every i in 0..slots.size {
+    every j in i..slots.size { slots[i].offset <= slots[j].offset }
+  })
+    and (every slot in slots { (slot.role is :target) == (0 <= slot.offset < target_size) })
+    and every offset in 0..target_size {
+      any slot in slots { slot.offset == offset }
+    }
+}
+
+// A pattern as it's written: `before [target] after`.
+pub data Pattern { before: List<GlyphSet>, target: List<GlyphSet>, after: List<GlyphSet> }
+  where target.size >= 1
 
 // One place in a pattern. `offset` counts from the target's first glyph.
 pub data Slot { offset: Int, wanted: GlyphSet, role: Role }
@@ -29,6 +45,34 @@ pub type Outputs = List<Output> where it.size > 0
 
 // `suffixed` is the name of the target's first glyph, with an ending added.
 pub type Output = named(Text) | suffixed(Text)
+
+pub fn Rule.new(name: Str, line: Int, text: Str, pattern: Pattern, take action: Action) -> Rule {
+  slots = lay_out(pattern, action)
+  Rule { name, line, text, slots, target_size: pattern.target.size, action }
+}
+
+// A move needs a glyph to pass over, so that's a slot too.
+fn lay_out(pattern: Pattern, action: Action) -> List<Slot> {
+  claim is_laid_out(result, pattern.target.size)
+
+  Pattern { before, target, after } = pattern
+  var slots = List<Slot>()
+  for i, wanted in before {
+    slots.push(Slot { offset: i - before.size, wanted, role: :neighbor })
+  }
+
+  for i, wanted in target { slots.push(Slot { offset: i, wanted, role: :target }) }
+  for i, wanted in after {
+    slots.push(Slot { offset: target.size + i, wanted, role: :neighbor })
+  }
+
+  if action is :move(direction, wanted) {
+    offset = if direction is :left { -1 } else { target.size }
+    slots.push(Slot { offset, wanted, role: :crossed })
+  }
+
+  slots.sorted_by(it => it.offset)
+}
 
 pub fn Output.name_for(self, first_target: Str) -> Text {
   match self {
