@@ -1,5 +1,6 @@
 // Works out why a rule does or doesn't fire. A rule is known by `index`, its position in the font.
-import ./matching { Fault, Match, fault, first_matches_at, fits, lists_matches, matches }
+import ./blame
+import ./matching { Fault, Match, fault, first_matches_at, lists_matches, matches, matches_at }
 import ./rule { Rule, Slot }
 import ./shaping { Cluster }
 import ./stage { Glyph }
@@ -23,11 +24,11 @@ pub fn verdict(rules: [Rule], index: Size, glyphs: [Frozen<Glyph>]) -> Verdict {
   require index < rules.size
 
   claim ranks_rightly(result, rules, index, glyphs)
-  claim if result is :blocked(misses) {
-    every miss in misses { really_blocks(miss, rules[index], index, glyphs) }
-  }
+  claim if result is :blocked(misses) { blame.explains(misses, rules[index], index, glyphs) }
+  claim (result is :absent) != blame.has_target(rules[index], glyphs)
 
   rule = rules[index]
+  proof blame.target_has_a_place(rule, index, glyphs)
   at = matching.first_place(rule, index, glyphs) else {
     misses = NearMisses.of(near_misses(rule, index, glyphs)) else return :absent
     return :blocked(misses)
@@ -86,25 +87,47 @@ pub proof fn verdict_agrees(
   prove every one in found { matches(rules[one.rule], one.rule, glyphs) }
 }
 
-// The blame falls on a place that's in the rule's pattern, and that the cluster doesn't satisfy.
-spec fn really_blocks(miss: NearMiss, rule: Rule, index: Size, glyphs: [Frozen<Glyph>]) -> Bool {
-  rule.slots.has(miss.blocker) and not fits(miss.blocker, index, glyphs, miss.at)
-}
-
 fn near_misses(rule: Rule, index: Size, glyphs: [Frozen<Glyph>]) -> List<NearMiss> {
-  claim every miss in result { really_blocks(miss, rule, index, glyphs) }
+  claim blame.explains(result, rule, index, glyphs)
 
   var misses = List<NearMiss>()
   for at in 1 - rule.target_size..glyphs.size {
+    invariant every miss in misses {
+      miss.at < at and blame.really_blocks(miss, rule, index, glyphs)
+    }
+
+    invariant every i in 0..misses.size {
+      every j in i + 1..misses.size { misses[i].at < misses[j].at }
+    }
+
+    invariant blame.lists_places(misses, rule, index, glyphs, at)
+
     if near_miss(rule, index, glyphs, at) is some(miss) { misses.push(miss) }
   }
 
-  misses.sorted_by(miss => distance(rule, index, glyphs, miss.at))
+  sorted = misses.sorted_by(miss => distance(rule, index, glyphs, miss.at))
+  prove blame.lists_places(sorted, rule, index, glyphs, glyphs.size)
+  prove every i in 1..sorted.size {
+    distance(rule, index, glyphs, sorted[0].at) <= distance(rule, index, glyphs, sorted[i].at)
+  }
+
+  prove every i in 1..sorted.size {
+    if distance(rule, index, glyphs, sorted[0].at) == distance(rule, index, glyphs, sorted[i].at) {
+      sorted[0].at < sorted[i].at
+    }
+  }
+
+  sorted
 }
 
 // Blames the failing place that's closest to the part of the target that's present.
 fn near_miss(rule: Rule, index: Size, glyphs: [Frozen<Glyph>], at: Int) -> NearMiss? {
-  claim if result is some(miss) { really_blocks(miss, rule, index, glyphs) }
+  claim if result is some(miss) {
+    miss.at == at and blame.really_blocks(miss, rule, index, glyphs)
+  }
+
+  claim (result is not none)
+    == (blame.has_target_at(rule, glyphs, at) and not matches_at(rule, index, glyphs, at))
 
   present = try rule.slots.first_where(slot => {
     slot.role is :target and fault(slot, index, glyphs, at) is none | some(:already_shaped)
@@ -117,6 +140,9 @@ fn near_miss(rule: Rule, index: Size, glyphs: [Frozen<Glyph>], at: Int) -> NearM
 
 // How far a place is from matching: its faults in the target, and then its faults in all.
 fn distance(rule: Rule, index: Size, glyphs: [Frozen<Glyph>], at: Int) -> (Int, Int) {
+  claim result.0 == blame.target_faults(rule, index, glyphs, at)
+  claim result.1 == blame.faults(rule, index, glyphs, at)
+
   (
     rule.slots.count(slot => slot.role is :target and fault(slot, index, glyphs, at) is not none),
     fault_count(rule, index, glyphs, at),
@@ -124,6 +150,8 @@ fn distance(rule: Rule, index: Size, glyphs: [Frozen<Glyph>], at: Int) -> (Int, 
 }
 
 pub fn fault_count(rule: Rule, index: Size, glyphs: [Frozen<Glyph>], at: Int) -> Int {
+  claim result == blame.faults(rule, index, glyphs, at)
+
   rule.slots.count(slot => fault(slot, index, glyphs, at) is not none)
 }
 

@@ -34,9 +34,29 @@ pub spec fn first_matches_at(rule: Rule, index: Size, glyphs: [Frozen<Glyph>], a
     and every earlier in 0..at { not matches_at(rule, index, glyphs, earlier) }
 }
 
+// Says that `reason` is really why the slot doesn't fit.
+pub spec fn is_fault(
+  reason: Fault,
+  slot: Slot,
+  index: Size,
+  glyphs: [Frozen<Glyph>],
+  at: Int,
+) -> Bool {
+  position = at + slot.offset
+  is_inside = 0 <= position < glyphs.size
+  not fits(slot, index, glyphs, at) and match reason {
+    :cluster_ends => not is_inside
+    :wrong_glyph => is_inside and not slot.wanted.accepts(glyphs[position].name)
+    :already_shaped => is_inside
+      and slot.wanted.accepts(glyphs[position].name)
+      and glyphs[position].shaped_by.has(index)
+  }
+}
+
 // Returns what's wrong with one place in a pattern, if the rule's target begins at `at`.
 pub fn fault(slot: Slot, index: Size, glyphs: [Frozen<Glyph>], at: Int) -> Fault? {
   claim (result is none) == fits(slot, index, glyphs, at)
+  claim if result is some(reason) { is_fault(reason, slot, index, glyphs, at) }
 
   glyph = glyphs.get(at + slot.offset) else {
     return if slot.role is :neighbor and slot.wanted.accepts(none) { none } else { :cluster_ends }
