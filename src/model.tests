@@ -1,5 +1,6 @@
-// Compares the program with a plain model, written from README.md, on random fonts. The model
-// shares no code with the program, which gets each font as the text of a rules file.
+// Compares the program with a plain model, written from README.md and NOTES.md, on random
+// fonts. The model shares no code with the program, which gets each font as the text of a rules
+// file.
 import random { Rng }
 import ./diagnosis
 import ./font_file
@@ -138,6 +139,64 @@ fn leftmost_match(rule: ModelRule, index: Int, pieces: [Piece]) -> Int? {
   none
 }
 
+// A glyph or an edge that a rule can't accept, at `position` in the cluster.
+type Flaw { position: Int, reason: Text, wanted: Text, is_in_brackets: Bool }
+
+// A place where part of a rule's target is present.
+type Attempt { at: Int, flaws: List<Flaw>, blamed: Flaw }
+
+// `needs_glyph` is false for a neighbor, which may be the edge.
+fn misfit(want: Want, pieces: [Piece], position: Int, needs_glyph: Bool) -> Text? {
+  if pieces.get(position) is some(piece) {
+    if want.takes(piece.name) { none } else { "wrong_glyph" }
+  } else {
+    if want.takes("edge") and not needs_glyph { none } else { "cluster_ends" }
+  }
+}
+
+fn flaws_at(rule: ModelRule, index: Int, pieces: [Piece], at: Int) -> List<Flaw> {
+  end = at + rule.target.size
+  var flaws = List<Flaw>()
+  for i, want in rule.before + rule.target + rule.after {
+    position = at - rule.before.size + i
+    is_in_brackets = at <= position < end
+    is_done = is_in_brackets and pieces.get(position) is some(piece) and piece.rules.has(index)
+    done: Text? = if is_done { "already_shaped" } else { none }
+    reason = (misfit(want, pieces, position, is_in_brackets) else done) else continue
+    flaws.push(Flaw { position, reason, wanted: written([want]), is_in_brackets })
+  }
+
+  (over, position) = match rule.effect {
+    :go_left(want) => (want, at - 1)
+    :go_right(want) => (want, end)
+    :put(_) | :drop => return flaws
+  }
+
+  reason = misfit(over, pieces, position, true) else return flaws
+  flaws + [Flaw { position, reason, wanted: written([over]), is_in_brackets: false }]
+}
+
+fn Attempt.distance(self) -> (Int, Int) { (@flaws.count(it => it.is_in_brackets), @flaws.size) }
+
+// Returns the attempts of a rule that doesn't match, in the order that NOTES.md gives.
+fn attempts(rule: ModelRule, index: Int, pieces: [Piece]) -> List<Attempt> {
+  var found = List<Attempt>()
+  for at in -5..pieces.size + 5 {
+    var present = List<Int>()
+    for i, want in rule.target {
+      if misfit(want, pieces, at + i, true) is none { present.push(at + i) }
+    }
+
+    first = present.first() else continue
+    flaws = flaws_at(rule, index, pieces, at)
+    blamed = flaws.min_by(it => ((it.position - first).abs(), it.position))
+      else panic("the rule doesn't match")
+    found.push(Attempt { at, flaws, blamed })
+  }
+
+  found.sorted_by(it => (it.distance(), it.at))
+}
+
 fn expect_same_glyphs(stage: Stage, pieces: [Piece]) {
   expect stage.glyphs.map(it => "{it.name} {it.characters.keys().sorted()}")
     == pieces.map(it => "{it.name} {it.characters}")
@@ -174,7 +233,9 @@ fn compare(rules: [ModelRule], real: [Rule], typed: [Piece], cluster: Cluster) -
         matching.push((index, at))
         if matching.size == 1 { "fires at {at}" } else { "outranked at {at} by {matching[0].0}" }
       } else if pieces.any(piece => rule.target.any(it => it.takes(piece.name))) {
-        "blocked"
+        attempts(rule, index, pieces)
+          .map(it => "{it.at}: {it.blamed.reason} at {it.blamed.position} for {it.blamed.wanted}")
+          .join(", ")
       } else {
         "absent"
       }
@@ -182,7 +243,11 @@ fn compare(rules: [ModelRule], real: [Rule], typed: [Piece], cluster: Cluster) -
       expect expected == match diagnosis.verdict(real, index, stage.glyphs) {
         :fires(at) => "fires at {at}"
         :outranked(at, winner) => "outranked at {at} by {winner}"
-        :blocked(_) => "blocked"
+        :blocked(misses) => misses
+          .map(
+            it => "{it.at}: {it.fault.name} at {it.blocker_position()} for {it.blocker.wanted.text}"
+          )
+          .join(", ")
         :absent => "absent"
       }
     }
