@@ -10,11 +10,11 @@ import ./stage { Stage }
 import ./tracing
 
 // In the model, the place beyond a cluster holds a glyph named "edge".
-type Want { words: List<Text>, is_negated: Bool }
-type Effect = put(List<Text>) | go_left(Want) | go_right(Want) | drop
-type ModelRule { before: List<Want>, target: List<Want>, after: List<Want>, effect: Effect }
+pub data Want { words: List<Text>, is_negated: Bool }
+pub type Effect = put(List<Text>) | go_left(Want) | go_right(Want) | drop
+pub data ModelRule { before: List<Want>, target: List<Want>, after: List<Want>, effect: Effect }
 type ModelJoin { before: List<Want>, next: Want }
-type Piece { name: Text, characters: List<Int>, rules: List<Int> = [] }
+pub data Piece { name: Text, characters: List<Int>, rules: List<Int> = [] }
 type Change { rule: Int, target: List<Piece>, is_removal: Bool }
 
 const words: List<Text> = ["a", "a", "b", "b", "c", "ab", "*", "*.x", "edge"]
@@ -102,7 +102,7 @@ fn model_clusters(joins: [ModelJoin], letters: [Text]) -> List<List<Piece>> {
 }
 
 // Returns the pieces after the rule has fired at `at`, or none if it doesn't match there.
-fn fire(rule: ModelRule, index: Int, pieces: [Piece], at: Int) -> List<Piece>? {
+pub fn fire(rule: ModelRule, index: Int, pieces: [Piece], at: Int) -> List<Piece>? {
   end = at + rule.target.size
   if end > pieces.size or pieces[at..end].any(it => it.rules.has(index)) { return none }
   if not lines_up(rule.before + rule.target + rule.after, pieces, at - rule.before.size) {
@@ -131,7 +131,7 @@ fn fire(rule: ModelRule, index: Int, pieces: [Piece], at: Int) -> List<Piece>? {
   if left.size == at { none } else { left + target + right }
 }
 
-fn leftmost_match(rule: ModelRule, index: Int, pieces: [Piece]) -> Int? {
+pub fn leftmost_match(rule: ModelRule, index: Int, pieces: [Piece]) -> Int? {
   for at in 0..pieces.size {
     if fire(rule, index, pieces, at) is not none { return at }
   }
@@ -140,10 +140,10 @@ fn leftmost_match(rule: ModelRule, index: Int, pieces: [Piece]) -> Int? {
 }
 
 // A glyph or an edge that a rule can't accept, at `position` in the cluster.
-type Flaw { position: Int, reason: Text, wanted: Text, is_in_brackets: Bool }
+pub data Flaw { position: Int, reason: Text, wanted: Text, is_in_brackets: Bool }
 
 // A place where part of a rule's target is present.
-type Attempt { at: Int, flaws: List<Flaw>, blamed: Flaw }
+pub data Attempt { at: Int, flaws: List<Flaw>, blamed: Flaw }
 
 // `needs_glyph` is false for a neighbor, which may be the edge.
 fn misfit(want: Want, pieces: [Piece], position: Int, needs_glyph: Bool) -> Text? {
@@ -176,10 +176,10 @@ fn flaws_at(rule: ModelRule, index: Int, pieces: [Piece], at: Int) -> List<Flaw>
   flaws + [Flaw { position, reason, wanted: written([over]), is_in_brackets: false }]
 }
 
-fn Attempt.distance(self) -> (Int, Int) { (@flaws.count(it => it.is_in_brackets), @flaws.size) }
+pub fn Attempt.distance(self) -> (Int, Int) { (@flaws.count(it => it.is_in_brackets), @flaws.size) }
 
 // Returns the attempts of a rule that doesn't match, in the order that NOTES.md gives.
-fn attempts(rule: ModelRule, index: Int, pieces: [Piece]) -> List<Attempt> {
+pub fn attempts(rule: ModelRule, index: Int, pieces: [Piece]) -> List<Attempt> {
   var found = List<Attempt>()
   for at in -5..pieces.size + 5 {
     var present = List<Int>()
@@ -273,8 +273,10 @@ fn compare(rules: [ModelRule], real: [Rule], typed: [Piece], cluster: Cluster) -
   cluster.steps.size
 }
 
-// Returns how many steps it compared.
-fn compare_random_font(seed: Int) -> Int {
+// A font and a headline, and the clusters that the model makes of them.
+pub data Sample { file: Text, headline: Text, rules: List<ModelRule>, clusters: List<List<Piece>> }
+
+pub fn random_sample(seed: Int) -> Sample {
   var rng = random.new(u64.wrap(seed))
   joins = List.filled_by(rng.between(1, 5), _ => {
     before = some_wants(edit rng, 0, 2)
@@ -283,14 +285,19 @@ fn compare_random_font(seed: Int) -> Int {
 
   rules = List.filled_by(rng.between(1, 6), _ => some_rule(edit rng))
   letters = pick(edit rng, ["a", "b", "c"], 1, 12)
+  clusters = model_clusters(joins, letters)
+  Sample { file: file_for(joins, rules), headline: letters.join(""), rules, clusters }
+}
 
-  shaped = shaping.shape(font_file.parse(file_for(joins, rules)), letters.join(""))
-  expected = model_clusters(joins, letters)
-  expect shaped.clusters.size == expected.size
+// Returns how many steps it compared.
+fn compare_random_font(seed: Int) -> Int {
+  sample = random_sample(seed)
+  shaped = shaping.shape(font_file.parse(sample.file), sample.headline)
+  expect shaped.clusters.size == sample.clusters.size
 
   var steps = 0
   for i, cluster in shaped.clusters {
-    steps += compare(rules, shaped.font.rules, expected[i], cluster)
+    steps += compare(sample.rules, shaped.font.rules, sample.clusters[i], cluster)
   }
 
   steps

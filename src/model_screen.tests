@@ -1,0 +1,121 @@
+// Walks through random fonts with the keys, and compares what the screen says with the model. The
+// proofs stop before the screen, so this checks that it passes their answers on.
+import extra/term_ui as ui
+import ./app { App }
+import ./font_file
+import ./model { ModelRule, Piece }
+import ./view
+
+const up = "\x1b[A"
+const down = "\x1b[B"
+
+// Returns the screen after the keys, with each run of blanks as one space.
+fn press(edit session: ui.Session, edit app: App, keys: Str) -> Text {
+  session.send_keys(keys)
+  frame = session.render((edit provider) => with ui.View = edit provider { view.show(edit app) })
+  frame.text().words().list().join(" ")
+}
+
+// As in "a.x(2-3,5)".
+fn Piece.shown(self) -> Text {
+  var ranges = List<(Int, Int)>()
+  for character in @characters {
+    number = character + 1
+    if edit ranges.last() is some(range) and range.1 == number - 1 {
+      range.1 = number
+    } else {
+      ranges.push((number, number))
+    }
+  }
+
+  numbers = ranges.map(((low, high)) => if low == high { "{low}" } else { "{low}-{high}" })
+  "{@name}({numbers.join(",")})"
+}
+
+fn shown(pieces: [Piece]) -> Text { pieces.map(it => it.shown()).join(" ") }
+
+// Returns a rule's word in the list, and the sentence that its explanation leads with.
+fn wording(rules: [ModelRule], index: Int, pieces: [Piece], matching: [Int]) -> (Str, Text) {
+  if matching.first() == index { return ("fires", "Fires: no earlier rule matches.") }
+  if matching.has(index) {
+    return ("outranked", "Matches, but r{matching[0]} is earlier")
+  }
+
+  [nearest, ..] = model.attempts(rules[index], index, pieces)
+    else return ("no match", "Nothing that it changes is in the cluster now.")
+  blamed = nearest.blamed
+  edge = if blamed.position < 0 { "the cluster's start" } else { "the cluster's end" }
+  sentence = "Blocked by {pieces.get(blamed.position).map(it => it.shown()) else edge}."
+  if blamed.reason == "already_shaped" { return ("done", sentence) }
+  (if nearest.flaws.size == 1 { "blocked" } else { "no match" }, sentence)
+}
+
+// Selects each rule in turn, and then the first again.
+fn compare_rules(
+  edit session: ui.Session,
+  edit app: App,
+  rules: [ModelRule],
+  pieces: [Piece],
+  matching: [Int],
+) {
+  for index in 0..rules.size {
+    screen = press(edit session, edit app, if index == 0 { "" } else { down })
+    (word, sentence) = wording(rules, index, pieces, matching)
+    expect screen.contains("│r{index} {word} ") and screen.contains(sentence)
+    expect screen.contains("Blocked by") == sentence.starts_with("Blocked by")
+
+    // The comparison marks as many places as the model finds fault with.
+    faults = if matching.has(index) {
+      0
+    } else {
+      model.attempts(rules[index], index, pieces).first()?.flaws.size else 0
+    }
+
+    expect screen.count("││ NO ") == faults
+  }
+
+  _ = press(edit session, edit app, up.repeat(rules.size))
+}
+
+// Returns how many steps it compared.
+fn walk_through(seed: Int) -> Int {
+  sample = model.random_sample(seed)
+  rules = sample.rules
+  var app = App.new(font_file.parse(sample.file), sample.headline)
+  var session = ui.Session.new((120, 32)), steps = 0
+  for typed in sample.clusters {
+    var pieces = typed
+    loop {
+      var matching = List<Int>()
+      for index, rule in rules {
+        if model.leftmost_match(rule, index, pieces) is not none { matching.push(index) }
+      }
+
+      compare_rules(edit session, edit app, rules, pieces, matching)
+      screen = press(edit session, edit app, "")
+      _ = press(edit session, edit app, "l")
+      [winner, ..] = matching else {
+        expect screen.contains("rule no rule matches")
+        break
+      }
+
+      at = model.leftmost_match(rules[winner], winner, pieces) else panic("it matched")
+      losers = matching[1..].map(it => "r{it}").join(", ")
+      also = if losers.is_empty() { "no other rule matches" } else { "{losers} (later" }
+      target = "[{shown(pieces[at..at + rules[winner].target.size])}]"
+      expect screen.contains("rule r{winner} ") and screen.contains("also {also}")
+      expect screen.cut_text(" after ").0.replace("│ │ ", "").contains(target)
+
+      pieces = model.fire(rules[winner], winner, pieces, at) else panic("it matched")
+      steps += 1
+    }
+  }
+
+  steps
+}
+
+test "the screen names the winner, the losers and the neighbor that the model does" {
+  var steps = 0
+  for seed in 0..100 { steps += walk_through(seed) }
+  expect steps > 200
+}
