@@ -1,4 +1,5 @@
 // Runs a headline through a font's rules, and keeps every step.
+import ./budget
 import ./clusters { Span, covers }
 import ./effects { is_effect }
 import ./font { Font }
@@ -53,6 +54,7 @@ pub fn Cluster.first_step_matching(self, rule: Size) -> Size? {
 pub fn shape(take font: Font, text: Str) -> Shaping {
   claim result.letters.map(it => it.char) == text.char_list()
   claim identical(result.font, old font)
+  claim terminates
 
   letters = headline.letters_of(font, text)
   spans = clusters.split(font.joins, letters)
@@ -60,16 +62,20 @@ pub fn shape(take font: Font, text: Str) -> Shaping {
   Shaping { font, letters, clusters: shaped }
 }
 
-// This ends because a step replaces its target with glyphs that one more rule has shaped, and no
-// rule changes a glyph that it has shaped.
 fn shape_cluster(rules: [Rule], letters: [Letter], span: Span) -> Cluster {
   claim result.result.span == span and is_shaped(result, letters, rules)
 
   var steps = List<Step>(), current = Stage.typed(letters, span)
+  proof budget.typed_budget(rules, current.glyphs)
   loop {
+    invariant steps.size + budget.budget(rules, current.glyphs)
+      <= budget.most_steps(rules, span.end - span.start)
+    decreases budget.budget(rules, current.glyphs)
+
     found = matching.all_matches(rules, current.glyphs)
     winner = found.first() else return Cluster { steps, result: current }
     next = current.after(rules[winner.rule], winner.rule, winner.at)
+    proof budget.step_spends(rules, winner.rule, winner.at, current, next)
     steps.push(Step { before: replace(edit current, next), matches: found })
   }
 }
@@ -85,7 +91,10 @@ spec fn is_shaped(cluster: Cluster, letters: [Letter], rules: [Rule]) -> Bool {
   fires_first = every i, step in cluster.steps { follows(cluster.stage(i + 1), step, rules) }
   is_finished = every index, rule in rules { not matches(rule, index, cluster.result.glyphs) }
 
-  keeps_span and starts_as_typed and lists_all and fires_first and is_finished
+  span = cluster.result.span
+  is_bounded = cluster.steps.size <= budget.most_steps(rules, span.end - span.start)
+
+  keeps_span and starts_as_typed and lists_all and fires_first and is_finished and is_bounded
 }
 
 spec fn follows(next: Stage, step: Step, rules: [Rule]) -> Bool {

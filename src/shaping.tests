@@ -52,6 +52,22 @@ test "rules that undo or feed each other still end" {
   expect with_rules(swaps, "ba").contests() == ["x", "y"]
 }
 
+test "a ring of 40 rules goes round once for each letter, which is the most that it could" {
+  var ring = "replace r0: [a] -> g1\n"
+  for n in 1..39 { ring.add("replace r{n}: [g{n}] -> g{n + 1}\n") }
+  shaped = with_rules(ring + "replace r39: [g39] -> a", "a".repeat(25))
+  expect shaped.clusters[0].steps.size == 40 * 25 and shaped.drawn() == "a ".repeat(25).trim()
+}
+
+test "rules that split and join each other's glyphs end" {
+  expect with_rules("replace x: [a] -> b c\nreplace y: [b c] -> a", "a").contests() == ["x", "y"]
+
+  var doubling = ""
+  for n in 0..8 { doubling.add("replace r{n}: [*] -> * *\n") }
+  cluster = with_rules(doubling, "a").clusters[0]
+  expect cluster.steps.size == 255 and cluster.result.glyphs.size == 256
+}
+
 test "a cluster can end up empty" { expect with_rules("remove x: [*]", "abc").drawn() == "" }
 
 test "a Tamil vowel sign is split around its letter" {
