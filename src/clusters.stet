@@ -7,6 +7,8 @@ pub data Span { start: Size, end: Size } where start < end
 
 // Returns whether `join` keeps the letter at `at` in the cluster that begins at `start`.
 fn keeps(join: Join, letters: [Letter], start: Size, at: Size) -> Bool {
+  claim if start <= at { result == allows(join, letters, start, at) }
+
   for index, wanted in join.before {
     position = at - join.before.size + index
     name: Str? = if position >= start { letters[position].name } else { none }
@@ -25,8 +27,30 @@ pub spec fn covers(spans: [Span], size: Int) -> Bool {
     and every span in spans { span.end <= size }
 }
 
+// Says that a join keeps each of the span's letters but the first, and that none keeps the next.
+pub spec fn is_cluster(span: Span, joins: [Join], letters: [Letter]) -> Bool {
+  span.end <= letters.size
+    and (every at in span.start + 1..span.end { is_joined(joins, letters, span.start, at) })
+    and (span.end == letters.size or not is_joined(joins, letters, span.start, span.end))
+}
+
+spec fn is_joined(joins: [Join], letters: [Letter], start: Int, at: Int) -> Bool {
+  any join in joins { allows(join, letters, start, at) }
+}
+
+// A join sees only its own cluster, so all that's before `start` is the edge.
+spec fn allows(join: Join, letters: [Letter], start: Int, at: Int) -> Bool {
+  from = at - join.before.size
+  0 <= start <= at < letters.size
+    and join.next.accepts(letters[at].name)
+    and every i, wanted in join.before {
+      if from + i < start { wanted.accepts(none) } else { wanted.accepts(letters[from + i].name) }
+    }
+}
+
 pub fn split(joins: [Join], letters: [Letter]) -> List<Span> {
   claim covers(result, letters.size)
+  claim every span in result { is_cluster(span, joins, letters) }
 
   var spans = List<Span>(), start: Size = 0
   for end in 1..=letters.size {

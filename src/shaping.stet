@@ -1,6 +1,6 @@
 // Runs a headline through a font's rules, and keeps every step.
 import ./budget
-import ./clusters { Span, covers }
+import ./clusters { Span, covers, is_cluster }
 import ./effects { is_effect }
 import ./font { Font }
 import ./headline { Letter }
@@ -18,8 +18,10 @@ pub type Shaping {
   pub readonly letters: List<Letter>,
   pub readonly clusters: List<Cluster>,
 }
-  // The clusters are the whole headline, in order, and each is shaped by the font's rules.
+  // The clusters are the whole headline, in order. They break where the font's joins say, and
+  // each is shaped by its rules.
   claim covers(@clusters.map(it => it.result.span), @letters.size)
+  claim every cluster in @clusters { is_cluster(cluster.result.span, @font.joins, @letters) }
   claim every cluster in @clusters { is_shaped(cluster, @letters, @font.rules) }
 
 pub fn Step.winner(self) -> Match { @matches[0] }
