@@ -167,6 +167,10 @@ fn Reader.read_class(edit self, statement: Statement) {
 
   var class = GlyphSet { text: name }
   for word in statement.body.words() { class.include(@parse_member(word)) }
+  if class.names.has(name) {
+    fail Mistake { message: "the class '{name}' can't include itself" }
+  }
+
   @classes[name] = class
 }
 
@@ -275,7 +279,8 @@ fn wanted_words(statement: Statement) -> List<Str> {
 }
 
 fn Reader.is_possible(self, word: Str) -> Bool {
-  if word == "edge" or @classes.has(word) { return true }
+  // `*` needs no letters, since it matches the characters that the file doesn't list.
+  if word == "edge" or word == "*" or @classes.has(word) { return true }
   if word.strip_prefix("*") is some(ending) {
     return @glyphs.any(it => it.ends_with(ending))
       or @endings.any(it => it.ends_with(ending) or (it != "" and ending.ends_with(it)))

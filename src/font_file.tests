@@ -42,6 +42,7 @@ test "a class can use any letter, and the classes above it" {
   expect problem_in("class a: sign x *.half\nclass b: a\nletters sign: x=x") == "no problem"
   expect problem_in("class b: a\nclass a: ka")
     == "line 4: the class 'a' has to come before the classes that use it"
+  expect problem_in("class a: ka a") == "line 3: the class 'a' can't include itself"
 }
 
 test "a place in a pattern can have alternatives, and be negated" {
@@ -166,4 +167,5 @@ test "names that rules make, and those of unlisted characters, are known" {
       """
   )
   expect parsed.unknown_names.is_empty() and samples.devanagari().unknown_names.is_empty()
+  expect parse("remove x: [*]").unknown_names.is_empty()
 }
