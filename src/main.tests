@@ -81,6 +81,22 @@ test "a mistake in an edited file doesn't end the program" {
   expect Stdout.out.contains("Kept the old rules. font.rules: line 1: expected KEYWORD")
 }
 
+test "a mistake in an edited file leaves the rules and the step as they were" {
+  var app = App.new(samples.devanagari(), "कि")
+  app.step_forward()
+  io.save("font.rules", "letters l: renamed=क\noops")
+  reload(edit app, "font.rules")
+  expect app.steps_done == 1 and app.stage().names() == "i_sign ka"
+  expect app.shaped.font.rules.size == samples.devanagari().rules.size
+}
+
+test "a name that's misspelled in an edited file is pointed out" {
+  var app = App.new(samples.devanagari(), "कि")
+  io.save("font.rules", "remove x: [zwjj]")
+  reload(edit app, "font.rules")
+  expect app.notice == "Line 1 uses zwjj, which isn't a class, a letter or a rule's result."
+}
+
 test "a headline that's empty, or has a byte that isn't UTF-8, is refused" {
   Env.arguments = ["font.rules", each("", "a\u{10feff}")]  // That's how the byte 0xFF arrives.
   expect main() == 2 and Log.lines.any(line => line.contains("HEADLINE"))

@@ -7,6 +7,7 @@ import ./samples
 const right = "\x1b[C"
 const left = "\x1b[D"
 const down = "\x1b[B"
+const page_up = "\x1b[5~"
 const page_down = "\x1b[6~"
 
 fn render(edit session: ui.Session, edit app: App) -> Frame {
@@ -130,6 +131,8 @@ test "a long explanation scrolls" {
   expect not render(edit session, edit app).text().contains("It never matches")
   session.send_keys(page_down.repeat(3))
   expect render(edit session, edit app).text().contains("It never matches")
+  session.send_keys(page_up.repeat(3))
+  expect render(edit session, edit app).text().contains("line 2: [a] edge")
 }
 
 test "a font needn't have rules" {

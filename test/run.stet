@@ -56,4 +56,14 @@ fn main() {
   // Nearly the 128 KiB that Linux allows in one argument, and then a single huge cluster.
   play("आर्थिक स्थिति ".repeat(3400), [("n", "Cluster 2 of 23800")])
   play("{"स्".repeat(500)}ति", [(" ", "Step 2 of 501"), ("\t", "This is character 1, sa")])
+
+  // Far more rules match than the screen has room for.
+  var crowd = ""
+  for n in 1..=2000 { crowd.add("remove akhand-ligature-{n}: [*]\n") }
+  io.save("font.rules", crowd)
+  play("क", [
+    ("", "(1994 more: press a for all)"),
+    ("a{"\x1b[6~".repeat(100)}", "akhand-ligature-2000 on line 2000, outranked"),
+    (" ", "q quit"),
+  ])
 }
