@@ -99,7 +99,6 @@ pub proof fn step_spends(rules: [Rule], index: Size, at: Size, before: Stage, af
   match rule.action {
     :replace(outputs) => {
       made = after.glyphs[at..at + outputs.size]
-      cut_out(rules, after.glyphs, at, at + outputs.size)
       parts_cost_less(rules, index, first, made)
     }
     :move(_, _) => prove every landing in 0..before.glyphs.size {

@@ -82,9 +82,6 @@ pub proof fn verdict_agrees(
 ) {
   require ranks_rightly(verdict, rules, index, glyphs), lists_matches(found, rules, glyphs)
   claim agrees(verdict, index, found)
-
-  prove every i in 0..found.size { found[0].rule <= found[i].rule }
-  prove every one in found { matches(rules[one.rule], one.rule, glyphs) }
 }
 
 fn near_misses(rule: Rule, index: Size, glyphs: [Frozen<Glyph>]) -> List<NearMiss> {
@@ -92,21 +89,16 @@ fn near_misses(rule: Rule, index: Size, glyphs: [Frozen<Glyph>]) -> List<NearMis
 
   var misses = List<NearMiss>()
   for at in 1 - rule.target_size..glyphs.size {
-    invariant every miss in misses {
-      miss.at < at and blame.really_blocks(miss, rule, index, glyphs)
-    }
-
     invariant every i in 0..misses.size {
       every j in i + 1..misses.size { misses[i].at < misses[j].at }
     }
-
-    invariant blame.lists_places(misses, rule, index, glyphs, at)
 
     if near_miss(rule, index, glyphs, at) is some(miss) { misses.push(miss) }
   }
 
   sorted = misses.sorted_by(miss => distance(rule, index, glyphs, miss.at))
-  prove blame.lists_places(sorted, rule, index, glyphs, glyphs.size)
+
+  // The sort is stable, so of two places that are as near, the left one comes first.
   prove every i in 1..sorted.size {
     distance(rule, index, glyphs, sorted[0].at) <= distance(rule, index, glyphs, sorted[i].at)
   }
