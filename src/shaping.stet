@@ -36,6 +36,9 @@ pub fn Step.target(self, rules: [Rule]) -> [Frozen<Glyph>] {
 pub fn Cluster.stage(self, count: Size) -> read Stage {
   require count <= @steps.size
 
+  // Other claims use this function, so a slip here would change what they mean.
+  claim identical(result, (@steps.map(it => it.before) + [@result])[count])
+
   if count < @steps.size { @steps[count].before } else { @result }
 }
 
