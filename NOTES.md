@@ -2,7 +2,7 @@
 
 ## Open questions
 - **May an earlier rule fire after a later one?** The spec says that the earliest matching rule wins, so every step starts again from the first rule. An OpenType engine runs each lookup once, so a rule that removes a joiner can let an earlier rule fire here where it wouldn't in a font.
-- **What ends rules that undo or feed each other?** The spec doesn't say. Here a rule never changes a glyph that it has already made or moved, or one made from such a glyph, so shaping ends with no limit on steps.
+- **What ends rules that undo or feed each other?** The spec doesn't say. Here a rule never changes a glyph that it has already made or moved, or one made from such a glyph, so shaping ends with no limit on steps. Should there be one? Rules that each split every glyph double the cluster each time, and enough of them use up memory.
 - **May a rule look into the next cluster?** The spec only forbids reordering across a boundary. Here a rule can't see across one either, so forms that depend on the place in a word can't be written.
 
 ## Rules that must always hold
@@ -16,10 +16,10 @@
 ## Other rules
 - The headline isn't normalized, since the exact characters are often the fault. Characters are numbered from 1, by code point.
 - A headline that's empty or isn't UTF-8 is refused, with exit code 2. A rules file that can't be read or has a mistake gives 1, with the first mistake's line.
-- Names are ASCII letters, digits, `_`, `.` and `-`. No name is both a class and a glyph, no two rules or letters share a name, and `edge` is reserved.
+- Names are ASCII letters, digits, `_`, `.` and `-`. No name is both a class and a glyph, no two rules or letters share a name, and `edge` is reserved. A class can't list itself.
 - A name in a class or pattern that no letter or rule gives is a warning on the bottom line, and not an error.
 - A join sees only the letters of its own cluster, as they were typed.
-- A rule that doesn't match is explained at the place with the fewest faults in its brackets, then the fewest in all, then the leftmost. The blame goes to the fault nearest the first bracketed glyph that's present.
+- A rule that doesn't match is explained at the place with the fewest faults in its brackets, then the fewest in all, then the leftmost. The blame goes to the fault nearest the first bracketed glyph that's present, or of two, the left one.
 - The list says "blocked" if that place has just one fault, "done" if the rule has already shaped the glyph, and otherwise "no match".
 - A reload goes to the first step of the selected character's cluster, and keeps the selected rule by its name. If the file now has a mistake, the old rules stay.
 - The step panel shows at most 12 glyphs on each side of a change, and two rows of the rules that lost. It shows fewer if the lists would be left with under two rules, and counts the rest.

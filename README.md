@@ -90,12 +90,21 @@ The examples are small teaching fonts. The program doesn't read OpenType files.
 ## What's proved, and what's tested
 
 Proved, for every font and headline:
-- The clusters are the whole headline, in order. At every step, each of a cluster's characters is in one of its glyphs or recorded as removed, and no other cluster's character is there.
-- Each step records exactly the rules that match, in the supplied order, and fires the first. When shaping ends, no rule matches.
-- A rule is judged to fire or be outranked exactly when it matches. What's blamed for blocking a rule is a place in its pattern that the cluster really doesn't satisfy.
+- **Clusters.** They're the whole headline, in order, and break just where the joins say. No step brings a character into a cluster or takes one to another.
+- **Steps.** A cluster starts as it was typed. A step changes only the glyphs in its rule's brackets: a new glyph stands for exactly their characters, a move passes just the glyphs that it may, and a removal is put down to the rule that fired.
+- **Traces.** At every step, each character is in a glyph or was removed. Its trace has just those glyphs and rules, and just the steps that had it in their brackets. No other step does anything to it.
+- **Order.** Each step records exactly the rules that match, in the supplied order, and fires the first at its leftmost match. A rule's verdict agrees with that step on whether it fires or is outranked, where, and by which rule.
+- **Blame.** A rule that matches is never judged blocked. One that doesn't is blamed on a neighbor only where some of its bracketed glyphs are present, for a reason that's true, and it can't match there while that neighbor stays. The place and the neighbor are the nearest, as NOTES.md defines that. Nothing is blamed only if none of the bracketed glyphs is in the cluster.
+- **Shaping ends,** and then no rule matches. If no rule splits a glyph, a cluster takes at most as many steps as its letters times the font's rules. Each rule that splits multiplies that limit by its number of parts.
 
-These take the rules as they were read, and share with the code its test of whether a name fits a place in a pattern.
+Where the proofs stop:
+- They take the rules as they were read and the letters as they were named, and share with the code its test of whether a name fits a place in a pattern.
+- They end before the screen: its words and layout, and the keys, aren't proved.
+- They don't rule out a crash. Indexes and arithmetic are checked at run time, and memory can run out.
 
-Tested against a separate model, on random fonts: reading the rules, that test of names, where clusters break, the names and order of the glyphs after each step, which glyph or rule each character ends up with, and that shaping ends. Tested by examples: which blocker is shown when there are several, and the screen and its keys. Indexes and arithmetic are checked at run time.
+Only tested:
+- Against a separate model, on random fonts: reading the rules, naming the letters, that test of names, which of two equally near neighbors is blamed, and what the screen says of each step and rule, including the choice among "blocked", "done" and "no match". The model checks the proved answers too.
+- With random keys, headlines and sizes: that the screen has only ASCII and its own borders and arrows.
+- By examples: that the first mistake in a rules file is the one reported, that a crowded screen names or counts every rule that loses and `a` lists them all, the wording of traces, Enter, reloading and the other keys.
 
-Every step is kept, so time and memory grow with the square of a single cluster's length. A 128 KB headline opens in under 0.1 s, and one cluster of 6,000 letters in 1.5 s.
+Every step is kept, so time and memory grow with the square of a single cluster's length. A 128 KB headline opens in under 0.1 s, and one cluster of 6,000 letters in 2 s. Rules that each split every glyph double that length each time, so fewer than twenty of them can use up memory before shaping ends.
