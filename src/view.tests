@@ -135,6 +135,15 @@ test "a long explanation scrolls" {
   expect render(edit session, edit app).text().contains("line 2: [a] edge")
 }
 
+test "Page Down skips no row of an explanation that has only three" {
+  headline = "क{"\u{902}".repeat(40)}\u{200d}{"\u{902}".repeat(40)}"
+  expect details_after(headline, to_rule("kssa") + page_down).contains("character 2, anusvara")
+}
+
+test "the help scrolls on a short screen" {
+  expect frame_after("कि", "?{page_down}", rows: 16).text().contains("already shaped this glyph")
+}
+
 test "a font needn't have rules" {
   var app = App.new(font_file.parse(""), "a"), session = ui.Session.new((80, 24))
   session.send_keys("{down}\r")
