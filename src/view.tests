@@ -144,6 +144,37 @@ test "the help scrolls on a short screen" {
   expect frame_after("कि", "?{page_down}", rows: 16).text().contains("already shaped this glyph")
 }
 
+// Each name has a row of its own in the first rule's comparison, and another in the trace.
+test "paging shows all of an explanation, in either direction and at any height" {
+  names = List.filled_by(20, n => "w{n}_")
+  var file = "letters l: a=a\nremove long: [a] {names.map(it => "!{it}").join(" ")} a\n"
+  for name in names { file.add("replace {name}: [*] -> *\n") }
+
+  (pane_key, rows) = each(("", names.map(it => "  !{it}")), ("\t", names.map(it => ", {it}:")))
+  var app = App.new(font_file.parse(file), "a"), session = ui.Session.new((80, each(14..26)))
+  session.send_keys(pane_key)
+  for key in [page_down, page_up] {
+    var seen = render(edit session, edit app).text()
+    for _ in 0..40 {
+      session.send_keys(key)
+      seen.add(render(edit session, edit app).text())
+    }
+
+    for row in rows { expect seen.contains(row) }
+  }
+}
+
+test "paging shows all of the help, at any height" {
+  var app = App.new(samples.devanagari(), "कि"), session = ui.Session.new((80, each(6..26)))
+  var seen = ""
+  for key in ["?"] + List.filled(20, page_down) {
+    session.send_keys(key)
+    seen.add(render(edit session, edit app).text())
+  }
+
+  for line in help.lines() { expect seen.contains(line) }
+}
+
 test "a font needn't have rules" {
   var app = App.new(font_file.parse(""), "a"), session = ui.Session.new((80, 24))
   session.send_keys("{down}\r")
