@@ -45,7 +45,7 @@ The first headline has an invisible non-joiner pasted into it, so its ka and ssa
 | `a` | List all the rules that match at this step |
 | Tab | Switch between rules and characters |
 | Enter | Go to the step where the selected rule fires, loses, or comes nearest to matching |
-| Page Up, Page Down | Scroll the explanation |
+| Page Up, Page Down | Scroll the explanation, or the help |
 | `r` | Read the rules file again, after you've edited it |
 | `?`, `q` | Help, quit |
 

@@ -10,7 +10,6 @@ import ./step_panel
 
 const key_line = "←→ step  n/p cluster  ↑↓ select  Tab rules/characters  ? help  q quit"
 const list_width = 31
-const scroll_rows = 4
 
 // The step panel leaves rows for the headline, for the lists and for the bottom line.
 const rows_beside_step = 4 + 5 + 1
@@ -34,14 +33,15 @@ const help = """
   blocked     Its pattern fails in just one place
   done        It has already shaped this glyph
 
-  Press any key to go back.
+  PgUp PgDn scroll. Press any other key to go back.
   """
 
 pub fn show(edit app: App) {
   ui.intercept_keys(event => {
     app.notice.clear()
     :key(key, :plain) = event else return false
-    if app.dialog is some(:matches) and key is :up | :down | :page_up | :page_down { return false }
+    if key is :page_up | :page_down { return false }
+    if app.dialog is some(:matches) and key is :up | :down { return false }
     app.dialog.take() is not none or press(edit app, key)
   })
 
@@ -78,12 +78,29 @@ fn show_panels(edit app: App, columns: Size, rows: Size) {
 }
 
 fn show_details(title: Str, app: App, content: fn()) {
-  ui.panel(title, width: :fill, padding: (1, 0), () => {
+  ui.panel(title, width: :fill, padding: (1, 0), () => ui.with_size((_, rows) => {
+    if app.dialog is none { scroll_by_pages("details", rows) }
+
     // The component's name makes each new subject start at its top.
     ui.component(
       "{app.cluster_index} {app.steps_done} {app.rule_index} {app.character_index} {title}",
       () => { ui.scroll("details", takes_focus: false, content) },
     )
+  }))
+}
+
+// Takes the page keys, which would otherwise go to the list that has the focus. A page keeps a row
+// of the last one, if there's room.
+fn scroll_by_pages(name: Str, rows: Size) {
+  page = max(rows - 1, 1)
+  ui.intercept_keys(event => {
+    match event {
+      :key(:page_down, :plain) => ui.scroll_by(name, page)
+      :key(:page_up, :plain) => ui.scroll_by(name, -page)
+      else => return false
+    }
+
+    true
   })
 }
 
@@ -96,8 +113,6 @@ fn press(edit app: App, key: Key) -> Bool {
     :char('p') => app.previous_cluster()
     :tab => app.switch_pane()
     :enter if app.pane is :rules => app.go_to_nearest_step()
-    :page_down => ui.scroll_by("details", scroll_rows)
-    :page_up => ui.scroll_by("details", -scroll_rows)
     :char('a') => app.dialog = :matches
     :char('?') => app.dialog = :help
     :char('q') => ui.quit()

@@ -241,8 +241,8 @@ test "a misspelled name is pointed out at the start" {
     )
 }
 
-test "any key closes the help, and does nothing else" {
-  expect screen_after("किला", "?").contains("Press any key to go back.")
+test "any key but a page key closes the help, and does nothing else" {
+  expect screen_after("किला", "?").contains("Press any other key to go back.")
   expect screen_after("किला", "?{each("n", "?", down, "\r")}") == screen_after("किला", "")
 }
 
