@@ -175,6 +175,17 @@ test "paging shows all of the help, at any height" {
   for line in help.lines() { expect seen.contains(line) }
 }
 
+test "two blocked rules with long, similar names can be told apart" {
+  font = font_file.parse("""
+    letters l: a=a b=b
+    remove akhand-ligature-kssa: [a] a
+    remove akhand-ligature-jnya: [a] b
+    """)
+  var app = App.new(font, "a"), session = ui.Session.new((80, 24))
+  session.send_keys(down)
+  expect render(edit session, edit app).text().contains("akhand-ligature-jnya")
+}
+
 test "a font needn't have rules" {
   var app = App.new(font_file.parse(""), "a"), session = ui.Session.new((80, 24))
   session.send_keys("{down}\r")
