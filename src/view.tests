@@ -186,6 +186,18 @@ test "two blocked rules with long, similar names can be told apart" {
   expect render(edit session, edit app).text().contains("akhand-ligature-jnya")
 }
 
+test "whatever a list cuts short, the explanation gives whole" {
+  name = "n".repeat(each(1, 12, 13, 44, 45, 46, 100))
+  pattern = each("[*]", "[a]", "[*] a", "[b]")  // It fires, loses, is blocked or is absent.
+  first = if pattern == "[a]" { "remove first: [*]" } else { "remove first: [b]" }
+  font = font_file.parse("letters l: a=a b=b l{name}=c\n{first}\nremove r{name}: {pattern}")
+  var app = App.new(font, "ac"), session = ui.Session.new((80, 30))
+  for (keys, selected) in [(down, "r{name},"), ("n\t", "l{name}(U+0063)")] {
+    session.send_keys(keys)
+    expect details_of(render(edit session, edit app).text()).replace(" ", "").contains(selected)
+  }
+}
+
 test "a font needn't have rules" {
   var app = App.new(font_file.parse(""), "a"), session = ui.Session.new((80, 24))
   session.send_keys("{down}\r")
