@@ -20,7 +20,7 @@ The first headline has an invisible non-joiner pasted into it, so its ka and ssa
 │ also    no other rule matches                                                │
 ╰──────────────────────────────────────────────────────────────────────────────╯
 ╭ Rules ──────────────────────╮╭ Why ──────────────────────────────────────────╮
-│Rule         Now       Fires ││ line 35: [ka virama ssa] -> k_ssa             │
+│Rule         Now       Fires ││ kssa, line 35: [ka virama ssa] -> k_ssa       │
 │stray-sign   blocked        ┃││ Blocked by zwnj(5).                           │
 │nukta        blocked        ┃││ The rule needs ssa there. It found character  │
 │kssa         blocked        ┃││ 5, zwnj (U+200C).                             │

@@ -47,7 +47,13 @@ pub fn show_details(app: App) {
   rules = app.shaped.font.rules
   rule = rules.get(app.rule_index) else return ui.text("The rules file has no shaping rules.")
 
-  ui.styled_text([look.run("line {rule.line}: ", look.muted), look.run(rule.text)])
+  // The list may have cut the name short.
+  ui.styled_text([
+    look.run(rule.name),
+    look.run(", line {rule.line}: ", look.muted),
+    look.run(rule.text),
+  ])
+
   match app.verdict(app.rule_index) {
     :fires(at) => {
       ui.text("Fires: no earlier rule matches.", style: look.good)
