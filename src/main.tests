@@ -101,3 +101,11 @@ test "a headline that's empty, or has a byte that isn't UTF-8, is refused" {
   Env.arguments = ["font.rules", each("", "a\u{10feff}")]  // That's how the byte 0xFF arrives.
   expect main() == 2 and Log.lines.any(line => line.contains("HEADLINE"))
 }
+
+test "a private-use character is one character, though an argument's escapes look like it" {
+  run_as_written()
+  Env.arguments = ["font.rules", system.decode_file_name("\u{10feff}".bytes)]
+  Stdin.after(1s, "q")
+  expect main() == 0
+  expect Stdout.out.contains("Cluster 1 of 1") and Stdout.out.contains("u10FEFF")
+}
