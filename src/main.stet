@@ -48,16 +48,15 @@ fn run_on_screen(edit app: App, rules_path: Path) -> ui.Ending {
 fn main() -> u8 {
   options = cli.read<Options>("glyphs") catch e { return cli.report(e) }
 
-  // An argument's invalid bytes arrive as private-use characters, which would mislead.
-  if system.raw_name_bytes(options.headline).utf8() is none {
-    return cli.report(cli.invalid("glyphs", "HEADLINE isn't valid UTF-8"))
-  }
+  // An argument arrives with escapes for its invalid bytes, and for some private-use characters.
+  headline = system.raw_name_bytes(options.headline).into_text()
+    else return cli.report(cli.invalid("glyphs", "HEADLINE isn't valid UTF-8"))
 
   font = loading.load_font(options.rules.path()) catch e {
     return io.report(1, "glyphs: {system.unquoted_line(e.message)}")
   }
 
-  var app = App.new(font, options.headline)
+  var app = App.new(font, headline)
   ending = run_on_screen(edit app, options.rules.path()) catch e {
     return io.report(1, "glyphs: can't use the terminal: {e}")
   }
