@@ -169,3 +169,19 @@ test "names that rules make, and those of unlisted characters, are known" {
   expect parsed.unknown_names.is_empty() and samples.devanagari().unknown_names.is_empty()
   expect parse("remove x: [*]").unknown_names.is_empty()
 }
+
+test "a listed letter's default name is noted, since no glyph has it" {
+  expect parse("letters l: zwnj=U+200C\nremove x: [uni200C]").unknown_names == [(2, "uni200C")]
+}
+
+test "an ending is noted unless some glyph can have all of it" {
+  expect parse("{letters}replace h: [ka] -> *.half\nremove x: [*.nukat.half]").unknown_names
+    == [(4, "*.nukat.half")]
+  expect parse("remove x: [*200B]").unknown_names.is_empty()
+}
+
+test "a name that a rule makes isn't noted because a longer ending fits it too" {
+  parsed =
+    parse("letters l: ka.alt=k\nreplace a: [*] -> *.half *.alt.half\nremove b: [ka.alt.half]")
+  expect parsed.unknown_names.is_empty()
+}
