@@ -252,7 +252,7 @@ fn parse_ending(word: Str) -> Text? {
   ending
 }
 
-const separators = ascii_set(" \t[]|!+")
+const separators = ascii_set(" \t\r\x0c[]|!+")
 
 fn Reader.unknown_names(self, all: [Statement]) -> List<(Int, Text)> {
   var first_lines = Map<Text, Int>()
@@ -279,19 +279,29 @@ fn wanted_words(statement: Statement) -> List<Str> {
 }
 
 fn Reader.is_possible(self, word: Str) -> Bool {
-  // `*` needs no letters, since it matches the characters that the file doesn't list.
-  if word == "edge" or word == "*" or @classes.has(word) { return true }
-  if word.strip_prefix("*") is some(ending) {
-    return @glyphs.any(it => it.ends_with(ending))
-      or @endings.any(it => it.ends_with(ending) or (it != "" and ending.ends_with(it)))
+  if word == "edge" or @classes.has(word) { return true }
+  ending = word.strip_prefix("*")
+    else return @stems_of(word).any(stem => @glyphs.has(stem) or @is_unlisted(stem))
+
+  // An ending may begin partway through a name, or through another ending.
+  @stems_of(ending).any(stem => {
+    @glyphs.any(it => it.ends_with(stem))
+      or @endings.any(it => it.ends_with(stem))
+      or headline.default_names_ending(stem).any(it => @is_unlisted(it))
+  })
+}
+
+// Returns the name, and each start of it from which rules could make it by adding their endings.
+fn Reader.stems_of(self, name: Str) -> List<Str> {
+  var stems: List<Str> = [name]
+  for size in reverse 0..name.size {
+    if stems.any(stem => @endings.has(stem[size..])) { stems.push(name[..size]) }
   }
 
-  // Several rules may each have added an ending.
-  var stem = word
-  while not @glyphs.has(stem) and not headline.is_default_name(stem) {
-    added = @endings.filter(it => it != "" and stem.ends_with(it)).keys()
-    stem = stem.trim_suffix(added.max_by(it => it.size) else return false)
-  }
+  stems
+}
 
-  true
+// Only a character that the file doesn't list has its default name.
+fn Reader.is_unlisted(self, name: Str) -> Bool {
+  headline.default_owner(name) is some(char) and not @font.letter_names.has(char)
 }

@@ -13,9 +13,19 @@ fn default_name(char: Char) -> Text {
   if Int(char) <= 0xffff { "uni{hex_digits(char)}" } else { "u{hex_digits(char)}" }
 }
 
-pub fn is_default_name(name: Str) -> Bool {
-  code = name.trim_prefix("u").trim_prefix("ni").parse_digits(16) else return false
-  u32.of(code) is some(number) and Char.of(number) is some(char) and default_name(char) == name
+// Returns the character whose default name this is.
+pub fn default_owner(name: Str) -> Char? {
+  code = try name.trim_prefix("u").trim_prefix("ni").parse_digits(16)
+  char = try Char.of(try u32.of(code))
+  if default_name(char) == name { char } else { none }
+}
+
+// Returns a default name of each length that ends so, where there's one.
+pub fn default_names_ending(ending: Str) -> List<Text> {
+  ["uni0000", "u10000", "u100000"]
+    .filter(it => it.size >= ending.size)
+    .map(it => "{it[..it.size - ending.size]}{ending}")
+    .filter(it => default_owner(it) is not none)
 }
 
 pub fn letters_of(font: Font, headline: Str) -> List<Letter> {
