@@ -185,3 +185,8 @@ test "a name that a rule makes isn't noted because a longer ending fits it too" 
     parse("letters l: ka.alt=k\nreplace a: [*] -> *.half *.alt.half\nremove b: [ka.alt.half]")
   expect parsed.unknown_names.is_empty()
 }
+
+test "a letter can't have another character's default name" {
+  expect problem_in("letters joiner: uni200C=U+200D")
+    == "line 3: 'uni200C' is reserved for the character U+200C"
+}
