@@ -190,3 +190,18 @@ test "a letter can't have another character's default name" {
   expect problem_in("letters joiner: uni200C=U+200D")
     == "line 3: 'uni200C' is reserved for the character U+200C"
 }
+
+test "a file is refused just when it gives a character's default name another meaning" {
+  defaults = [("\u{200c}", "uni200C"), ("\u{200d}", "uni200D"), ("😀", "u1F600")]
+  (char, own_name) = defaults[each(0..defaults.size)]
+  name = each("uni200C", "uni200D", "u1F600", "uni200c", "u200C", "joiner")
+  is_default = defaults.any(it => it.1 == name)
+  (line, is_clash) = each(
+    ("letters l: {name}={char}", is_default and name != own_name),
+    ("letters {name}: x={char}", is_default),
+    ("class {name}: ka", is_default),
+    ("replace r: [ka] -> {name}", false),  // A rule may make any character's glyph.
+  )
+
+  expect (problem_in(line) != "no problem") == is_clash
+}
