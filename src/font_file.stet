@@ -121,6 +121,7 @@ fn Reader.read_letters(edit self, statement: Statement) {
     char = parse_char(code)
       else fail Mistake { message: "'{code}' isn't one character, or a code point such as U+0915" }
 
+    if headline.default_owner(name) != char { check_not_default(name) }
     if @glyphs.has(name) { fail Mistake { message: "two letters are named '{name}'" } }
     if @font.letter_names.get(char) is some(other) {
       fail Mistake { message: "'{name}' is the same character as '{other}'" }
@@ -148,7 +149,13 @@ fn Reader.add_glyph(edit self, name: Str) {
   @glyphs.add(name)
 }
 
+fn check_not_default(name: Str) {
+  owner = headline.default_owner(name) else return
+  fail Mistake { message: "'{name}' is reserved for the character {headline.code_point(owner)}" }
+}
+
 fn Reader.check_not_glyph(self, class: Str) {
+  check_not_default(class)
   if @glyphs.has(class) {
     fail Mistake { message: "'{class}' is a glyph, so it can't be a class" }
   }
