@@ -109,3 +109,8 @@ test "a private-use character is one character, though an argument's escapes loo
   expect main() == 0
   expect Stdout.out.contains("Cluster 1 of 1") and Stdout.out.contains("u10FEFF")
 }
+
+test "an invisible character in the rules file is shown by its code point" {
+  Fs.files["font.rules"] = "remove x: [ka\u{200c}]".bytes
+  expect main() == 1 and Log.lines.any(line => line.contains("'ka<U+200C>' isn't a name"))
+}
