@@ -114,3 +114,14 @@ test "an invisible character in the rules file is shown by its code point" {
   Fs.files["font.rules"] = "remove x: [ka\u{200c}]".bytes
   expect main() == 1 and Log.lines.any(line => line.contains("'ka<U+200C>' isn't a name"))
 }
+
+test "whatever gets into the rules file, a reload's message is plain ASCII" (stray: Char, at: u8) {
+  file = "letters l: ka=U+0915\nclass c: ka\njoin j: c + c\nmove m: [ka] -> left over c"
+  place = at % (file.size + 1)
+  path: Path = each("font.rules", "फ़ॉन्ट.rules")
+  io.save(path, "{file[..place]}{stray}{file[place..]}")
+
+  var app = App.new(samples.devanagari(), "कि")
+  reload(edit app, path)
+  expect app.notice.char_list().all(it => it is ' '..='~')
+}
