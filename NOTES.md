@@ -15,7 +15,7 @@
 
 ## Other rules
 - The headline isn't normalized, since the exact characters are often the fault. Characters are numbered from 1, by code point.
-- A headline that's empty or isn't UTF-8 is refused, with exit code 2. A rules file that can't be read or has a mistake gives 1, with the first mistake's line.
+- A headline that's empty or isn't UTF-8 is refused, with exit code 2. A rules file that can't be read or has a mistake gives 1, with the first mistake's line. The message spells out whatever isn't printable ASCII, as in `ka<U+200C>`.
 - Names are ASCII letters, digits, `_`, `.` and `-`. No name is both a class and a glyph, no two rules or letters share a name, and `edge` is reserved. A class can't list itself. A name such as `uni200C` can't be given to a class, or to any letter but that character.
 - A name in a class or pattern that no letter or rule gives is a warning on the bottom line, and not an error. That includes `uni200C`, if the file gives that character another name.
 - A join sees only the letters of its own cluster, as they were typed.

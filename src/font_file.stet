@@ -7,7 +7,7 @@ import ./rule { Action, Direction, Output, Outputs, Pattern, Rule }
 pub data Problem { line: Int, message: Text }
 
 pub Problem is Shown {
-  fn text(self) -> Text { "line {@line}: {@message}" }
+  fn text(self) -> Text { "line {@line}: {headline.spelled_out(@message)}" }
 }
 
 // A problem whose line isn't known yet.

@@ -18,15 +18,16 @@ test "a line has a keyword and a name" {
   expect problem_in("ka virama") == "line 3: expected KEYWORD NAME: ..."
   expect problem_in("\nclass: ka") == "line 4: expected KEYWORD NAME: ..."
   expect problem_in("group a: ka").starts_with("line 3: 'group' isn't one of letters, class")
-  expect problem_in("class क: ka").starts_with("line 3: 'क' isn't a name")
+  expect problem_in("class क: ka").starts_with("line 3: '<U+0915>' isn't a name")
   expect problem_in("class edge: ka") == "line 3: 'edge' is reserved for the edge of a cluster"
 }
 
 test "a letter has to be one character" {
   expect problem_in("letters a: b") == "line 3: expected a letter such as ka=U+0915, but found 'b'"
   code = each("", "कि", "U+", "U+D800", "U+110000", "U+FFFFFFFFFFFFFFFFFF", "0915")
+  shown = code.replace("कि", "<U+0915><U+093F>")
   expect problem_in("letters a: b={code}")
-    == "line 3: '{code}' isn't one character, or a code point such as U+0915"
+    == "line 3: '{shown}' isn't one character, or a code point such as U+0915"
 }
 
 test "a name or a character has one meaning" {

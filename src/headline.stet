@@ -6,6 +6,11 @@ pub data Letter { char: Char, name: Text, is_known: Bool }
 
 pub fn code_point(char: Char) -> Text { "U+{hex_digits(char)}" }
 
+// Writes all but printable ASCII as code points, as in "ka<U+200C>", so that any terminal shows it.
+pub fn spelled_out(text: Str) -> Text {
+  text.char_list().map(it => if it is ' '..='~' { "{it}" } else { "<{code_point(it)}>" }).join("")
+}
+
 fn hex_digits(char: Char) -> Text { Int(char).hex(4).upper_ascii() }
 
 // The name that font tools give to a character that has no name of its own.

@@ -8,6 +8,7 @@ import system
 import terminal
 import extra/term_ui as ui
 import ./app { App, Headline }
+import ./headline
 import ./loading
 import ./view
 
@@ -24,7 +25,7 @@ const time_to_stop = 5s
 
 fn reload(edit app: App, rules_path: Path) {
   font = loading.load_font(rules_path) catch e {
-    app.notice = "Kept the old rules. {e.message}"
+    app.notice = "Kept the old rules. {headline.spelled_out(e.message)}"
     return
   }
 
@@ -49,14 +50,14 @@ fn main() -> u8 {
   options = cli.read<Options>("glyphs") catch e { return cli.report(e) }
 
   // An argument arrives with escapes for its invalid bytes, and for some private-use characters.
-  headline = system.raw_name_bytes(options.headline).into_text()
+  text = system.raw_name_bytes(options.headline).into_text()
     else return cli.report(cli.invalid("glyphs", "HEADLINE isn't valid UTF-8"))
 
   font = loading.load_font(options.rules.path()) catch e {
     return io.report(1, "glyphs: {system.unquoted_line(e.message)}")
   }
 
-  var app = App.new(font, headline)
+  var app = App.new(font, text)
   ending = run_on_screen(edit app, options.rules.path()) catch e {
     return io.report(1, "glyphs: can't use the terminal: {e}")
   }
