@@ -125,3 +125,11 @@ test "whatever gets into the rules file, a reload's message is plain ASCII" (str
   reload(edit app, path)
   expect app.notice.char_list().all(it => it is ' '..='~')
 }
+
+test "rules that came from a stream aren't replaced by nothing" {
+  Fs.files["/dev/fd/63"] = []  // A shell's <(...) is empty once it has been read.
+  var app = App.new(samples.devanagari(), "कि")
+  reload(edit app, "/dev/fd/63")
+  expect app.shaped.font.rules.size == samples.devanagari().rules.size
+  expect app.notice == "Kept the old rules. /dev/fd/63: only an ordinary file can be read again"
+}
