@@ -21,5 +21,5 @@
 - A join sees only the letters of its own cluster, as they were typed.
 - A rule that doesn't match is explained at the place with the fewest faults in its brackets, then the fewest in all, then the leftmost. The blame goes to the fault nearest the first bracketed glyph that's present, or of two, the left one.
 - The list says "blocked" if that place has just one fault, "done" if the rule has already shaped the glyph, and otherwise "no match".
-- A reload goes to the first step of the selected character's cluster, and keeps the selected rule by its name. If the file now has a mistake, the old rules stay.
+- A reload goes to the first step of the selected character's cluster, and keeps the selected rule by its name. If the file now has a mistake, or is a pipe or a device, the old rules stay.
 - The step panel shows at most 12 glyphs on each side of a change, and two rows of the rules that lost. It shows fewer if the lists would be left with under two rules, and counts the rest.

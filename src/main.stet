@@ -24,7 +24,7 @@ Options is cli.Cli { rules as "RULES", headline as "HEADLINE" }
 const time_to_stop = 5s
 
 fn reload(edit app: App, rules_path: Path) {
-  font = loading.load_font(rules_path) catch e {
+  font = loading.reload_font(rules_path) catch e {
     app.notice = "Kept the old rules. {headline.spelled_out(e.message)}"
     return
   }

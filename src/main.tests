@@ -12,7 +12,7 @@ fn disk_with_rules() -> FakeDisk {
 }
 
 with Env = FakeEnv { vars: Map(), arguments: ["font.rules", "कि"] },
-  Fs, Disk = disk_with_rules(),
+  Fs, Disk, FileInfo, FileControl = disk_with_rules(),
   Log = FakeLog.new(),
   Signals = FakeSignals.new(),
   Stdin = FakeStdin { input: [], stays_open: true },
