@@ -1,3 +1,4 @@
+import tasks
 import ./samples
 
 const letters = "letters consonant: ka=U+0915 ssa=U+0937\nletters sign: virama=U+094D\n"
@@ -205,4 +206,23 @@ test "a file is refused just when it gives a character's default name another me
   )
 
   expect (problem_in(line) != "no problem") == is_clash
+}
+
+// Reads a class `l` of 1,000 letters, and 1,000 lines that use it, in too little memory to copy it
+// for each.
+fn expect_little_memory(keyword: Str, body: Str) {
+  var file = "letters l:"
+  for n in 0..1000 { file.add(" g{n}=U+{(0x4e00 + n).hex(4)}") }
+  for n in 0..1000 { file.add("\n{keyword} r{n}: {body.replace("N", "{n}")}") }
+
+  lines = tasks.isolated(limits: tasks.Limits { memory: 16 << 20 }, () => {
+    font = parse(file)
+    font.rules.size + font.joins.size
+  })
+
+  expect lines == 1000
+}
+
+test "a large font's rules don't each take as much memory as its classes" {
+  expect_little_memory("replace", "l [gN l] l -> xN")
 }
