@@ -226,3 +226,17 @@ fn expect_little_memory(keyword: Str, body: Str) {
 test "a large font's rules don't each take as much memory as its classes" {
   expect_little_memory("replace", "l [gN l] l -> xN")
 }
+
+test "a class isn't copied, wherever a pattern uses it" {
+  wanted = each("l", "!l", "l|xN")
+  (keyword, body) = each(
+    ("remove", "{wanted} [gN]"),
+    ("remove", "[{wanted}]"),
+    ("remove", "[gN] {wanted}"),
+    ("move", "[gN] -> left over {wanted}"),
+    ("join", "{wanted} + gN"),
+    ("join", "gN + {wanted}"),
+  )
+
+  expect_little_memory(keyword, body)
+}
