@@ -1,6 +1,6 @@
 // Reads a rules file. README.md describes the format.
 import ./font { Font, Join }
-import ./glyph_set { GlyphSet }
+import ./glyph_set { GlyphSet, Members }
 import ./headline
 import ./rule { Action, Direction, Output, Outputs, Pattern, Rule }
 
@@ -28,7 +28,7 @@ type Statement { line: Int, keyword: Keyword, name: Str, body: Str }
 
 type Reader {
   font: Font = Font {},
-  classes: Map<Text, GlyphSet> = Map(),
+  classes: Map<Text, Frozen<Members>> = Map(),
   // The names of the letters, and of the glyphs that rules make.
   glyphs: Set<Text> = Set(),
   // The endings that rules add to names.
@@ -113,7 +113,7 @@ fn Reader.read(edit self, statement: Statement) {
 
 fn Reader.read_letters(edit self, statement: Statement) {
   @check_not_glyph(statement.name)
-  _ = @classes.get_or_insert(statement.name, GlyphSet { text: statement.name })
+  _ = @classes.get_or_insert(statement.name, Frozen.of(Members {}))
   for word in statement.body.words() {
     (name, some(code)) = word.cut('=')
       else fail Mistake { message: "expected a letter such as ka=U+0915, but found '{word}'" }
@@ -130,7 +130,7 @@ fn Reader.read_letters(edit self, statement: Statement) {
     @add_glyph(name)
     @font.letter_names[char] = name
     edit class = @classes.get(statement.name) else panic("the class was added above")
-    class.names.add(name)
+    _ = class.edit_value(members => members.names.add(name))
   }
 }
 
@@ -172,13 +172,13 @@ fn Reader.read_class(edit self, statement: Statement) {
     fail Mistake { message: "the class '{name}' has to come before the classes that use it" }
   }
 
-  var class = GlyphSet { text: name }
-  for word in statement.body.words() { class.include(@parse_member(word)) }
+  var class = Members {}
+  for word in statement.body.words() { class.include(@parse_member(word).value) }
   if class.names.has(name) {
     fail Mistake { message: "the class '{name}' can't include itself" }
   }
 
-  @classes[name] = class
+  @classes[name] = Frozen.of(class)
 }
 
 fn Reader.read_join(edit self, statement: Statement) {
@@ -235,21 +235,18 @@ fn Reader.parse_sets(self, text: Str) -> List<GlyphSet> { text.words().map(it =>
 
 // Reads `a|b`, or `!a|b` for everything else.
 fn Reader.parse_set(self, word: Str) -> GlyphSet {
-  var set = GlyphSet { text: word, is_negated: word.starts_with("!") }
-  for member in word.trim_prefix("!").split('|') { set.include(@parse_member(member)) }
-  set
+  choices = word.trim_prefix("!").split('|').map(it => @parse_member(it))
+  GlyphSet { text: word, choices, is_negated: word.starts_with("!") }
 }
 
 // Reads `edge`, `*`, `*ENDING`, a class or a glyph's name.
-fn Reader.parse_member(self, word: Str) -> GlyphSet {
-  if word == "edge" { return GlyphSet { text: word, has_edge: true } }
+fn Reader.parse_member(self, word: Str) -> Frozen<Members> {
+  if word == "edge" { return Frozen.of(Members { has_edge: true }) }
   if @classes.get(word) is some(class) { return class }
-  if parse_ending(word) is some(ending) {
-    return GlyphSet { text: word, endings: Set.of([ending]) }
-  }
+  if parse_ending(word) is some(ending) { return Frozen.of(Members { endings: Set.of([ending]) }) }
 
   check_name(word)
-  GlyphSet { text: word, names: Set.of([word]) }
+  Frozen.of(Members { names: Set.of([word]) })
 }
 
 // Returns what follows the star in `*ENDING`, or none if the word has no star.
