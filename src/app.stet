@@ -1,4 +1,5 @@
 // What the user is looking at. This module knows nothing about the screen.
+import ./blame
 import ./diagnosis { Verdict }
 import ./font { Font }
 import ./shaping { Cluster, Shaping }
@@ -105,6 +106,13 @@ pub fn App.verdict(self, rule: Size) -> Verdict {
     some(step) => diagnosis.agrees(result, rule, step.matches)
     none => result is :blocked(_) | :absent
   }
+
+  // Any blame is for this rule, and for the glyphs that are on the screen.
+  claim if result is :blocked(misses) {
+    blame.explains(misses, @shaped.font.rules[rule], rule, @stage().glyphs)
+  }
+
+  claim (result is :absent) != blame.has_target(@shaped.font.rules[rule], @stage().glyphs)
 
   judged = diagnosis.verdict(@shaped.font.rules, rule, @stage().glyphs)
   if @cluster().steps.get(@steps_done) is some(step) {

@@ -24,6 +24,27 @@ pub spec fn is_laid_out(slots: [Slot], target_size: Int) -> Bool {
     }
 }
 
+// Says that the slots ask for all that the rule was written with, each in its place, and no more.
+pub spec fn asks_for(slots: [Slot], pattern: Pattern, action: Action) -> Bool {
+  Pattern { before, target, after } = pattern
+  written = before.size + target.size + after.size
+  (every i, wanted in before { has_slot(slots, i - before.size, wanted, :neighbor) })
+    and (every i, wanted in target { has_slot(slots, i, wanted, :target) })
+    and (every i, wanted in after { has_slot(slots, target.size + i, wanted, :neighbor) })
+    and match action {
+      :move(:left, over) => slots.size == written + 1 and has_slot(slots, -1, over, :crossed)
+      :move(:right, over) =>
+        slots.size == written + 1 and has_slot(slots, target.size, over, :crossed)
+      :replace(_) | :remove => slots.size == written
+    }
+}
+
+spec fn has_slot(slots: [Slot], offset: Int, wanted: GlyphSet, role: Role) -> Bool {
+  any slot in slots {
+    slot.offset == offset and identical(slot.wanted, wanted) and slot.role == role
+  }
+}
+
 // A pattern as it's written: `before [target] after`.
 pub data Pattern { before: List<GlyphSet>, target: List<GlyphSet>, after: List<GlyphSet> }
   where target.size >= 1
@@ -47,6 +68,9 @@ pub type Outputs = List<Output> where it.size > 0
 pub type Output = named(Text) | suffixed(Text)
 
 pub fn Rule.new(name: Str, line: Int, text: Str, pattern: Pattern, take action: Action) -> Rule {
+  claim asks_for(result.slots, pattern, old action) and identical(result.action, old action)
+  claim result.target_size == pattern.target.size
+
   slots = lay_out(pattern, action)
   Rule { name, line, text, slots, target_size: pattern.target.size, action }
 }
@@ -54,6 +78,7 @@ pub fn Rule.new(name: Str, line: Int, text: Str, pattern: Pattern, take action: 
 // A move needs a glyph to pass over, so that's a slot too.
 fn lay_out(pattern: Pattern, action: Action) -> List<Slot> {
   claim is_laid_out(result, pattern.target.size)
+  claim asks_for(result, pattern, action)
 
   Pattern { before, target, after } = pattern
   var slots = List<Slot>()
@@ -71,6 +96,23 @@ fn lay_out(pattern: Pattern, action: Action) -> List<Slot> {
     slots.push(Slot { offset, wanted, role: :crossed })
   }
 
+  prove every i, wanted in before {
+    identical(slots[i], Slot { offset: i - before.size, wanted, role: :neighbor })
+  }
+
+  prove every i, wanted in target {
+    identical(slots[before.size + i], Slot { offset: i, wanted, role: :target })
+  }
+
+  prove every i, wanted in after {
+    identical(slots[before.size + target.size + i], Slot {
+      offset: target.size + i,
+      wanted,
+      role: :neighbor,
+    })
+  }
+
+  prove asks_for(slots, pattern, action)
   slots.sorted_by(it => it.offset)
 }
 

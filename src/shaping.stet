@@ -44,6 +44,10 @@ pub fn Cluster.stage(self, count: Size) -> read Stage {
 
 // Returns the positions of the steps at which a rule fires.
 pub fn Cluster.steps_won_by(self, rule: Size) -> List<Size> {
+  claim every at in result { at < @steps.size }
+  claim every i in 1..result.size { result[i - 1] < result[i] }
+  claim every at, step in @steps { result.has(at) == (step.matches[0].rule == rule) }
+
   var won = List<Size>()
   for at, step in @steps {
     if step.winner().rule == rule { won.push(at) }
@@ -53,7 +57,14 @@ pub fn Cluster.steps_won_by(self, rule: Size) -> List<Size> {
 }
 
 pub fn Cluster.first_step_matching(self, rule: Size) -> Size? {
+  claim if result is some(at) { at < @steps.size and lists_rule(@steps[at], rule) }
+  claim every earlier in 0..(result else @steps.size) { not lists_rule(@steps[earlier], rule) }
+
   @steps.find_where(step => step.matches.any(it => it.rule == rule))
+}
+
+spec fn lists_rule(step: Step, rule: Size) -> Bool {
+  any one in step.matches { one.rule == rule }
 }
 
 pub fn shape(take font: Font, text: Str) -> Shaping {
