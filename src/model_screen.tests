@@ -77,6 +77,15 @@ fn compare_rules(
   _ = press(edit session, edit app, up.repeat(rules.size))
 }
 
+fn matching_rules(rules: [ModelRule], pieces: [Piece]) -> List<Int> {
+  var matching = List<Int>()
+  for index, rule in rules {
+    if model.leftmost_match(rule, index, pieces) is not none { matching.push(index) }
+  }
+
+  matching
+}
+
 // Returns how many steps it compared.
 fn walk_through(seed: Int) -> Int {
   sample = model.random_sample(seed)
@@ -86,11 +95,7 @@ fn walk_through(seed: Int) -> Int {
   for typed in sample.clusters {
     var pieces = typed
     loop {
-      var matching = List<Int>()
-      for index, rule in rules {
-        if model.leftmost_match(rule, index, pieces) is not none { matching.push(index) }
-      }
-
+      matching = matching_rules(rules, pieces)
       compare_rules(edit session, edit app, rules, pieces, matching)
       screen = press(edit session, edit app, "")
       _ = press(edit session, edit app, "l")
@@ -106,7 +111,15 @@ fn walk_through(seed: Int) -> Int {
       expect screen.contains("rule r{winner} ") and screen.contains("also {also}")
       expect screen.cut_text(" after ").0.replace("│ │ ", "").contains(target)
 
-      pieces = model.fire(rules[winner], winner, pieces, at) else panic("it matched")
+      next = model.fire(rules[winner], winner, pieces, at) else panic("it matched")
+      made = match rules[winner].effect {
+        :put(names) => shown(next[at..at + names.size])
+        :go_left(_) | :go_right(_) => shown(pieces[at..at + rules[winner].target.size])
+        :drop => ""
+      }
+
+      expect (screen.cut_text(" after ").1 else "").replace("│ │ ", "").contains("[{made}]")
+      pieces = next
       steps += 1
     }
   }
@@ -118,4 +131,57 @@ test "the screen names the winner, the losers and the neighbor that the model do
   var steps = 0
   for seed in 0..100 { steps += walk_through(seed) }
   expect steps > 200
+}
+
+// A cluster before a step or after the last, and the rules that match it.
+type Snapshot { pieces: List<Piece>, matching: List<Int> }
+
+fn history_of(rules: [ModelRule], typed: [Piece]) -> List<Snapshot> {
+  var history = List<Snapshot>(), pieces = copy typed
+  loop {
+    matching = matching_rules(rules, pieces)
+    history.push(Snapshot { pieces, matching })
+    winner = matching.first() else return history
+    at = model.leftmost_match(rules[winner], winner, pieces) else panic("it matched")
+    pieces = model.fire(rules[winner], winner, pieces, at) else panic("it matched")
+  }
+}
+
+// Returns what the explanation ends with, and how many steps are done where Enter goes.
+fn outcome(rules: [ModelRule], index: Int, history: [Snapshot]) -> (Text, Int?) {
+  all = List.filled_by(history.size, done => done)
+  won = all.filter(done => history[done].matching.first() == index)
+  if won.first() is some(first) {
+    numbers = won.map(it => "{it + 1}").join(",")
+    return ("it fires at step{if won.size > 1 { "s" } else { "" }} {numbers}.", first)
+  }
+
+  if history.find_where(it => it.matching.has(index)) is some(lost) {
+    return ("it matches at step {lost + 1}, but r{history[lost].matching[0]} wins.", lost)
+  }
+
+  misses = all.filter_map(done => {
+    nearest = try model.attempts(rules[index], index, history[done].pieces).first()
+    (nearest.distance(), done)
+  })
+
+  ("It never matches in this cluster.", misses.min()?.1)
+}
+
+test "the screen says what becomes of each rule, and Enter goes to the step that shows it" {
+  sample = model.random_sample(each(0..200))
+  var app = App.new(font_file.parse(sample.file), sample.headline)
+  var session = ui.Session.new((400, 50))
+  for typed in sample.clusters {
+    history = history_of(sample.rules, typed)
+    for index in 0..sample.rules.size {
+      (sentence, goal) = outcome(sample.rules, index, history)
+      from = app.steps_done
+      expect press(edit session, edit app, "\r").contains(sentence)
+      expect app.steps_done == (goal else from)
+      _ = press(edit session, edit app, down)
+    }
+
+    _ = press(edit session, edit app, "{up.repeat(sample.rules.size)}n")
+  }
 }

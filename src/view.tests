@@ -111,6 +111,8 @@ test "a cluster's edge names the character beyond it" {
   expect details.contains("Blocked by the cluster's start. The rule only moves over base|half")
   expect details.contains("character 2, uni200B (U+200B), which the rules file doesn't list.")
   expect details_after("क्", to_rule("half")).contains("The headline ends here.")
+  expect details_after("क्\u{200b}ष", to_rule("half"))
+    .contains("No join ties this cluster to character 3, uni200B")
 }
 
 test "an outranked rule names the winner, and Enter goes back to where it lost" {
