@@ -2,8 +2,9 @@
 
 ## Open questions
 - **May an earlier rule fire after a later one?** The spec says that the earliest matching rule wins, so every step starts again from the first rule. An OpenType engine runs each lookup once, so a rule that removes a joiner can let an earlier rule fire here where it wouldn't in a font.
-- **What ends rules that undo or feed each other?** The spec doesn't say. Here a rule never changes a glyph that it has already made or moved, or one made from such a glyph, so shaping ends with no limit on steps. Should there be one? Rules that each split every glyph double the cluster each time, and enough of them use up memory.
+- **What ends rules that undo or feed each other?** The spec doesn't say. Here a rule never changes a glyph that it has already made or moved, or one made from such a glyph, so shaping ends with no limit on steps. Should there be one? Rules that each split every glyph double the cluster each time: 14 of them take 15 s and 1 GB on one letter, and each one more takes about four times as much. After `r`, no key works until shaping ends, even Ctrl-C. A limit would stop that, but would leave a cluster that's over it half shaped.
 - **May a rule look into the next cluster?** The spec only forbids reordering across a boundary. Here a rule can't see across one either, so forms that depend on the place in a word can't be written.
+- **Is one glyph that fails twice one fault or two?** A move's pattern can ask two things of one glyph, as in `ka [i_sign] -> left over base`. Each counts here, so the list says "no match" and not "blocked". The explanation names the glyph either way.
 
 ## Rules that must always hold
 1. Every character of my headline can be traced, at every step, to the glyphs it became or the rule that removed it.
@@ -21,5 +22,7 @@
 - A join sees only the letters of its own cluster, as they were typed.
 - A rule that doesn't match is explained at the place with the fewest faults in its brackets, then the fewest in all, then the leftmost. The blame goes to the fault nearest the first bracketed glyph that's present, or of two, the left one.
 - The list says "blocked" if that place has just one fault, "done" if the rule has already shaped the glyph, and otherwise "no match".
+- Of two steps where a rule comes as near to matching, Enter goes to the first.
+- The explanation needs a terminal of at least 14 rows, and the list of rules 15.
 - A reload goes to the first step of the selected character's cluster, and keeps the selected rule by its name. If the file now has a mistake, or is a pipe or a device, the old rules stay.
 - The step panel shows at most 12 glyphs on each side of a change, and two rows of the rules that lost. It shows fewer if the lists would be left with under two rules, and counts the rest.

@@ -6,7 +6,7 @@ Steps a headline through a font's reordering and joining rules, to find why a cl
     tmp/main examples/devanagari.rules $'शिक्\xe2\x80\x8cषा नीति'
     tmp/main examples/tamil.rules 'கொழும்பு'
 
-The first headline has an invisible non-joiner pasted into it, so its ka and ssa don't join. Press `n` for the second cluster, and `↓` twice for the rule `kssa`:
+Put `--` before a headline that starts with `-`. The first headline above has an invisible non-joiner pasted into it, so its ka and ssa don't join. Press `n` for the second cluster, and `↓` twice for the rule `kssa`:
 
 ```
 ╭ Cluster 2 of 6 ──────────────────────────────────────────────────────────────╮
@@ -93,8 +93,9 @@ Proved, for every font and headline:
 - **Clusters.** They're the whole headline, in order, and break just where the joins say. No step brings a character into a cluster or takes one to another.
 - **Steps.** A cluster starts as it was typed. A step changes only the glyphs in its rule's brackets: a new glyph stands for exactly their characters, a move passes just the glyphs that it may, and a removal is put down to the rule that fired.
 - **Traces.** At every step, each character is in a glyph or was removed. Its trace has just those glyphs and rules, and just the steps that had it in their brackets. No other step does anything to it.
-- **Order.** Each step records exactly the rules that match, in the supplied order, and fires the first at its leftmost match. A rule's verdict agrees with that step on whether it fires or is outranked, where, and by which rule.
-- **Blame.** A rule that matches is never judged blocked. One that doesn't is blamed on a neighbor only where some of its bracketed glyphs are present, for a reason that's true, and it can't match there while that neighbor stays. The place and the neighbor are the nearest, as NOTES.md defines that. Nothing is blamed only if none of the bracketed glyphs is in the cluster.
+- **Order.** Each step records exactly the rules that match, in the supplied order, and fires the first at its leftmost match. A rule's verdict agrees with that step on whether it fires or is outranked, where, and by which rule. The steps at which a rule is said to fire, and the first at which it's said to match, are exact.
+- **Patterns.** A rule asks for each place that was read from its line, in order, and a move also for a glyph to pass. It asks for nothing else.
+- **Blame.** It's for the step that the screen is on. A rule that matches is never judged blocked. One that doesn't is blamed on a neighbor only where some of its bracketed glyphs are present, for a reason that's true, and it can't match there while that neighbor stays. The place and the neighbor are the nearest, as NOTES.md defines that. Nothing is blamed only if none of the bracketed glyphs is in the cluster.
 - **Shaping ends,** and then no rule matches. If no rule splits a glyph, a cluster takes at most as many steps as its letters times the font's rules. Each rule that splits multiplies that limit by its number of parts.
 
 Where the proofs stop:
@@ -103,8 +104,8 @@ Where the proofs stop:
 - They don't rule out a crash. Indexes and arithmetic are checked at run time, and memory can run out.
 
 Only tested:
-- Against a separate model, on random fonts: reading the rules, naming the letters, that test of names, which of two equally near neighbors is blamed, and what the screen says of each step and rule, including the choice among "blocked", "done" and "no match". The model checks the proved answers too.
-- With random keys, headlines and sizes: that the screen has only ASCII and its own borders and arrows.
-- By examples: that the first mistake in a rules file is the one reported, that a crowded screen names or counts every rule that loses and `a` lists them all, the wording of traces, Enter, reloading and the other keys.
+- Against a separate model, on random fonts: reading the rules, naming the letters, that test of names, which of two equally near neighbors is blamed, the warnings about names, where Enter goes, and what the screen gives as a step's winner, losers and bracketed glyphs, and as a rule's state, blocker and outcome. The model checks the proved answers too.
+- With random keys, headlines and sizes: that the screen has only ASCII and its own borders and arrows. With a random character in the rules file: that a reload's message is ASCII too.
+- By examples: that the first mistake in a rules file is the one reported, that a crowded screen names or counts every rule that loses and `a` lists them all, that paging shows every row, the wording of reasons and traces, reloading and the other keys.
 
-Every step is kept, so time and memory grow with the square of a single cluster's length. A 128 KB headline opens in under 0.1 s, and one cluster of 6,000 letters in 2 s. Rules that each split every glyph double that length each time, so fewer than twenty of them can use up memory before shaping ends.
+Every step is kept, so time and memory grow with the square of a single cluster's length. A 128 KB headline opens in under 0.1 s, and one cluster of 6,000 letters in 2 s. Rules that each split every glyph double that length each time, so 14 of them take 15 s and 1 GB, and a few more use up memory before shaping ends.

@@ -96,6 +96,7 @@ fn lay_out(pattern: Pattern, action: Action) -> List<Slot> {
     slots.push(Slot { offset, wanted, role: :crossed })
   }
 
+  // Before the sort, the slots are in the order that they were written.
   prove every i, wanted in before {
     identical(slots[i], Slot { offset: i - before.size, wanted, role: :neighbor })
   }
