@@ -3,6 +3,7 @@ import sockets { FakeSignals }
 import system { FakeDisk, FakeEnv, FakeLog, FakeStdin, FakeStdout }
 import tasks
 import unix { FakeTerminal }
+import extra/tui
 import ./samples
 
 fn disk_with_rules() -> FakeDisk {
@@ -132,4 +133,63 @@ test "rules that came from a stream aren't replaced by nothing" {
   reload(edit app, "/dev/fd/63")
   expect app.shaped.font.rules.size == samples.devanagari().rules.size
   expect app.notice == "Kept the old rules. /dev/fd/63: only an ordinary file can be read again"
+}
+
+// Starts the program, and quits if it opens. Returns the exit code.
+fn run_with(rules: Str, headline: Str) -> u8 {
+  run_as_written()
+  io.save("font.rules", rules)
+  Env.arguments = ["font.rules", headline]
+  Stdin.after(3s, "q")
+  main()
+}
+
+fn expect_refusal(rules: Str, headline: Str, message: Str) {
+  expect run_with(rules, headline) == 1
+  expect Log.lines == ["glyphs: {message}"]
+  expect Stdout.out.is_empty() and not Terminal.has_set_mode
+}
+
+fn screen_rows() -> List<Text> {
+  var screen = tui.Pane.new(80, 24, 0)
+  _ = screen.push(Stdout.out)
+  screen.frame(0).text().lines().map(it => copy it.trim())
+}
+
+test "rules that run away are refused, and the screen doesn't open" {
+  expect_refusal(samples.doubling_file(13), "baa", "Cluster 2 tops 1,000 steps: s10, line 11")
+}
+
+test "the same rules open a headline that they don't run away on" {
+  expect run_with(samples.doubling_file(13), "bb") == 0 and Stdout.out.contains("Cluster 1 of 2")
+}
+
+const step_for_each_letter = "letters l: a=a\njoin all: a + a\nreplace up: [a] -> big"
+
+test "a cluster may take 1,000 steps" {
+  expect run_with(step_for_each_letter, "a".repeat(1000)) == 0
+  expect Stdout.out.contains("Step 1 of 1000")
+}
+
+test "a cluster may not take 1,001 steps" {
+  expect_refusal(step_for_each_letter, "a".repeat(1001), "Cluster 1 tops 1,000 steps: up, line 3")
+}
+
+test "r keeps the old rules, the step and the selection if the new rules run away" {
+  Stdin.after(500ms, "n\x1b[C\x1b[B")
+  Stdin.after(2s, "r")
+  _ = tasks.all(
+    () => { expect run_with(samples.doubling_file(9), "baa") == 0 },
+    () => {
+      _ = tasks.sleep(1s)
+      before = screen_rows()
+      expect before[0].contains("Cluster 2 of 3") and before[4].contains("Step 2 of 511")
+      expect before.any(it => it.contains("s2, line 3"))
+
+      io.save("font.rules", samples.doubling_file(13))
+      _ = tasks.sleep(1500ms)
+      expect screen_rows()
+        == before[..23] + ["Kept the old rules. Cluster 2 tops 1,000 steps: s10, line 11"]
+    },
+  )
 }

@@ -9,3 +9,8 @@ pub fn devanagari() -> Font { font_file.parse(devanagari_file.utf8_lossy()) }
 const tamil_file: [u8] = embed "../examples/tamil.rules"
 
 pub fn tamil() -> Font { font_file.parse(tamil_file.utf8_lossy()) }
+
+// Returns a rules file whose rules, from s1 on line 2, each split every a in two.
+pub fn doubling_file(rules: Size) -> Text {
+  "letters l: a=a b=b\n" + List.filled_by(rules, i => "replace s{i + 1}: [a] -> * *\n").join("")
+}
