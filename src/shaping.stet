@@ -23,6 +23,8 @@ pub type Shaping {
   claim covers(@clusters.map(it => it.result.span), @letters.size)
   claim every cluster in @clusters { is_cluster(cluster.result.span, @font.joins, @letters) }
   claim every cluster in @clusters { is_shaped(cluster, @letters, @font.rules) }
+  // The screen shows only a Shaping, so no rules can make it wait for more steps than this.
+  claim every cluster in @clusters { cluster.steps.size <= 1000 }
 
 pub fn Step.winner(self) -> Match { @matches[0] }
 
