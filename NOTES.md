@@ -2,7 +2,6 @@
 
 ## Open questions
 - **May an earlier rule fire after a later one?** The spec says that the earliest matching rule wins, so every step starts again from the first rule. An OpenType engine runs each lookup once, so a rule that removes a joiner can let an earlier rule fire here where it wouldn't in a font.
-- **What ends rules that undo or feed each other?** The spec doesn't say. Here a rule never changes a glyph that it has already made or moved, or one made from such a glyph, so shaping ends with no limit on steps. Should there be one? Rules that each split every glyph double the cluster each time: 14 of them take 15 s and 1 GB on one letter, and each one more takes about four times as much. After `r`, no key works until shaping ends, even Ctrl-C. A limit would stop that, but would leave a cluster that's over it half shaped.
 - **May a rule look into the next cluster?** The spec only forbids reordering across a boundary. Here a rule can't see across one either, so forms that depend on the place in a word can't be written.
 - **Is one glyph that fails twice one fault or two?** A move's pattern can ask two things of one glyph, as in `ka [i_sign] -> left over base`. Each counts here, so the list says "no match" and not "blocked". The explanation names the glyph either way.
 
@@ -13,10 +12,13 @@
 4. When I'm told that a neighbor stopped a rule, it really did, and a rule that matches is never called blocked.
 5. Shaping ends, even if my rules undo each other.
 6. I can read the screen whatever my terminal's font is: the headline appears only as glyph names and code points.
+7. I'm never shown a half-shaped cluster: on the screen, every cluster took at most 1,000 steps, and no rule matches its result.
+8. Rules are refused for their steps only if some cluster really needs more than 1,000. Otherwise the limit changes no step or glyph.
 
 ## Other rules
 - The headline isn't normalized, since the exact characters are often the fault. Characters are numbered from 1, by code point.
 - A headline that's empty or isn't UTF-8 is refused, with exit code 2. A rules file that can't be read or has a mistake gives 1, with the first mistake's line. The message spells out whatever isn't printable ASCII, as in `ka<U+200C>`.
+- Rules that need too many steps give exit code 1, and the screen doesn't open. A mistake in the file or the headline is reported first. No cluster after the first that's over the limit is shaped.
 - Names are ASCII letters, digits, `_`, `.` and `-`. No name is both a class and a glyph, no two rules or letters share a name, and `edge` is reserved. A class can't list itself. A name such as `uni200C` can't be given to a class, or to any letter but that character.
 - A name in a class or pattern that no letter or rule gives is a warning on the bottom line, and not an error. That includes `uni200C`, if the file gives that character another name.
 - A join sees only the letters of its own cluster, as they were typed.
@@ -24,5 +26,5 @@
 - The list says "blocked" if that place has just one fault, "done" if the rule has already shaped the glyph, and otherwise "no match".
 - Of two steps where a rule comes as near to matching, Enter goes to the first.
 - The explanation needs a terminal of at least 14 rows, and the list of rules 15.
-- A reload goes to the first step of the selected character's cluster, and keeps the selected rule by its name. If the file now has a mistake, or is a pipe or a device, the old rules stay.
+- A reload goes to the first step of the selected character's cluster, and keeps the selected rule by its name. If the file now has a mistake, needs too many steps, or is a pipe or a device, the old rules stay, and so do the cluster, the step and the selection. At 80 columns, the bottom line shows a refusal's cluster, rule and line, for a rule's name of up to 16 letters.
 - The step panel shows at most 12 glyphs on each side of a change, and two rows of the rules that lost. It shows fewer if the lists would be left with under two rules, and counts the rest.

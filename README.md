@@ -85,6 +85,10 @@ remove  joiner:  [zwj]
 - A rule never changes a glyph that it has made or moved, or one made from such a glyph.
 - A character that the file doesn't list gets a name such as `uni200B`, which patterns can use.
 
+A cluster may take at most 1,000 steps. If a rule still matches after that, the rules are refused for this headline: the program doesn't open, or `r` keeps the old rules. The message gives the first such cluster, and the rule that fired most often in its 1,000 steps, or the earliest in the file of those that tie:
+
+    Cluster 2 tops 1,000 steps: s10, line 11
+
 The examples are small teaching fonts. The program doesn't read OpenType files.
 
 ## What's proved, and what's tested

@@ -43,6 +43,9 @@ fn warning(font: Font) -> Text? {
 
 // Shapes the headline again with an edited font, staying on the same character and rule.
 pub fn App.replace_font(edit self, take font: Font) {
+  // If the font is refused, the old one stays, and so do the cluster, the step and the selection.
+  claim if fails { identical(self, old self) }
+
   character = @character()
   rule_name: Text? = @shaped.font.rules.get(@rule_index)?.name
   var text = ""

@@ -29,7 +29,7 @@ fn reload(edit app: App, rules_path: Path) {
     return
   }
 
-  app.replace_font(font)
+  app.replace_font(font) catch e { app.notice = "Kept the old rules. {e.text()}" }
 }
 
 // Takes over the terminal, runs the view until it ends, and then puts the terminal back.
@@ -57,7 +57,10 @@ fn main() -> u8 {
     return io.report(1, "glyphs: {system.unquoted_line(e.message)}")
   }
 
-  var app = App.new(font, text)
+  var app = App.new(font, text) catch e {
+    return io.report(1, "glyphs: {system.unquoted_line(e.text())}")
+  }
+
   ending = run_on_screen(edit app, options.rules.path()) catch e {
     return io.report(1, "glyphs: can't use the terminal: {e}")
   }

@@ -193,3 +193,29 @@ test "r keeps the old rules, the step and the selection if the new rules run awa
     },
   )
 }
+
+test "rules are refused though the cluster stays short, and the busiest one splits nothing" {
+  var file = "letters l: g0=a\nremove end: [g16]\n"
+  for n in reverse 1..=16 { file.add("replace d{n}: [g{n - 1}] -> g{n} g{n}\n") }
+  expect_refusal(file, "a", "Cluster 1 tops 1,000 steps: end, line 2")
+}
+
+test "a mistake in the file or the headline is reported before rules that run away" {
+  (ending, headline, code, mistake) =
+    each(("oops", "baa", 1, "line 15: expected KEYWORD"), ("", "baa\u{10feff}", 2, "HEADLINE"))
+
+  expect run_with(samples.doubling_file(13) + ending, headline) == code
+  expect Log.lines[0].contains(mistake) and not Log.lines.any(it => it.contains("steps"))
+}
+
+test "a refusal fits the bottom line, with a name of 16 letters, a late cluster and a late line" {
+  var app = App.new(samples.devanagari(), "{"b".repeat(10_000)}a")
+  var session = ui.Session.new((80, 24))
+  file = samples.doubling_file(13).replace("s10", "akhand-ligatures")
+  io.save("font.rules", "\n".repeat(10_000) + file)
+  reload(edit app, "font.rules")
+
+  frame = session.render((edit provider) => with ui.View = edit provider { view.show(edit app) })
+  expect frame.text().lines()[23]
+    == "Kept the old rules. Cluster 10001 tops 1,000 steps: akhand-ligatures, line 10011"
+}

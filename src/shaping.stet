@@ -8,6 +8,9 @@ import ./matching { Match, lists_matches, matches }
 import ./rule { Rule }
 import ./stage { Glyph, Stage, is_typed }
 
+// The most steps that a cluster may take.
+const max_steps = 1000
+
 // `matches` has every rule that matched `before`. The first of them fired.
 pub data Step { before: Stage, matches: List<Match> } where matches.size > 0
 
@@ -25,6 +28,18 @@ pub type Shaping {
   claim every cluster in @clusters { is_shaped(cluster, @letters, @font.rules) }
   // The screen shows only a Shaping, so no rules can make it wait for more steps than this.
   claim every cluster in @clusters { cluster.steps.size <= 1000 }
+
+// Refuses a font for a headline. It has the first cluster that needs too many steps, and the rule
+// that fired most often in it.
+pub data Runaway { cluster_index: Size, rule_name: Text, line: Int }
+
+// This is terse so that it fits in the bottom line, after "Kept the old rules."
+pub Runaway is Shown {
+  fn text(self) -> Text {
+    cluster = @cluster_index + 1
+    "Cluster {cluster} tops {max_steps.with_commas()} steps: {@rule_name}, line {@line}"
+  }
+}
 
 pub fn Step.winner(self) -> Match { @matches[0] }
 
@@ -70,18 +85,21 @@ spec fn lists_rule(step: Step, rule: Size) -> Bool {
 }
 
 pub fn shape(take font: Font, text: Str) -> Shaping {
-  claim result.letters.map(it => it.char) == text.char_list()
-  claim identical(result.font, old font)
+  claim if succeeds { result.letters.map(it => it.char) == text.char_list() }
+  claim if succeeds { identical(result.font, old font) }
   claim terminates
 
   letters = headline.letters_of(font, text)
   spans = clusters.split(font.joins, letters)
-  shaped = spans.map(span => shape_cluster(font.rules, letters, span))
+  var shaped = List<Cluster>()
+  for index, span in spans { shaped.push(shape_cluster(font.rules, letters, span, index)) }
   Shaping { font, letters, clusters: shaped }
 }
 
-fn shape_cluster(rules: [Rule], letters: [Letter], span: Span) -> Cluster {
-  claim result.result.span == span and is_shaped(result, letters, rules)
+fn shape_cluster(rules: [Rule], letters: [Letter], span: Span, index: Size) -> Cluster {
+  claim if succeeds {
+    result.result.span == span and is_shaped(result, letters, rules) and result.steps.size <= 1000
+  }
 
   var steps = List<Step>(), current = Stage.typed(letters, span)
   proof budget.typed_budget(rules, current.glyphs)
@@ -92,10 +110,21 @@ fn shape_cluster(rules: [Rule], letters: [Letter], span: Span) -> Cluster {
 
     found = matching.all_matches(rules, current.glyphs)
     winner = found.first() else return Cluster { steps, result: current }
+    if steps.size == max_steps {
+      busiest = rules[busiest_rule(rules, steps)]
+      fail Runaway { cluster_index: index, rule_name: busiest.name, line: busiest.line }
+    }
+
     next = current.after(rules[winner.rule], winner.rule, winner.at)
     proof budget.step_spends(rules, winner.rule, winner.at, current, next)
     steps.push(Step { before: replace(edit current, next), matches: found })
   }
+}
+
+// Returns the rule that fires at the most steps, or the earliest of those that tie.
+fn busiest_rule(rules: [Rule], steps: [Step]) -> Size {
+  counts = List.filled_by(rules.size, rule => steps.count(it => it.winner().rule == rule))
+  counts.find_max_by(it => it) else panic("a rule has fired")
 }
 
 spec fn is_shaped(cluster: Cluster, letters: [Letter], rules: [Rule]) -> Bool {

@@ -75,3 +75,16 @@ test "a Tamil vowel sign is split around its letter" {
   expect shape(samples.tamil(), "கொழும்பு").drawn() == "e_sign ka aa_sign | llla.u | ma.pulli | pa.u"
   expect shape(samples.tamil(), "க்ஷோஸ்ரீ").drawn() == "ee_sign k_ssa aa_sign | sh_rii"
 }
+
+test "each cluster's steps are counted by themselves" {
+  shaped = shape(font_file.parse(samples.doubling_file(9)), "baa")
+  expect shaped.clusters.map(it => it.steps.size) == [0, 511, 511]
+}
+
+// The rules fire 500 times each, `late` first. Step 1,001 would be its turn again.
+test "of rules that fired as often, a refusal names the earliest in the file" {
+  expect with_rules(
+    "replace early: [b] -> c\nreplace late: [a] -> b",
+    "a".repeat(501),
+  ) fails Runaway { cluster_index: 0, rule_name: "early", line: 3 }
+}
