@@ -89,6 +89,11 @@ pub fn shape(take font: Font, text: Str) -> Shaping {
   claim if succeeds { identical(result.font, old font) }
   claim terminates
 
+  // It refuses only for a cluster that really needs more steps, and names the first of those.
+  claim if fails Runaway(refusal) {
+    is_just(refusal, old font, headline.letters_of(old font, text))
+  }
+
   letters = headline.letters_of(font, text)
   spans = clusters.split(font.joins, letters)
   var shaped = List<Cluster>()
@@ -99,6 +104,10 @@ pub fn shape(take font: Font, text: Str) -> Shaping {
 fn shape_cluster(rules: [Rule], letters: [Letter], span: Span, index: Size) -> Cluster {
   claim if succeeds {
     result.result.span == span and is_shaped(result, letters, rules) and result.steps.size <= 1000
+  }
+
+  claim if fails Runaway(refusal) {
+    refusal.cluster_index == index and runs_away(refusal, span, letters, rules)
   }
 
   var steps = List<Step>(), current = Stage.typed(letters, span)
@@ -112,6 +121,8 @@ fn shape_cluster(rules: [Rule], letters: [Letter], span: Span, index: Size) -> C
     winner = found.first() else return Cluster { steps, result: current }
     if steps.size == max_steps {
       busiest = rules[busiest_rule(rules, steps)]
+      spec so_far = Cluster { steps, result: current }
+      prove follows_rules(so_far, letters, rules) and not is_finished(so_far, rules)
       fail Runaway { cluster_index: index, rule_name: busiest.name, line: busiest.line }
     }
 
@@ -123,25 +134,77 @@ fn shape_cluster(rules: [Rule], letters: [Letter], span: Span, index: Size) -> C
 
 // Returns the rule that fires at the most steps, or the earliest of those that tie.
 fn busiest_rule(rules: [Rule], steps: [Step]) -> Size {
+  claim is_busiest(result, rules, steps)
+
   counts = List.filled_by(rules.size, rule => steps.count(it => it.winner().rule == rule))
   counts.find_max_by(it => it) else panic("a rule has fired")
 }
 
+spec fn is_busiest(index: Int, rules: [Rule], steps: [Step]) -> Bool {
+  0 <= index < rules.size
+    and (every earlier in 0..index { firings(earlier, steps) < firings(index, steps) })
+    and every later in index..rules.size { firings(later, steps) <= firings(index, steps) }
+}
+
+spec fn firings(index: Int, steps: [Step]) -> Int { steps.count(it => it.matches[0].rule == index) }
+
+// Says that the refusal's cluster runs away, and that each one before it ends within the limit.
+spec fn is_just(refusal: Runaway, font: Font, letters: [Letter]) -> Bool {
+  any spans: List<Span> {
+    covers(spans, letters.size)
+      and (every span in spans { is_cluster(span, font.joins, letters) })
+      and refusal.cluster_index < spans.size
+      and runs_away(refusal, spans[refusal.cluster_index], letters, font.rules)
+      and every earlier in 0..refusal.cluster_index {
+        ends_in_time(spans[earlier], letters, font.rules)
+      }
+  }
+}
+
+spec fn ends_in_time(span: Span, letters: [Letter], rules: [Rule]) -> Bool {
+  any cluster: Cluster {
+    cluster.result.span == span
+      and is_shaped(cluster, letters, rules)
+      and cluster.steps.size <= 1000
+  }
+}
+
+// Says that a rule still matches after the cluster's first 1,000 steps, and that the refusal names
+// the rule that fired most often in them.
+spec fn runs_away(refusal: Runaway, span: Span, letters: [Letter], rules: [Rule]) -> Bool {
+  any so_far: Cluster {
+    so_far.result.span == span
+      and so_far.steps.size == 1000
+      and follows_rules(so_far, letters, rules)
+      and not is_finished(so_far, rules)
+      and any index, rule in rules {
+        is_busiest(index, rules, so_far.steps)
+          and rule.name == refusal.rule_name
+          and rule.line == refusal.line
+      }
+  }
+}
+
 spec fn is_shaped(cluster: Cluster, letters: [Letter], rules: [Rule]) -> Bool {
+  span = cluster.result.span
+  is_bounded = cluster.steps.size <= budget.most_steps(rules, span.end - span.start)
+  follows_rules(cluster, letters, rules) and is_finished(cluster, rules) and is_bounded
+}
+
+spec fn follows_rules(cluster: Cluster, letters: [Letter], rules: [Rule]) -> Bool {
   // With Stage's claim, this keeps each character traceable and in its own cluster.
   keeps_span = every step in cluster.steps { step.before.span == cluster.result.span }
   starts_as_typed = is_typed(cluster.stage(0), letters)
 
-  // Each step lists the rules that matched, and fires the earliest at its leftmost match. At the
-  // end none matches.
+  // Each step lists the rules that matched, and fires the earliest at its leftmost match.
   lists_all = every step in cluster.steps { lists_matches(step.matches, rules, step.before.glyphs) }
   fires_first = every i, step in cluster.steps { follows(cluster.stage(i + 1), step, rules) }
-  is_finished = every index, rule in rules { not matches(rule, index, cluster.result.glyphs) }
 
-  span = cluster.result.span
-  is_bounded = cluster.steps.size <= budget.most_steps(rules, span.end - span.start)
+  keeps_span and starts_as_typed and lists_all and fires_first
+}
 
-  keeps_span and starts_as_typed and lists_all and fires_first and is_finished and is_bounded
+spec fn is_finished(cluster: Cluster, rules: [Rule]) -> Bool {
+  every index, rule in rules { not matches(rule, index, cluster.result.glyphs) }
 }
 
 spec fn follows(next: Stage, step: Step, rules: [Rule]) -> Bool {
