@@ -310,3 +310,71 @@ test "the model is compared on thousands of steps" {
   for seed in 0..1000 { steps += compare_random_font(seed) }
   expect steps > 3000
 }
+
+// Returns the rule that fires at each of a cluster's steps, up to the first that's over the limit.
+fn winners(rules: [ModelRule], typed: [Piece]) -> List<Int> {
+  var fired = List<Int>(), pieces = copy typed
+  while fired.size <= 1000 {
+    all = List.filled_by(rules.size, index => index)
+    winner = all.first_where(it => leftmost_match(rules[it], it, pieces) is not none) else break
+    at = leftmost_match(rules[winner], winner, pieces) else panic("it matched")
+    pieces = fire(rules[winner], winner, pieces, at) else panic("it matched")
+    fired.push(winner)
+  }
+
+  fired
+}
+
+// Returns each cluster's count of steps, or else the refusal. The first rule is on `first_line`.
+fn steps_or_refusal(rules: [ModelRule], clusters: [List<Piece>], first_line: Int) -> Text {
+  var counts = List<Int>()
+  for number, typed in clusters {
+    fired = winners(rules, typed)
+    if fired.size > 1000 {
+      ranked = fired[..1000].group_by(it => it).map((index, steps) => (-steps.size, index))
+      (_, most) = ranked.min() else panic("a rule fired")
+      return "Cluster {number + 1} tops 1,000 steps: r{most}, line {first_line + most}"
+    }
+
+    counts.push(fired.size)
+  }
+
+  "{counts}"
+}
+
+// A random font never needs 1,000 steps, so this adds a ladder of rules to one. Each rung doubles a
+// glyph, and the last removes it, which keeps the cluster short and the model quick.
+fn ladder(from: Str, rungs: Size) -> List<ModelRule> {
+  List
+    .filled_by(rungs + 1, n => ModelRule {
+      before: [],
+      target: [Want { words: [if n == 0 { "{from}" } else { "{from}{n}" }], is_negated: false }],
+      after: [],
+      effect: if n == rungs { :drop } else { :put(List.filled(2, "{from}{n + 1}")) },
+    })
+    .reversed()
+}
+
+// Returns whether the font was refused.
+fn compare_near_limit(seed: Int) -> Bool {
+  var rng = random.new(u64.wrap(seed))
+  joins = [ModelJoin { before: some_wants(edit rng, 0, 1), next: some_want(edit rng) }]
+  rules = ladder("a", rng.between(7, 8))
+    + ladder("b", rng.between(7, 8))
+    + List.filled_by(2, _ => some_rule(edit rng))
+  letters = pick(edit rng, ["a", "b", "c"], 3, 8)
+
+  expected = steps_or_refusal(rules, model_clusters(joins, letters), first_line: 4)
+  shaped = shaping.shape(font_file.parse(file_for(joins, rules)), letters.join("")) catch e {
+    expect "{e}" == expected
+    return true
+  }
+
+  expect "{shaped.clusters.map(it => it.steps.size)}" == expected
+  false
+}
+
+test "fonts near the limit are refused just as the model says" {
+  refused = List.filled_by(60, seed => compare_near_limit(seed)).count(it => it)
+  expect 10 <= refused <= 50  // Both outcomes are well tried.
+}

@@ -44,6 +44,17 @@ fn play(headline: Str, turns: [(Str, Str)]) {
   if not exec.wait_for_end(child) is :exited(0) { panic("it didn't end cleanly") }
 }
 
+// Checks that the program refuses the rules for a headline. That takes well under a second, and the
+// timeout leaves room for a busy machine.
+fn expect_refusal(file: Str, headline: Str, message: Str) {
+  program = settings.program("PROGRAM") else panic("PROGRAM isn't set")
+  io.save("font.rules", file)
+  ended = exec.run("{program} font.rules {exec.any_argument(headline)}", timeout: 5s)
+  if ended.status is not :exited(1) or ended.error != "glyphs: {message}\n".bytes {
+    panic("it didn't refuse with {message}, but said {ended.error.utf8_lossy()}")
+  }
+}
+
 fn main() {
   io.save("font.rules", rules)
 
@@ -66,4 +77,14 @@ fn main() {
     ("a{"\x1b[6~".repeat(100)}", "akhand-ligature-2000 on line 2000, outranked"),
     (" ", "q quit"),
   ])
+
+  // Rules that run away. Without the limit, the first took 22 s and the second used up memory.
+  var doubling = "letters l: a=a b=b\n", ladder = "letters l: g0=a\nremove end: [g16]\n"
+  for n in 1..=13 { doubling.add("replace s{n}: [a] -> * *\n") }
+  for n in reverse 1..=16 { ladder.add("replace d{n}: [g{n - 1}] -> g{n} g{n}\n") }
+  expect_refusal(doubling, "baa", "Cluster 2 tops 1,000 steps: s10, line 11")
+  expect_refusal(ladder, "a", "Cluster 1 tops 1,000 steps: end, line 2")
+
+  // None of the clusters after the first is shaped.
+  expect_refusal(doubling, "a".repeat(130_000), "Cluster 1 tops 1,000 steps: s10, line 11")
 }
