@@ -1,9 +1,7 @@
 # Notes
 
 ## Open questions
-- **May an earlier rule fire after a later one?** The spec says that the earliest matching rule wins, so every step starts again from the first rule. An OpenType engine runs each lookup once, so a rule that removes a joiner can let an earlier rule fire here where it wouldn't in a font.
-- **May a rule look into the next cluster?** The spec only forbids reordering across a boundary. Here a rule can't see across one either, so forms that depend on the place in a word can't be written.
-- **Is one glyph that fails twice one fault or two?** A move's pattern can ask two things of one glyph, as in `ka [i_sign] -> left over base`. Each counts here, so the list says "no match" and not "blocked". The explanation names the glyph either way.
+None.
 
 ## Rules that must always hold
 1. Every character of my headline can be traced, at every step, to the glyphs it became or the rule that removed it.
@@ -14,6 +12,7 @@
 6. I can read the screen whatever my terminal's font is: the headline appears only as glyph names and code points.
 7. I'm never shown a half-shaped cluster: on the screen, every cluster took at most 1,000 steps, and no rule matches its result.
 8. Rules are refused for their steps only if some cluster really needs more than 1,000. Otherwise the limit changes no step or glyph.
+9. A rule that doesn't match, where just one neighbor is wrong, is never listed as "no match".
 
 ## Other rules
 - The headline isn't normalized, since the exact characters are often the fault. Characters are numbered from 1, by code point.
@@ -21,7 +20,8 @@
 - Rules that need too many steps give exit code 1, and the screen doesn't open. A mistake in the file or the headline is reported first. No cluster after the first that's over the limit is shaped.
 - Names are ASCII letters, digits, `_`, `.` and `-`. No name is both a class and a glyph, no two rules or letters share a name, and `edge` is reserved. A class can't list itself. A name such as `uni200C` can't be given to a class, or to any letter but that character.
 - A name in a class or pattern that no letter or rule gives is a warning on the bottom line, and not an error. That includes `uni200C`, if the file gives that character another name.
-- A join sees only the letters of its own cluster, as they were typed.
+- A join sees only the letters of its own cluster, as they were typed. A rule doesn't see into another cluster either.
+- A place in a pattern that fails is one fault, however many things are asked of it, even beyond the cluster's edge. That count decides the word in the list, the place that's explained and the step that Enter goes to. The explanation still has a row for each thing that's asked, with its own `ok` or `NO`.
 - A rule that doesn't match is explained at the place with the fewest faults in its brackets, then the fewest in all, then the leftmost. The blame goes to the fault nearest the first bracketed glyph that's present, or of two, the left one.
 - The list says "blocked" if that place has just one fault, "done" if the rule has already shaped the glyph, and otherwise "no match".
 - Of two steps where a rule comes as near to matching, Enter goes to the first.
