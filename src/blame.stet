@@ -75,7 +75,19 @@ pub spec fn is_nearer(a: Int, b: Int, rule: Rule, index: Size, glyphs: [Frozen<G
 }
 
 pub spec fn faults(rule: Rule, index: Size, glyphs: [Frozen<Glyph>], at: Int) -> Int {
-  rule.slots.count(slot => not fits(slot, index, glyphs, at))
+  failing_places(rule.slots, index, glyphs, at)
+}
+
+// A place that fails is counted once, however many slots it has.
+pub spec fn failing_places(slots: [Slot], index: Size, glyphs: [Frozen<Glyph>], at: Int) -> Int {
+  last = slots.last() else return 0
+  earlier = slots[..slots.size - 1]
+  is_counted = any slot in earlier {
+    slot.offset == last.offset and not fits(slot, index, glyphs, at)
+  }
+
+  is_new = not fits(last, index, glyphs, at) and not is_counted
+  failing_places(earlier, index, glyphs, at) + if is_new { 1 } else { 0 }
 }
 
 pub spec fn target_faults(rule: Rule, index: Size, glyphs: [Frozen<Glyph>], at: Int) -> Int {

@@ -1,6 +1,8 @@
 // Works out why a rule does or doesn't fire. A rule is known by `index`, its position in the font.
 import ./blame
-import ./matching { Fault, Match, fault, first_matches_at, lists_matches, matches, matches_at }
+import ./matching {
+  Fault, Match, fault, first_matches_at, fits, lists_matches, matches, matches_at,
+}
 import ./rule { Rule, Slot }
 import ./shaping { Cluster }
 import ./stage { Glyph }
@@ -141,10 +143,29 @@ fn distance(rule: Rule, index: Size, glyphs: [Frozen<Glyph>], at: Int) -> (Int, 
   )
 }
 
+// Counts the places that fail. A move may ask two things of one place, and their slots are
+// adjacent.
 pub fn fault_count(rule: Rule, index: Size, glyphs: [Frozen<Glyph>], at: Int) -> Int {
   claim result == blame.faults(rule, index, glyphs, at)
 
-  rule.slots.count(slot => fault(slot, index, glyphs, at) is not none)
+  var count = 0, last_failed: Int? = none
+  for i, slot in rule.slots {
+    invariant count == blame.failing_places(rule.slots[..i], index, glyphs, at)
+    invariant every done in rule.slots[..i] {
+      fits(done, index, glyphs, at) or (last_failed is some(offset) and done.offset <= offset)
+    }
+
+    invariant if last_failed is some(offset) {
+      any done in rule.slots[..i] { done.offset == offset and not fits(done, index, glyphs, at) }
+    }
+
+    if slot.offset != last_failed and fault(slot, index, glyphs, at) is not none {
+      count += 1
+      last_failed = slot.offset
+    }
+  }
+
+  count
 }
 
 // Returns how many steps are done when a rule first fires, or else first matches, or else comes

@@ -176,7 +176,10 @@ fn flaws_at(rule: ModelRule, index: Int, pieces: [Piece], at: Int) -> List<Flaw>
   flaws + [Flaw { position, reason, wanted: written([over]), is_in_brackets: false }]
 }
 
-pub fn Attempt.distance(self) -> (Int, Int) { (@flaws.count(it => it.is_in_brackets), @flaws.size) }
+// A place that fails is one fault, however many flaws it has.
+pub fn Attempt.faults(self) -> Int { Set.of(@flaws.map(it => it.position)).size }
+
+pub fn Attempt.distance(self) -> (Int, Int) { (@flaws.count(it => it.is_in_brackets), @faults()) }
 
 // Returns the attempts of a rule that doesn't match, in the order that NOTES.md gives.
 pub fn attempts(rule: ModelRule, index: Int, pieces: [Piece]) -> List<Attempt> {

@@ -47,7 +47,7 @@ fn wording(rules: [ModelRule], index: Int, pieces: [Piece], matching: [Int]) -> 
   edge = if blamed.position < 0 { "the cluster's start" } else { "the cluster's end" }
   sentence = "Blocked by {pieces.get(blamed.position).map(it => it.shown()) else edge}."
   if blamed.reason == "already_shaped" { return ("done", sentence) }
-  (if nearest.flaws.size == 1 { "blocked" } else { "no match" }, sentence)
+  (if nearest.faults() == 1 { "blocked" } else { "no match" }, sentence)
 }
 
 // Selects each rule in turn, and then the first again.
@@ -64,14 +64,14 @@ fn compare_rules(
     expect screen.contains("│r{index} {word} ") and screen.contains(sentence)
     expect screen.contains("Blocked by") == sentence.starts_with("Blocked by")
 
-    // The comparison marks as many places as the model finds fault with.
-    faults = if matching.has(index) {
+    // The comparison has a NO for each thing that's asked and fails, even two of one place.
+    flaws = if matching.has(index) {
       0
     } else {
       model.attempts(rules[index], index, pieces).first()?.flaws.size else 0
     }
 
-    expect screen.count("││ NO ") == faults
+    expect screen.count("││ NO ") == flaws
   }
 
   _ = press(edit session, edit app, up.repeat(rules.size))

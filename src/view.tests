@@ -216,6 +216,43 @@ test "only a rule that fails in one place is listed as blocked" {
     .contains("i-first done 1")
 }
 
+// Returns the screen after the keys, for a font with one move that has this pattern.
+fn screen_with_move(pattern: Str, headline: Str, keys: Str = "", later_rules: Str = "") -> Text {
+  font = font_file.parse("""
+    letters consonant: ka=U+0915 ga=U+0917
+    letters mark: i_sign=U+093F zwnj=U+200C
+    join all: * + *
+    move i-first: {pattern} -> left over consonant
+    {later_rules}
+    """)
+  var app = App.new(font, headline), session = ui.Session.new((80, 24))
+  session.send_keys(keys)
+  render(edit session, edit app).text().words().list().join(" ")
+}
+
+test "a neighbor that fails twice is one fault, and has both of its rows" {
+  (headline, blocker, found) =
+    each(("क\u{200c}ि", "zwnj(2)", "zwnj(2)"), ("ि", "the cluster's start", "(edge)"))
+
+  screen = screen_with_move("ka [i_sign]", headline)
+  expect screen.contains("i-first blocked") and screen.contains("Blocked by {blocker}.")
+  expect screen.contains("NO {found} ka") and screen.contains("NO {found} over consonant")
+}
+
+test "a neighbor that fails twice is as near as one that fails once, so the left is explained" {
+  expect screen_with_move("ka [i_sign]", "क\u{200c}िगि").contains("Blocked by zwnj(2).")
+}
+
+test "two places that fail are two faults, even beyond the same edge" {
+  expect screen_with_move("ka [i_sign] ga", "क\u{200c}ि").contains("i-first no match")
+  expect screen_with_move("ga ka [i_sign]", "ि").contains("i-first no match")
+}
+
+test "Enter goes to the first step with one wrong neighbor, though it fails twice there" {
+  screen = screen_with_move("ka [i_sign]", "ग\u{200c}ि", "l\r", "remove joiner: [zwnj]")
+  expect screen.contains("Step 1 of 1") and screen.contains("Blocked by zwnj(2).")
+}
+
 test "a character's trace lists each step that changes it" {
   expect details_after("आर्थिक", "n\t{down}")
     == "This is character 3, virama (U+094D). Step 1, reph: ra virama becomes reph "
