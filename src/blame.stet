@@ -94,6 +94,28 @@ pub spec fn target_faults(rule: Rule, index: Size, glyphs: [Frozen<Glyph>], at: 
   rule.slots.count(slot => slot.role is :target and not fits(slot, index, glyphs, at))
 }
 
+// Says that somewhere the brackets fit, and so does all else but one neighbor, which may be the
+// edge. This doesn't rely on how faults are counted.
+pub spec fn has_one_wrong_neighbor(rule: Rule, index: Size, glyphs: [Frozen<Glyph>]) -> Bool {
+  any at in 0..glyphs.size {
+    any wrong in rule.slots {
+      wrong.role is not :target
+        and fails_only_at(rule.slots, wrong.offset, index, glyphs, at)
+        and not fits(wrong, index, glyphs, at)
+    }
+  }
+}
+
+spec fn fails_only_at(
+  slots: [Slot],
+  offset: Int,
+  index: Size,
+  glyphs: [Frozen<Glyph>],
+  at: Int,
+) -> Bool {
+  every slot in slots { slot.offset == offset or fits(slot, index, glyphs, at) }
+}
+
 // Nobody is sent after an innocent glyph: while what's blamed stays where it is, no change to the
 // rest of the cluster makes the rule match there.
 pub proof fn blocker_is_enough(
@@ -124,5 +146,49 @@ pub proof fn target_has_a_place(rule: Rule, index: Size, glyphs: [Frozen<Glyph>]
           and has_target_at(rule, glyphs, position - slot.offset)
       }
     }
+  }
+}
+
+// If just one neighbor is wrong somewhere, the nearest place has just one fault.
+pub proof fn one_neighbor_is_one_fault(
+  misses: [NearMiss],
+  rule: Rule,
+  index: Size,
+  glyphs: [Frozen<Glyph>],
+) {
+  require explains(misses, rule, index, glyphs), misses.size > 0
+  claim if has_one_wrong_neighbor(rule, index, glyphs) {
+    faults(rule, index, glyphs, misses[0].at) == 1
+  }
+
+  prove every at in 0..glyphs.size {
+    every wrong in rule.slots {
+      if fails_only_at(rule.slots, wrong.offset, index, glyphs, at) {
+        faults(rule, index, glyphs, at) <= 1
+      }
+    }
+  } by {
+    counts_one_place(rule.slots, wrong.offset, index, glyphs, at)
+  }
+
+  counts_one_place(rule.slots, 0, index, glyphs, misses[0].at)
+}
+
+proof fn counts_one_place(
+  slots: [Slot],
+  offset: Int,
+  index: Size,
+  glyphs: [Frozen<Glyph>],
+  at: Int,
+) {
+  claim failing_places(slots, index, glyphs, at) >= 0
+  claim (failing_places(slots, index, glyphs, at) == 0)
+    == every slot in slots { fits(slot, index, glyphs, at) }
+  claim if fails_only_at(slots, offset, index, glyphs, at) {
+    failing_places(slots, index, glyphs, at) <= 1
+  }
+
+  if slots.size > 0 {
+    counts_one_place(slots[..slots.size - 1], offset, index, glyphs, at)
   }
 }

@@ -2,6 +2,7 @@
 import extra/term_ui as ui
 import extra/tui { Style }
 import ./app { App }
+import ./blame
 import ./diagnosis { NearMisses }
 import ./explanation
 import ./look
@@ -16,12 +17,18 @@ const columns = [
 // Most rules share a virama with most clusters, so "blocked" is kept for those that fail in just
 // one place.
 fn status(app: App, index: Size) -> (Str, Style) {
+  // Nobody passes over a rule that one stray glyph has stopped.
+  claim if blame.has_one_wrong_neighbor(app.shaped.font.rules[index], index, app.stage().glyphs) {
+    result.0 != "no match"
+  }
+
   match app.verdict(index) {
     :fires(_) => ("fires", look.good)
     :outranked(_, _) => ("outranked", look.caution)
     :blocked(misses) => {
       if misses[0].fault is :already_shaped { return ("done", look.muted) }
       rule = app.shaped.font.rules[index]
+      proof blame.one_neighbor_is_one_fault(misses, rule, index, app.stage().glyphs)
       faults = diagnosis.fault_count(rule, index, app.stage().glyphs, misses[0].at)
       if faults == 1 { ("blocked", look.bad) } else { ("no match", look.muted) }
     }
