@@ -1,7 +1,7 @@
 # Notes
 
 ## Open questions
-None.
+- **Is a wrong glyph inside the brackets a "wrong neighbor" in rule 9?** Here it isn't, since README.md calls only what's outside them neighbors. Such a rule is usually listed as "blocked" too. But a place whose brackets fit is explained first, so `x [a b] y` is "no match" for `a b x a c y`, though only the c is wrong at the second place.
 
 ## Rules that must always hold
 1. Every character of my headline can be traced, at every step, to the glyphs it became or the rule that removed it.

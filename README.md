@@ -100,16 +100,25 @@ Proved, for every font and headline:
 - **Order.** Each step records exactly the rules that match, in the supplied order, and fires the first at its leftmost match. A rule's verdict agrees with that step on whether it fires or is outranked, where, and by which rule. The steps at which a rule is said to fire, and the first at which it's said to match, are exact.
 - **Patterns.** A rule asks for each place that was read from its line, in order, and a move also for a glyph to pass. It asks for nothing else.
 - **Blame.** It's for the step that the screen is on. A rule that matches is never judged blocked. One that doesn't is blamed on a neighbor only where some of its bracketed glyphs are present, for a reason that's true, and it can't match there while that neighbor stays. The place and the neighbor are the nearest, as NOTES.md defines that. Nothing is blamed only if none of the bracketed glyphs is in the cluster.
-- **Shaping ends,** and then no rule matches. If no rule splits a glyph, a cluster takes at most as many steps as its letters times the font's rules. Each rule that splits multiplies that limit by its number of parts.
+- **One wrong neighbor.** If a rule's brackets fit somewhere, and just one place beside them fails, the word that's chosen for the list isn't "no match".
+- **Shaping ends.** Unless the rules are refused, every cluster took at most 1,000 steps, and no rule matches its result. If no rule splits a glyph, a cluster takes at most as many steps as its letters times the font's rules. Each rule that splits multiplies that bound by its number of parts.
+- **Refusals.** Rules are refused for their steps only if a rule still matches after some cluster's 1,000th step. The refusal has the first such cluster, and the rule that fired most often in those steps, or the earliest that ties. A refused font leaves the old rules, the cluster, the step and the selection as they were.
 
 Where the proofs stop:
 - They take the rules as they were read and the letters as they were named, and share with the code its test of whether a name fits a place in a pattern.
-- They end before the screen: its words and layout, and the keys, aren't proved.
+- They end before the screen: but for that one word, its words and layout aren't proved, and nor are the keys or the text of a message.
 - They don't rule out a crash. Indexes and arithmetic are checked at run time, and memory can run out.
 
 Only tested:
-- Against a separate model, on random fonts: reading the rules, naming the letters, that test of names, which of two equally near neighbors is blamed, the warnings about names, where Enter goes, and what the screen gives as a step's winner, losers and bracketed glyphs, and as a rule's state, blocker and outcome. The model checks the proved answers too.
+- Against a separate model, on random fonts: reading the rules, naming the letters, that test of names, which of two equally near neighbors is blamed, the warnings about names, where Enter goes, a refusal's message, and what the screen gives as a step's winner, losers and bracketed glyphs, and as a rule's state, blocker and outcome. The model checks the proved answers too.
 - With random keys, headlines and sizes: that the screen has only ASCII and its own borders and arrows. With a random character in the rules file: that a reload's message is ASCII too.
-- By examples: that the first mistake in a rules file is the one reported, that a crowded screen names or counts every rule that loses and `a` lists them all, that paging shows every row, the wording of reasons and traces, reloading and the other keys.
+- By examples: that the first mistake in a rules file is the one reported, that a crowded screen names or counts every rule that loses and `a` lists them all, that paging shows every row, the wording of reasons and traces, that a refusal exits with 1 before the screen opens or else fits the bottom line, reloading and the other keys.
 
-Every step is kept, so time and memory grow with the square of a single cluster's length. A 128 KB headline opens in under 0.1 s, and one cluster of 6,000 letters in 2 s. Rules that each split every glyph double that length each time, so 14 of them take 15 s and 1 GB, and a few more use up memory before shaping ends.
+## What can still be slow
+
+An ordinary 128 KB headline opens in about 0.1 s, and a dozen rules that each double a glyph are refused in 0.2 s. But the limit only counts one cluster's steps. Each step searches the whole cluster for every rule, and keeps a copy of it, so these can take a long time, or use up memory:
+- **A very long cluster.** One of 42,000 Devanagari letters takes 14 s to refuse, and one of 130,000 letters takes 1 GB.
+- **Rules that split a glyph into very many parts.** With 100 parts each, they take 7 s and 400 MB to refuse. With 1,000, they take over a minute and several GB.
+- **Many clusters that each stay under the limit.** A thousand clusters of 511 steps take 27 s and 2.3 GB.
+
+More rules make each of these slower. After `r`, no key works until the headline is shaped or refused, even Ctrl-C.
