@@ -150,6 +150,7 @@ pub fn fault_count(rule: Rule, index: Size, glyphs: [Frozen<Glyph>], at: Int) ->
 
   var count = 0, last_failed: Int? = none
   for i, slot in rule.slots {
+    // The count is right so far, and `last_failed` is the rightmost place that has failed.
     invariant count == blame.failing_places(rule.slots[..i], index, glyphs, at)
     invariant every done in rule.slots[..i] {
       fits(done, index, glyphs, at) or (last_failed is some(offset) and done.offset <= offset)

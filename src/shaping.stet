@@ -8,7 +8,7 @@ import ./matching { Match, lists_matches, matches }
 import ./rule { Rule }
 import ./stage { Glyph, Stage, is_typed }
 
-// The most steps that a cluster may take.
+// The most steps that a cluster may take. The claims spell it out, so that they check it too.
 const max_steps = 1000
 
 // `matches` has every rule that matched `before`. The first of them fired.
