@@ -6,6 +6,7 @@ pub data Font {
   letter_names: Map<Char, Text> = Map(),
   joins: List<Join> = [],
   rules: List<Rule> = [],
+  features: List<Feature> = [],
   // Names in classes and patterns that no glyph can have, each with the line of its first use.
   // They're allowed, so that a rule can be commented out without editing the classes.
   unknown_names: List<(Int, Text)> = [],
@@ -13,3 +14,5 @@ pub data Font {
 
 // A letter in `next` stays in the cluster if the cluster so far ends with `before`.
 pub data Join { name: Text, before: List<GlyphSet>, next: GlyphSet }
+
+pub data Feature { name: Text, line: Int }

@@ -1,5 +1,5 @@
 // Reads a rules file. README.md describes the format.
-import ./font { Font, Join }
+import ./font { Feature, Font, Join }
 import ./glyph_set { GlyphSet, Members }
 import ./headline
 import ./rule { Action, Direction, Output, Outputs, Pattern, Rule }
@@ -18,6 +18,7 @@ table Keyword | pass: Int {
   letters     | 0
   class       | 1
   join        | 2
+  feature     | 2
   replace     | 2
   move        | 2
   remove      | 2
@@ -27,6 +28,8 @@ table Keyword | pass: Int {
 type Statement { line: Int, keyword: Keyword, name: Str, body: Str }
 
 type Reader {
+  // Whether any line of the file starts a feature, even one that's still to be read.
+  has_features: Bool,
   font: Font = Font {},
   classes: Map<Text, Frozen<Members>> = Map(),
   // The names of the letters, and of the glyphs that rules make.
@@ -40,8 +43,9 @@ const name_chars = ascii_set_where(c => c is 'a'..='z' | 'A'..='Z' | '0'..='9' |
 // Lines aren't read in the file's order, so this reads them all before it reports the first
 // mistake.
 pub fn parse(text: Str) -> Font {
-  var reader = Reader {}, problems = List<Problem>()
+  var problems = List<Problem>()
   all = statements(text, edit problems)
+  var reader = Reader { has_features: all.any(it => it.keyword is :feature) }
   for statement in all.sorted_by(it => it.keyword.pass) {
     reader.read(statement) catch e {
       problems.push(Problem { line: statement.line, message: e.message })
@@ -95,6 +99,7 @@ fn Reader.read(edit self, statement: Statement) {
     :letters => @read_letters(statement)
     :class => @read_class(statement)
     :join => @read_join(statement)
+    :feature => @read_feature(statement)
     :replace => {
       (pattern, outputs) = statement.body.cut_text("->")
       action: Action = :replace(@read_outputs(outputs else ""))
@@ -191,6 +196,18 @@ fn Reader.read_join(edit self, statement: Statement) {
   @font.joins.push(join)
 }
 
+fn Reader.read_feature(edit self, statement: Statement) {
+  if @font.features.first_where(it => it.name == statement.name) is some(other) {
+    fail Mistake { message: "line {other.line} already has a feature named '{other.name}'" }
+  }
+
+  if not statement.body.is_empty() {
+    fail Mistake { message: "only a comment may follow a feature's colon" }
+  }
+
+  @font.features.push(Feature { name: statement.name, line: statement.line })
+}
+
 fn Reader.read_outputs(edit self, text: Str) -> Outputs {
   var outputs = List<Output>()
   for word in text.words() {
@@ -227,8 +244,13 @@ fn Reader.read_rule(edit self, statement: Statement, pattern: Str, take action: 
   }
 
   places = Pattern { before: @parse_sets(before), target, after: @parse_sets(after else "") }
+  if @has_features and @font.features.is_empty() {
+    fail Mistake { message: "the rule '{statement.name}' is above the first feature" }
+  }
+
   text = statement.body.words().list().join(" ")
-  @font.rules.push(Rule.new(statement.name, statement.line, text, places, action))
+  feature = if @has_features { @font.features.size - 1 } else { 0 }
+  @font.rules.push(Rule.new(statement.name, statement.line, feature, text, places, action))
 }
 
 fn Reader.parse_sets(self, text: Str) -> List<GlyphSet> { text.words().map(it => @parse_set(it)) }
@@ -274,7 +296,7 @@ fn wanted_words(statement: Statement) -> List<Str> {
   (pattern, action) = statement.body.cut_text("->")
   words = pattern.split_in(separators)
   wanted = match statement.keyword {
-    :letters => List<Str>()
+    :letters | :feature => List<Str>()
     :class | :join | :replace | :remove => words
     :move => words + (action else "").words().list()[2..].flat_map(it => it.split_in(separators))
   }

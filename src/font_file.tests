@@ -107,6 +107,50 @@ test "a rule has its own name, and makes glyphs and not classes" {
   expect problem_in("remove x: [ka] [ssa]").starts_with("line 3: '[ssa]' isn't a name")
 }
 
+test "a feature has the rules down to the next, and may be empty or share a name" {
+  font = parse(
+    letters + """
+      join above: ka + ka
+      feature x:  # a rule's name
+      remove x: [ka]
+      class both: ka ssa
+      remove y: [both|late]
+      feature sign:
+      feature ka:
+      letters late: z=z
+      join below: ka + ssa
+      remove z: [ssa]
+      """
+  )
+  expect font.features.map(it => it.name) == ["x", "sign", "ka"]
+  expect font.rules.map(it => it.feature) == [0, 0, 2]
+  expect font.joins.size == 2 and font.unknown_names.is_empty()
+}
+
+test "a feature has its own name and nothing after its colon, and no rule is above the first" {
+  (number, line, problem) = each(
+    (7, "feature one:", "line 7: line 2 already has a feature named 'one'"),
+    (4, "feature two: bc", "line 4: only a comment may follow a feature's colon"),
+    (2, "", "line 3: the rule 'early' is above the first feature"),
+    // The rule below a broken first feature isn't blamed.
+    (2, "feature one: x", "line 2: only a comment may follow a feature's colon"),
+    (2, "feature one", "line 2: expected KEYWORD NAME: ..."),
+  )
+
+  var lines = samples.three_features.lines()
+  lines[number - 1] = line
+  _ = parse(lines.join("\n")) catch e {
+    expect e.text() == problem
+    return
+  }
+
+  panic("it has a mistake")
+}
+
+test "a rule above the first feature is reported before a mistake after that feature's colon" {
+  expect problem_in("remove x: [ka]\nfeature f: x").starts_with("line 3: the rule 'x' is above")
+}
+
 test "a mistake in a letter is reported before a later line's missing colon" {
   expect parse("letters l: a=zz\nreplace r [a] -> b") fails Problem { line: 1, .. }
 }
@@ -117,6 +161,7 @@ const bad_lines: List<Text> = [
   "letters l: a=zz",
   "class c: ka!",
   "join j: ka",
+  "feature f: ka",
   "replace r: [ka]",
   "move m: [ka] -> up",
   "remove d: ka",

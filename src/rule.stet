@@ -4,6 +4,8 @@ import ./glyph_set { GlyphSet }
 pub type Rule {
   pub readonly name: Text,
   pub readonly line: Int,
+  // Its feature's position in the font. A font without features is shaped as if it had just one.
+  pub readonly feature: Size,
   // The pattern and the action, as they're written in the rules file.
   pub readonly text: Text,
   pub readonly slots: List<Slot>,
@@ -67,12 +69,19 @@ pub type Outputs = List<Output> where it.size > 0
 // `suffixed` is the name of the target's first glyph, with an ending added.
 pub type Output = named(Text) | suffixed(Text)
 
-pub fn Rule.new(name: Str, line: Int, text: Str, pattern: Pattern, take action: Action) -> Rule {
+pub fn Rule.new(
+  name: Str,
+  line: Int,
+  feature: Size,
+  text: Str,
+  pattern: Pattern,
+  take action: Action,
+) -> Rule {
   claim asks_for(result.slots, pattern, old action) and identical(result.action, old action)
   claim result.target_size == pattern.target.size
 
   slots = lay_out(pattern, action)
-  Rule { name, line, text, slots, target_size: pattern.target.size, action }
+  Rule { name, line, feature, text, slots, target_size: pattern.target.size, action }
 }
 
 // A move needs a glyph to pass over, so that's a slot too.

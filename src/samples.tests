@@ -14,3 +14,15 @@ pub fn tamil() -> Font { font_file.parse(tamil_file.utf8_lossy()) }
 pub fn doubling_file(rules: Size) -> Text {
   "letters l: a=a b=b\n" + List.filled_by(rules, i => "replace s{i + 1}: [a] -> * *\n").join("")
 }
+
+// The second feature makes the glyph that the first one's rule needs.
+pub const three_features = """
+  letters l: a=a
+  feature one:
+  replace early: [c] -> d
+  feature two:
+  replace bc: [b] -> c
+  replace ab: [a] -> b
+  feature three:
+  replace last: [a|c] -> * e
+  """
