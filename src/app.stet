@@ -106,8 +106,8 @@ pub fn App.switch_pane(edit self) {
 pub fn App.verdict(self, rule: Size) -> Verdict {
   // The verdict agrees with the step: on which rule fires and where, and on which ones lose.
   claim match @shaped.clusters[@cluster_index].steps.get(@steps_done) {
-    some(step) => diagnosis.agrees(result, rule, step.matches)
-    none => result is :blocked(_) | :absent
+    some(step) => diagnosis.agrees(result, rule, step.matches, step.idle)
+    none => diagnosis.agrees(result, rule, [], @shaped.clusters[@cluster_index].idle)
   }
 
   // Any blame is for this rule, and for the glyphs that are on the screen.
@@ -117,11 +117,21 @@ pub fn App.verdict(self, rule: Size) -> Verdict {
 
   claim (result is :absent) != blame.has_target(@shaped.font.rules[rule], @stage().glyphs)
 
-  judged = diagnosis.verdict(@shaped.font.rules, rule, @stage().glyphs)
+  rules = @shaped.font.rules
+  play = @shaped.play(@cluster(), @steps_done)
+  judged = diagnosis.verdict(rules, rule, @stage().glyphs, play)
   if @cluster().steps.get(@steps_done) is some(step) {
     proof diagnosis.verdict_agrees(
-      judged, rule, step.matches, @shaped.font.rules, step.before.glyphs,
+      judged,
+      rule,
+      step.matches,
+      step.idle,
+      rules,
+      @stage().glyphs,
+      play,
     )
+  } else {
+    proof diagnosis.verdict_agrees(judged, rule, [], @cluster().idle, rules, @stage().glyphs, play)
   }
 
   judged

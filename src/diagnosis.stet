@@ -3,6 +3,7 @@ import ./blame
 import ./matching {
   Fault, Match, fault, first_matches_at, fits, lists_matches, matches, matches_at,
 }
+import ./play { Play, is_in_play }
 import ./rule { Rule, Slot }
 import ./shaping { Cluster }
 import ./stage { Glyph }
@@ -14,6 +15,7 @@ pub data NearMiss { at: Int, blocker: Slot, fault: Fault }
 pub type Verdict =
   | fires(at: Size)
   | outranked(at: Size, winner: Size)
+  | idle(at: Size)       // it matches, but is too late or off
   | blocked(NearMisses)  // the nearest comes first
   | absent               // none of its target is in the cluster
 
@@ -22,10 +24,10 @@ pub type NearMisses = List<NearMiss> where it.size > 0
 pub fn NearMiss.blocker_position(self) -> Int { @at + @blocker.offset }
 
 // Judges a rule at the step that's about to be taken on `glyphs`.
-pub fn verdict(rules: [Rule], index: Size, glyphs: [Frozen<Glyph>]) -> Verdict {
+pub fn verdict(rules: [Rule], index: Size, glyphs: [Frozen<Glyph>], play: Play) -> Verdict {
   require index < rules.size
 
-  claim ranks_rightly(result, rules, index, glyphs)
+  claim ranks_rightly(result, rules, index, glyphs, play)
   claim if result is :blocked(misses) { blame.explains(misses, rules[index], index, glyphs) }
   claim (result is :absent) != blame.has_target(rules[index], glyphs)
 
@@ -36,8 +38,10 @@ pub fn verdict(rules: [Rule], index: Size, glyphs: [Frozen<Glyph>]) -> Verdict {
     return :blocked(misses)
   }
 
+  if not play.has(rule) { return :idle(at) }
   for earlier in 0..index {
-    if matching.first_place(rules[earlier], earlier, glyphs) is not none {
+    if play.has(rules[earlier])
+        and matching.first_place(rules[earlier], earlier, glyphs) is not none {
       return :outranked(at, earlier)
     }
   }
@@ -46,32 +50,48 @@ pub fn verdict(rules: [Rule], index: Size, glyphs: [Frozen<Glyph>]) -> Verdict {
 }
 
 // A rule that matches is never called blocked, and one that doesn't is never said to match. It
-// fires if it's the earliest that matches, and otherwise it's the earliest that outranks it.
+// fires if it's the earliest in play that matches, and otherwise that one outranks it, unless it's
+// out of play itself.
 pub spec fn ranks_rightly(
   verdict: Verdict,
   rules: [Rule],
   index: Size,
   glyphs: [Frozen<Glyph>],
+  play: Play,
 ) -> Bool {
   index < rules.size and match verdict {
-    :fires(at) => first_matches_at(rules[index], index, glyphs, at)
-      and every earlier in 0..index { not matches(rules[earlier], earlier, glyphs) }
+    :fires(at) =>
+      first_matches_at(rules[index], index, glyphs, at) and wins(rules, index, glyphs, play)
     :outranked(at, winner) => first_matches_at(rules[index], index, glyphs, at)
+      and is_in_play(rules[index], play)
       and winner < index
-      and matches(rules[winner], winner, glyphs)
-      and every earlier in 0..winner { not matches(rules[earlier], earlier, glyphs) }
+      and wins(rules, winner, glyphs, play)
+    :idle(at) =>
+      first_matches_at(rules[index], index, glyphs, at) and not is_in_play(rules[index], play)
     :blocked(_) | :absent => not matches(rules[index], index, glyphs)
   }
 }
 
-// Says that a verdict tells the same story as a step's matches, of which the first fires.
-pub spec fn agrees(verdict: Verdict, index: Size, found: [Match]) -> Bool {
+spec fn wins(rules: [Rule], index: Size, glyphs: [Frozen<Glyph>], play: Play) -> Bool {
+  index < rules.size
+    and is_in_play(rules[index], play)
+    and matches(rules[index], index, glyphs)
+    and every earlier in 0..index {
+      not (is_in_play(rules[earlier], play) and matches(rules[earlier], earlier, glyphs))
+    }
+}
+
+// Says that a verdict tells the same story as a step's matches: those in play, of which the first
+// fires, and the idle ones.
+pub spec fn agrees(verdict: Verdict, index: Size, found: [Match], idle: [Match]) -> Bool {
   match verdict {
     :fires(at) => found.size > 0 and found[0].rule == index and found[0].at == at
     :outranked(at, winner) => found.size > 0
       and found[0].rule == winner
       and any i in 1..found.size { found[i].rule == index and found[i].at == at }
-    :blocked(_) | :absent => every one in found { one.rule != index }
+    :idle(at) => any one in idle { one.rule == index and one.at == at }
+    :blocked(_) | :absent => (every one in found { one.rule != index })
+      and every one in idle { one.rule != index }
   }
 }
 
@@ -79,11 +99,14 @@ pub proof fn verdict_agrees(
   verdict: Verdict,
   index: Size,
   found: [Match],
+  idle: [Match],
   rules: [Rule],
   glyphs: [Frozen<Glyph>],
+  play: Play,
 ) {
-  require ranks_rightly(verdict, rules, index, glyphs), lists_matches(found, rules, glyphs)
-  claim agrees(verdict, index, found)
+  require ranks_rightly(verdict, rules, index, glyphs, play)
+  require lists_matches(found, idle, rules, glyphs, play)
+  claim agrees(verdict, index, found, idle)
 }
 
 fn near_misses(rule: Rule, index: Size, glyphs: [Frozen<Glyph>]) -> List<NearMiss> {

@@ -9,10 +9,17 @@ fn index_of(font: Font, name: Str) -> Size {
 
 // Judges a rule in the first cluster of `text`, after `done` steps.
 fn judged(text: Str, name: Str, done: Size = 0, font: Font = samples.devanagari()) -> Text {
-  glyphs = shaping.shape(font, text).clusters[0].stage(done).glyphs
-  match verdict(font.rules, index_of(font, name), glyphs) {
+  shaped = shaping.shape(font, text)
+  cluster = shaped.clusters[0]
+  match verdict(
+    font.rules,
+    index_of(font, name),
+    cluster.stage(done).glyphs,
+    shaped.play(cluster, done),
+  ) {
     :fires(at) => "fires at {at}"
     :outranked(_, winner) => "outranked by {font.rules[winner].name}"
+    :idle(at) => "idle at {at}"
     :blocked(misses) => misses
       .map(it => "{it.fault.name} at {it.blocker_position()} for {it.blocker.wanted.text}")
       .join(", ")

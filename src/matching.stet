@@ -1,4 +1,5 @@
 // Finds where rules match in a cluster. A rule is known by `index`, its position in the font.
+import ./play { Play, is_in_play }
 import ./rule { Rule, Slot }
 import ./stage { Glyph }
 
@@ -79,32 +80,59 @@ pub fn first_place(rule: Rule, index: Size, glyphs: [Frozen<Glyph>]) -> Size? {
   none
 }
 
-// Says that `found` lists just the rules that match, in the supplied order, each at its leftmost
-// match.
-pub spec fn lists_matches(found: [Match], rules: [Rule], glyphs: [Frozen<Glyph>]) -> Bool {
-  (every one in found {
-    one.rule < rules.size and first_matches_at(rules[one.rule], one.rule, glyphs, one.at)
-  })
-    and (every index in 0..rules.size {
-      if matches(rules[index], index, glyphs) {
-        any one in found { one.rule == index }
-      }
-    })
-    and every i in 1..found.size { found[i - 1].rule < found[i].rule }
+// Says that `found` lists just the rules in play that match, and `idle` just the others that do.
+// Both are in the supplied order, with each rule at its leftmost match.
+pub spec fn lists_matches(
+  found: [Match],
+  idle: [Match],
+  rules: [Rule],
+  glyphs: [Frozen<Glyph>],
+  play: Play,
+) -> Bool {
+  lists_group(found, true, rules, glyphs, play) and lists_group(idle, false, rules, glyphs, play)
 }
 
-pub fn all_matches(rules: [Rule], glyphs: [Frozen<Glyph>]) -> List<Match> {
-  claim lists_matches(result, rules, glyphs)
+spec fn lists_group(
+  group: [Match],
+  in_play: Bool,
+  rules: [Rule],
+  glyphs: [Frozen<Glyph>],
+  play: Play,
+) -> Bool {
+  (every one in group {
+    one.rule < rules.size
+      and is_in_play(rules[one.rule], play) == in_play
+      and first_matches_at(rules[one.rule], one.rule, glyphs, one.at)
+  })
+    and (every index in 0..rules.size {
+      if is_in_play(rules[index], play) == in_play and matches(rules[index], index, glyphs) {
+        any one in group { one.rule == index }
+      }
+    })
+    and every i in 1..group.size { group[i - 1].rule < group[i].rule }
+}
 
-  // No rule is passed over for a later one.
+// Returns the matches of the rules in play, and those of the others.
+pub fn all_matches(
+  rules: [Rule],
+  glyphs: [Frozen<Glyph>],
+  play: Play,
+) -> (List<Match>, List<Match>) {
+  claim lists_matches(result.0, result.1, rules, glyphs, play)
+
+  // No rule in play is passed over for a later one.
   claim every index in 0..rules.size {
-    if matches(rules[index], index, glyphs) { result.size > 0 and result[0].rule <= index }
+    if is_in_play(rules[index], play) and matches(rules[index], index, glyphs) {
+      result.0.size > 0 and result.0[0].rule <= index
+    }
   }
 
-  var found = List<Match>()
+  var found = List<Match>(), idle = List<Match>()
   for index, rule in rules {
-    if first_place(rule, index, glyphs) is some(at) { found.push(Match { rule: index, at }) }
+    at = first_place(rule, index, glyphs) else continue
+    one = Match { rule: index, at }
+    if play.has(rule) { found.push(one) } else { idle.push(one) }
   }
 
-  found
+  (found, idle)
 }

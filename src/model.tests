@@ -4,8 +4,7 @@
 import random { Rng }
 import ./diagnosis
 import ./font_file
-import ./rule { Rule }
-import ./shaping { Cluster }
+import ./shaping { Cluster, Shaping }
 import ./stage { Stage }
 import ./tracing
 
@@ -222,7 +221,8 @@ fn expect_same_fates(stage: Stage, pieces: [Piece], changes: [Change]) {
 }
 
 // Returns how many steps it compared.
-fn compare(rules: [ModelRule], real: [Rule], typed: [Piece], cluster: Cluster) -> Int {
+fn compare(rules: [ModelRule], shaped: Shaping, typed: [Piece], cluster: Cluster) -> Int {
+  real = shaped.font.rules
   var pieces = copy typed, changes = List<Change>()
   for done in 0..=cluster.steps.size {
     stage = cluster.stage(done)
@@ -243,16 +243,18 @@ fn compare(rules: [ModelRule], real: [Rule], typed: [Piece], cluster: Cluster) -
         "absent"
       }
 
-      expect expected == match diagnosis.verdict(real, index, stage.glyphs) {
-        :fires(at) => "fires at {at}"
-        :outranked(at, winner) => "outranked at {at} by {winner}"
-        :blocked(misses) => misses
-          .map(
-            it => "{it.at}: {it.fault.name} at {it.blocker_position()} for {it.blocker.wanted.text}"
-          )
-          .join(", ")
-        :absent => "absent"
-      }
+      expect expected
+        == match diagnosis.verdict(real, index, stage.glyphs, shaped.play(cluster, done)) {
+          :fires(at) => "fires at {at}"
+          :outranked(at, winner) => "outranked at {at} by {winner}"
+          :idle(at) => "idle at {at}"
+          :blocked(misses) => misses
+            .map(
+              it => "{it.at}: {it.fault.name} at {it.blocker_position()} for {it.blocker.wanted.text}"
+            )
+            .join(", ")
+          :absent => "absent"
+        }
     }
 
     expect matching.is_empty() == (done == cluster.steps.size)
@@ -300,7 +302,7 @@ fn compare_random_font(seed: Int) -> Int {
 
   var steps = 0
   for i, cluster in shaped.clusters {
-    steps += compare(sample.rules, shaped.font.rules, sample.clusters[i], cluster)
+    steps += compare(sample.rules, shaped, sample.clusters[i], cluster)
   }
 
   steps

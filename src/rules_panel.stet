@@ -25,6 +25,7 @@ fn status(app: App, index: Size) -> (Str, Style) {
   match app.verdict(index) {
     :fires(_) => ("fires", look.good)
     :outranked(_, _) => ("outranked", look.caution)
+    :idle(_) => ("too late", look.caution)
     :blocked(misses) => {
       if misses[0].fault is :already_shaped { return ("done", look.muted) }
       rule = app.shaped.font.rules[index]
@@ -71,6 +72,10 @@ pub fn show_details(app: App) {
         "Matches, but {rules[winner].name} is earlier, on line {rules[winner].line}.",
         style: look.caution,
       )
+      show_comparison(app, at)
+    }
+    :idle(at) => {
+      ui.text("Matches too late.", style: look.caution)
       show_comparison(app, at)
     }
     :blocked(misses) => show_misses(app, misses)

@@ -5,19 +5,24 @@ import ./effects { is_effect }
 import ./font { Font }
 import ./headline { Letter }
 import ./matching { Match, lists_matches, matches }
+import ./play { Play, is_in_play }
 import ./rule { Rule }
 import ./stage { Glyph, Stage, is_typed }
 
 // The most steps that a cluster may take. The claims spell it out, so that they check it too.
 const max_steps = 1000
 
-// `matches` has every rule that matched `before`. The first of them fired.
-pub data Step { before: Stage, matches: List<Match> } where matches.size > 0
+// `matches` has every rule in play that matched `before`. The first of them fired. `idle` has the
+// rules that matched it too, but were too late or off.
+pub data Step { before: Stage, matches: List<Match>, idle: List<Match> } where matches.size > 0
 
-pub data Cluster { steps: List<Step>, result: Stage }
+// `idle` has the rules that match the result, which are all too late or off.
+pub data Cluster { steps: List<Step>, result: Stage, idle: List<Match> }
 
 pub type Shaping {
   pub readonly font: Font,
+  // The positions of the features that are switched off.
+  pub readonly off: Set<Size>,
   pub readonly letters: List<Letter>,
   pub readonly clusters: List<Cluster>,
 }
@@ -25,7 +30,7 @@ pub type Shaping {
   // each is shaped by its rules.
   claim covers(@clusters.map(it => it.result.span), @letters.size)
   claim every cluster in @clusters { is_cluster(cluster.result.span, @font.joins, @letters) }
-  claim every cluster in @clusters { is_shaped(cluster, @letters, @font.rules) }
+  claim every cluster in @clusters { is_shaped(cluster, @letters, @font.rules, @off) }
   // The screen shows only a Shaping, so no rules can make it wait for more steps than this.
   claim every cluster in @clusters { cluster.steps.size <= 1000 }
 
@@ -59,6 +64,16 @@ pub fn Cluster.stage(self, count: Size) -> read Stage {
   if count < @steps.size { @steps[count].before } else { @result }
 }
 
+// Returns what's in play after `count` of a cluster's steps.
+pub fn Shaping.play(self, cluster: Cluster, count: Size) -> Play {
+  Play { reached: feature_reached(cluster.steps, count, @font.rules), off: @off }
+}
+
+// Returns the feature that a cluster has reached after `count` of its steps.
+fn feature_reached(steps: [Step], count: Size, rules: [Rule]) -> Size {
+  if count == 0 { 0 } else { rules[steps[count - 1].winner().rule].feature }
+}
+
 // Returns the positions of the steps at which a rule fires.
 pub fn Cluster.steps_won_by(self, rule: Size) -> List<Size> {
   claim every at in result { at < @steps.size }
@@ -84,30 +99,41 @@ spec fn lists_rule(step: Step, rule: Size) -> Bool {
   any one in step.matches { one.rule == rule }
 }
 
-pub fn shape(take font: Font, text: Str) -> Shaping {
+pub fn shape(take font: Font, text: Str, off: Set<Size> = Set()) -> Shaping {
   claim if succeeds { result.letters.map(it => it.char) == text.char_list() }
   claim if succeeds { identical(result.font, old font) }
   claim terminates
 
   // It refuses only for a cluster that really needs more steps, and names the first of those.
   claim if fails Runaway(refusal) {
-    is_just(refusal, old font, headline.letters_of(old font, text))
+    is_just(refusal, old font, headline.letters_of(old font, text), off)
   }
 
   letters = headline.letters_of(font, text)
   spans = clusters.split(font.joins, letters)
   var shaped = List<Cluster>()
-  for index, span in spans { shaped.push(shape_cluster(font.rules, letters, span, index)) }
-  Shaping { font, letters, clusters: shaped }
+  for index, span in spans {
+    shaped.push(shape_cluster(font.rules, off, letters, span, index))
+  }
+
+  Shaping { font, off, letters, clusters: shaped }
 }
 
-fn shape_cluster(rules: [Rule], letters: [Letter], span: Span, index: Size) -> Cluster {
+fn shape_cluster(
+  rules: [Rule],
+  off: Set<Size>,
+  letters: [Letter],
+  span: Span,
+  index: Size,
+) -> Cluster {
   claim if succeeds {
-    result.result.span == span and is_shaped(result, letters, rules) and result.steps.size <= 1000
+    result.result.span == span
+      and is_shaped(result, letters, rules, off)
+      and result.steps.size <= 1000
   }
 
   claim if fails Runaway(refusal) {
-    refusal.cluster_index == index and runs_away(refusal, span, letters, rules)
+    refusal.cluster_index == index and runs_away(refusal, span, letters, rules, off)
   }
 
   var steps = List<Step>(), current = Stage.typed(letters, span)
@@ -117,18 +143,19 @@ fn shape_cluster(rules: [Rule], letters: [Letter], span: Span, index: Size) -> C
       <= budget.most_steps(rules, span.end - span.start)
     decreases budget.budget(rules, current.glyphs)
 
-    found = matching.all_matches(rules, current.glyphs)
-    winner = found.first() else return Cluster { steps, result: current }
+    play = Play { reached: feature_reached(steps, steps.size, rules), off }
+    (found, idle) = matching.all_matches(rules, current.glyphs, play)
+    winner = found.first() else return Cluster { steps, result: current, idle }
     if steps.size == max_steps {
       busiest = rules[busiest_rule(rules, steps)]
-      spec so_far = Cluster { steps, result: current }
-      prove follows_rules(so_far, letters, rules) and not is_finished(so_far, rules)
+      spec so_far = Cluster { steps, result: current, idle }
+      prove follows_rules(so_far, letters, rules, off) and not is_finished(so_far, rules, off)
       fail Runaway { cluster_index: index, rule_name: busiest.name, line: busiest.line }
     }
 
     next = current.after(rules[winner.rule], winner.rule, winner.at)
     proof budget.step_spends(rules, winner.rule, winner.at, current, next)
-    steps.push(Step { before: replace(edit current, next), matches: found })
+    steps.push(Step { before: replace(edit current, next), matches: found, idle })
   }
 }
 
@@ -149,34 +176,40 @@ spec fn is_busiest(index: Int, rules: [Rule], steps: [Step]) -> Bool {
 spec fn firings(index: Int, steps: [Step]) -> Int { steps.count(it => it.matches[0].rule == index) }
 
 // Says that the refusal's cluster runs away, and that each one before it ends within the limit.
-spec fn is_just(refusal: Runaway, font: Font, letters: [Letter]) -> Bool {
+spec fn is_just(refusal: Runaway, font: Font, letters: [Letter], off: Set<Size>) -> Bool {
   any spans: List<Span> {
     covers(spans, letters.size)
       and (every span in spans { is_cluster(span, font.joins, letters) })
       and refusal.cluster_index < spans.size
-      and runs_away(refusal, spans[refusal.cluster_index], letters, font.rules)
+      and runs_away(refusal, spans[refusal.cluster_index], letters, font.rules, off)
       and every earlier in 0..refusal.cluster_index {
-        ends_in_time(spans[earlier], letters, font.rules)
+        ends_in_time(spans[earlier], letters, font.rules, off)
       }
   }
 }
 
-spec fn ends_in_time(span: Span, letters: [Letter], rules: [Rule]) -> Bool {
+spec fn ends_in_time(span: Span, letters: [Letter], rules: [Rule], off: Set<Size>) -> Bool {
   any cluster: Cluster {
     cluster.result.span == span
-      and is_shaped(cluster, letters, rules)
+      and is_shaped(cluster, letters, rules, off)
       and cluster.steps.size <= 1000
   }
 }
 
-// Says that a rule still matches after the cluster's first 1,000 steps, and that the refusal names
-// the rule that fired most often in them.
-spec fn runs_away(refusal: Runaway, span: Span, letters: [Letter], rules: [Rule]) -> Bool {
+// Says that a rule in play still matches after the cluster's first 1,000 steps, and that the
+// refusal names the rule that fired most often in them.
+spec fn runs_away(
+  refusal: Runaway,
+  span: Span,
+  letters: [Letter],
+  rules: [Rule],
+  off: Set<Size>,
+) -> Bool {
   any so_far: Cluster {
     so_far.result.span == span
       and so_far.steps.size == 1000
-      and follows_rules(so_far, letters, rules)
-      and not is_finished(so_far, rules)
+      and follows_rules(so_far, letters, rules, off)
+      and not is_finished(so_far, rules, off)
       and any index, rule in rules {
         is_busiest(index, rules, so_far.steps)
           and rule.name == refusal.rule_name
@@ -185,26 +218,50 @@ spec fn runs_away(refusal: Runaway, span: Span, letters: [Letter], rules: [Rule]
   }
 }
 
-spec fn is_shaped(cluster: Cluster, letters: [Letter], rules: [Rule]) -> Bool {
+spec fn is_shaped(cluster: Cluster, letters: [Letter], rules: [Rule], off: Set<Size>) -> Bool {
   span = cluster.result.span
   is_bounded = cluster.steps.size <= budget.most_steps(rules, span.end - span.start)
-  follows_rules(cluster, letters, rules) and is_finished(cluster, rules) and is_bounded
+  follows_rules(cluster, letters, rules, off)
+    and is_finished(cluster, rules, off)
+    and lists_idle(cluster, rules, off)
+    and is_bounded
 }
 
-spec fn follows_rules(cluster: Cluster, letters: [Letter], rules: [Rule]) -> Bool {
+spec fn follows_rules(cluster: Cluster, letters: [Letter], rules: [Rule], off: Set<Size>) -> Bool {
   // With Stage's claim, this keeps each character traceable and in its own cluster.
   keeps_span = every step in cluster.steps { step.before.span == cluster.result.span }
   starts_as_typed = is_typed(cluster.stage(0), letters)
 
-  // Each step lists the rules that matched, and fires the earliest at its leftmost match.
-  lists_all = every step in cluster.steps { lists_matches(step.matches, rules, step.before.glyphs) }
+  // Each step lists the rules that matched, and fires the earliest in play at its leftmost match.
+  lists_all = every i, step in cluster.steps {
+    play = Play { reached: reached(cluster.steps, i, rules), off }
+    lists_matches(step.matches, step.idle, rules, step.before.glyphs, play)
+  }
+
   fires_first = every i, step in cluster.steps { follows(cluster.stage(i + 1), step, rules) }
 
   keeps_span and starts_as_typed and lists_all and fires_first
 }
 
-spec fn is_finished(cluster: Cluster, rules: [Rule]) -> Bool {
-  every index, rule in rules { not matches(rule, index, cluster.result.glyphs) }
+spec fn is_finished(cluster: Cluster, rules: [Rule], off: Set<Size>) -> Bool {
+  play = Play { reached: reached(cluster.steps, cluster.steps.size, rules), off }
+  every index, rule in rules {
+    not (is_in_play(rule, play) and matches(rule, index, cluster.result.glyphs))
+  }
+}
+
+spec fn lists_idle(cluster: Cluster, rules: [Rule], off: Set<Size>) -> Bool {
+  play = Play { reached: reached(cluster.steps, cluster.steps.size, rules), off }
+  lists_matches([], cluster.idle, rules, cluster.result.glyphs, play)
+}
+
+spec fn reached(steps: [Step], count: Int, rules: [Rule]) -> Size {
+  last = steps.get(count - 1) else return 0
+  feature_fired(last, rules)
+}
+
+pub spec fn feature_fired(step: Step, rules: [Rule]) -> Size {
+  rules.get(step.matches[0].rule)?.feature else 0
 }
 
 spec fn follows(next: Stage, step: Step, rules: [Rule]) -> Bool {

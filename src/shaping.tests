@@ -88,3 +88,31 @@ test "of rules that fired as often, a refusal names the earliest in the file" {
     "a".repeat(501),
   ) fails Runaway { cluster_index: 0, rule_name: "early", line: 3 }
 }
+
+test "a cluster goes through the features in order, and never goes back" {
+  shaped = shape(font_file.parse(samples.three_features), "aa")
+  expect shaped.contests() == ["ab last", "bc", "last"] and shaped.drawn() == "c e | c e"
+
+  plain = samples.three_features.lines().filter(it => not it.starts_with("feature")).join("\n")
+  as_one = shape(font_file.parse(plain), "aa")
+  expect as_one.contests() == ["ab last", "bc", "early last"] and as_one.drawn() == "d | d"
+}
+
+test "a feature that's off is passed over" {
+  shaped = shape(font_file.parse(samples.three_features), "a", off: Set.of([1]))
+  expect shaped.contests() == ["last"] and shaped.drawn() == "a e"
+}
+
+// `early` matches the result, but isn't in play.
+test "the limit counts the steps of all features together, and nothing else" {
+  file = """
+    feature one:
+    remove early: [c]
+    replace x: [a] -> b
+    feature empty:
+    feature two:
+    replace y: [b] -> c
+    """
+  expect with_rules(file, "a".repeat(500)).clusters[0].steps.size == 1000
+  expect with_rules(file, "a".repeat(500) + "b") fails Runaway { rule_name: "x", .. }
+}
