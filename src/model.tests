@@ -11,7 +11,15 @@ import ./tracing
 // In the model, the place beyond a cluster holds a glyph named "edge".
 pub data Want { words: List<Text>, is_negated: Bool }
 pub type Effect = put(List<Text>) | go_left(Want) | go_right(Want) | drop
-pub data ModelRule { before: List<Want>, target: List<Want>, after: List<Want>, effect: Effect }
+
+pub data ModelRule {
+  before: List<Want>,
+  target: List<Want>,
+  after: List<Want>,
+  effect: Effect,
+  feature: Int = 0,
+}
+
 type ModelJoin { before: List<Want>, next: Want }
 pub data Piece { name: Text, characters: List<Int>, rules: List<Int> = [] }
 type Change { rule: Int, target: List<Piece>, is_removal: Bool }
@@ -50,13 +58,19 @@ fn written(wants: [Want]) -> Text {
   wants.map(it => "{if it.is_negated { "!" } else { "" }}{it.words.join("|")}").join(" ")
 }
 
-fn file_for(joins: [ModelJoin], rules: [ModelRule]) -> Text {
+fn file_for(joins: [ModelJoin], rules: [ModelRule], features: Int = 0) -> Text {
   var file: Text = declarations
   for join in joins {
     file.add("join j: {written(join.before)} + {written([join.next])}\n")
   }
 
+  var started = 0
   for i, rule in rules {
+    while features > 0 and started <= rule.feature {
+      file.add("feature f{started}:\n")
+      started += 1
+    }
+
     pattern = "r{i}: {written(rule.before)} [{written(rule.target)}] {written(rule.after)}"
     file.add(match rule.effect {
       :put(names) => "replace {pattern} -> {names.join(" ")}\n"
@@ -66,6 +80,7 @@ fn file_for(joins: [ModelJoin], rules: [ModelRule]) -> Text {
     })
   }
 
+  for empty in started..features { file.add("feature f{empty}:\n") }
   file
 }
 
@@ -221,20 +236,30 @@ fn expect_same_fates(stage: Stage, pieces: [Piece], changes: [Change]) {
 }
 
 // Returns how many steps it compared.
-fn compare(rules: [ModelRule], shaped: Shaping, typed: [Piece], cluster: Cluster) -> Int {
+fn compare(sample: Sample, shaped: Shaping, typed: [Piece], cluster: Cluster) -> Int {
   real = shaped.font.rules
-  var pieces = copy typed, changes = List<Change>()
-  for done in 0..=cluster.steps.size {
+  rules = sample.rules
+  history = sample.history(typed)
+  expect history.size == cluster.steps.size + 1
+
+  var changes = List<Change>()
+  for done, now in history {
+    pieces = now.pieces
     stage = cluster.stage(done)
     expect_same_glyphs(stage, pieces)
     expect_same_fates(stage, pieces, changes)
 
     // Each rule that matches, and where.
-    var matching = List<(Int, Int)>()
+    var matching = List<(Int, Int)>(), idle = List<(Int, Int)>()
     for index, rule in rules {
       expected = if leftmost_match(rule, index, pieces) is some(at) {
-        matching.push((index, at))
-        if matching.size == 1 { "fires at {at}" } else { "outranked at {at} by {matching[0].0}" }
+        if now.idle.has(index) {
+          idle.push((index, at))
+          "idle at {at}"
+        } else {
+          matching.push((index, at))
+          if matching.size == 1 { "fires at {at}" } else { "outranked at {at} by {matching[0].0}" }
+        }
       } else if pieces.any(piece => rule.target.any(it => it.takes(piece.name))) {
         attempts(rule, index, pieces)
           .map(it => "{it.at}: {it.blamed.reason} at {it.blamed.position} for {it.blamed.wanted}")
@@ -257,13 +282,14 @@ fn compare(rules: [ModelRule], shaped: Shaping, typed: [Piece], cluster: Cluster
         }
     }
 
+    recorded = if done < cluster.steps.size { cluster.steps[done].idle } else { cluster.idle }
+    expect recorded.map(it => (Int(it.rule), Int(it.at))) == idle
     expect matching.is_empty() == (done == cluster.steps.size)
     (winner, place) = matching.first() else break
     expect cluster.steps[done].matches.map(it => (Int(it.rule), Int(it.at))) == matching
     fired = rules[winner]
     target = copy pieces[place..place + fired.target.size]
     changes.push(Change { rule: winner, target, is_removal: fired.effect is :drop })
-    pieces = fire(fired, winner, pieces, place) else panic("it matched")
   }
 
   for character in cluster.result.span.start..cluster.result.span.end {
@@ -279,41 +305,113 @@ fn compare(rules: [ModelRule], shaped: Shaping, typed: [Piece], cluster: Cluster
 }
 
 // A font and a headline, and the clusters that the model makes of them.
-pub data Sample { file: Text, headline: Text, rules: List<ModelRule>, clusters: List<List<Piece>> }
+pub data Sample {
+  file: Text,
+  headline: Text,
+  rules: List<ModelRule>,
+  clusters: List<List<Piece>>,
+  features: Size,
+  off: Set<Size>,
+}
 
-pub fn random_sample(seed: Int) -> Sample {
+pub fn random_sample(seed: Int, has_features: Bool) -> Sample {
   var rng = random.new(u64.wrap(seed))
   joins = List.filled_by(rng.between(1, 5), _ => {
     before = some_wants(edit rng, 0, 2)
     ModelJoin { before, next: some_want(edit rng) }
   })
 
-  rules = List.filled_by(rng.between(1, 6), _ => some_rule(edit rng))
+  // It takes more rules for some of them to be too late.
+  most_rules = if has_features { 12 } else { 6 }
+  var rules = List.filled_by(rng.between(1, most_rules), _ => some_rule(edit rng))
   letters = pick(edit rng, ["a", "b", "c"], 1, 12)
   clusters = model_clusters(joins, letters)
-  Sample { file: file_for(joins, rules), headline: letters.join(""), rules, clusters }
+
+  var features = 0, off = Set<Size>()
+  if has_features {
+    features = rng.between(1, 6)
+    owners = List.filled_by(rules.size, _ => rng.below(features)).sorted()
+    for i, owner in owners { rules[i].feature = owner }
+    for feature in 0..features {
+      if rng.chance(0.2) { off.add(feature) }
+    }
+  }
+
+  file = file_for(joins, rules, features)
+  Sample { file, headline: letters.join(""), rules, clusters, features, off }
+}
+
+// A cluster before a step or after the last, and the rules that match it, in play and not.
+pub data Snapshot { pieces: List<Piece>, matching: List<Int>, idle: List<Int> }
+
+// The features before `current` are over.
+fn Sample.snapshot(self, pieces: [Piece], current: Int) -> Snapshot {
+  var now = Snapshot { pieces, matching: [], idle: [] }
+  for index, rule in @rules {
+    if leftmost_match(rule, index, pieces) is none { continue }
+    if rule.feature < current or @is_off(index) {
+      now.idle.push(index)
+    } else {
+      now.matching.push(index)
+    }
+  }
+
+  now
+}
+
+pub fn Sample.is_off(self, rule: Int) -> Bool { @off.has(@rules[rule].feature) }
+
+pub fn Sample.history(self, typed: [Piece]) -> List<Snapshot> {
+  var history = List<Snapshot>(), pieces = copy typed
+  features = max(@features, 1)
+  for feature in 0..features {
+    loop {
+      now = @snapshot(pieces, feature)
+      winner = now.matching.first_where(it => @rules[it].feature == feature) else break
+      at = leftmost_match(@rules[winner], winner, pieces) else panic("it matched")
+      pieces = fire(@rules[winner], winner, pieces, at) else panic("it matched")
+      history.push(now)
+    }
+  }
+
+  history + [@snapshot(pieces, features)]
 }
 
 // Returns how many steps it compared.
-fn compare_random_font(seed: Int) -> Int {
-  sample = random_sample(seed)
-  shaped = shaping.shape(font_file.parse(sample.file), sample.headline)
+fn compare_random_font(seed: Int, has_features: Bool) -> Int {
+  sample = random_sample(seed, has_features)
+  shaped = shaping.shape(font_file.parse(sample.file), sample.headline, sample.off)
   expect shaped.clusters.size == sample.clusters.size
 
   var steps = 0
   for i, cluster in shaped.clusters {
-    steps += compare(sample.rules, shaped, sample.clusters[i], cluster)
+    steps += compare(sample, shaped, sample.clusters[i], cluster)
   }
 
   steps
 }
 
-test "every step and verdict agrees with the model" (seed: Int) { _ = compare_random_font(seed) }
+test "every step and verdict agrees with the model" (seed: Int) {
+  for has_features in [false, true] { _ = compare_random_font(seed, has_features) }
+}
 
 test "the model is compared on thousands of steps" {
+  has_features = each(false, true)
   var steps = 0
-  for seed in 0..1000 { steps += compare_random_font(seed) }
+  for seed in 0..1000 { steps += compare_random_font(seed, has_features) }
   expect steps > 3000
+}
+
+test "even a hundred random fonts have many matches that are too late, and many that are off" {
+  var late = 0, off = 0
+  for seed in 0..100 {
+    sample = random_sample(seed, has_features: true)
+    for index in sample.clusters.flat_map(it => sample.history(it)).flat_map(it => it.idle) {
+      if sample.is_off(index) { off += 1 } else { late += 1 }
+    }
+  }
+
+  expect late > 50 and off > 50
 }
 
 // Returns the rule that fires at each of a cluster's steps, up to the first that's over the limit.

@@ -3,7 +3,7 @@
 import extra/term_ui as ui
 import ./app { App }
 import ./font_file
-import ./model { ModelRule, Piece }
+import ./model { ModelRule, Piece, Snapshot }
 import ./view
 
 const up = "\x1b[A"
@@ -88,7 +88,7 @@ fn matching_rules(rules: [ModelRule], pieces: [Piece]) -> List<Int> {
 
 // Returns how many steps it compared.
 fn walk_through(seed: Int) -> Int {
-  sample = model.random_sample(seed)
+  sample = model.random_sample(seed, has_features: false)
   rules = sample.rules
   var app = App.new(font_file.parse(sample.file), sample.headline)
   var session = ui.Session.new((120, 32)), steps = 0
@@ -133,20 +133,6 @@ test "the screen names the winner, the losers and the neighbor that the model do
   expect steps > 200
 }
 
-// A cluster before a step or after the last, and the rules that match it.
-type Snapshot { pieces: List<Piece>, matching: List<Int> }
-
-fn history_of(rules: [ModelRule], typed: [Piece]) -> List<Snapshot> {
-  var history = List<Snapshot>(), pieces = copy typed
-  loop {
-    matching = matching_rules(rules, pieces)
-    history.push(Snapshot { pieces, matching })
-    winner = matching.first() else return history
-    at = model.leftmost_match(rules[winner], winner, pieces) else panic("it matched")
-    pieces = model.fire(rules[winner], winner, pieces, at) else panic("it matched")
-  }
-}
-
 // Returns what the explanation ends with, and how many steps are done where Enter goes.
 fn outcome(rules: [ModelRule], index: Int, history: [Snapshot]) -> (Text, Int?) {
   all = List.filled_by(history.size, done => done)
@@ -169,11 +155,11 @@ fn outcome(rules: [ModelRule], index: Int, history: [Snapshot]) -> (Text, Int?) 
 }
 
 test "the screen says what becomes of each rule, and Enter goes to the step that shows it" {
-  sample = model.random_sample(each(0..200))
+  sample = model.random_sample(each(0..200), has_features: false)
   var app = App.new(font_file.parse(sample.file), sample.headline)
   var session = ui.Session.new((400, 50))
   for typed in sample.clusters {
-    history = history_of(sample.rules, typed)
+    history = sample.history(typed)
     for index in 0..sample.rules.size {
       (sentence, goal) = outcome(sample.rules, index, history)
       from = app.steps_done
