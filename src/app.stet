@@ -137,6 +137,15 @@ pub fn App.verdict(self, rule: Size) -> Verdict {
   judged
 }
 
+// Returns the latest step so far that made a rule go from not matching to matching.
+pub fn App.cause_of_match(self, rule: Size) -> Size? {
+  for step in reverse 0..@steps_done {
+    if not @cluster().has_match(rule, step) and @cluster().has_match(rule, step + 1) { return step }
+  }
+
+  none
+}
+
 // Goes to the step that says most about the selected rule, if there is one.
 pub fn App.go_to_nearest_step(edit self) {
   rule = @shaped.font.rules.get(@rule_index) else return

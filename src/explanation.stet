@@ -63,9 +63,17 @@ pub fn rule_outcome(shaped: Shaping, cluster: Cluster, rule: Size) -> Text {
     return "In this cluster it fires at {if won.size == 1 { "step" } else { "steps" }} {step_numbers(won)}."
   }
 
-  step = cluster.first_step_matching(rule) else return "It never matches in this cluster."
+  step = cluster.first_step_matching(rule) else return outcome_out_of_play(cluster, rule)
   winner = shaped.font.rules[cluster.steps[step].winner().rule]
   "It never fires in this cluster: it matches at step {step + 1}, but {winner.name} wins."
+}
+
+fn outcome_out_of_play(cluster: Cluster, rule: Size) -> Text {
+  for done in 0..=cluster.steps.size {
+    if cluster.has_match(rule, done) { return "In this cluster it never matches in time." }
+  }
+
+  "It never matches in this cluster."
 }
 
 pub fn step_numbers(steps: [Size]) -> Text { steps.map(it => "{it + 1}").join(",") }

@@ -16,3 +16,8 @@ pub data Font {
 pub data Join { name: Text, before: List<GlyphSet>, next: GlyphSet }
 
 pub data Feature { name: Text, line: Int }
+
+// As in "kssa in conjuncts", or just "kssa" if the font has no features.
+pub fn Font.full_name(self, rule: Rule) -> Text {
+  if @features.is_empty() { rule.name } else { "{rule.name} in {@features[rule.feature].name}" }
+}

@@ -57,14 +57,18 @@ pub fn show_details(app: App) {
 
   // The list may have cut the name short.
   ui.styled_text([
-    look.run(rule.name),
+    look.run(app.shaped.font.full_name(rule)),
     look.run(", line {rule.line}: ", look.muted),
     look.run(rule.text),
   ])
 
   match app.verdict(app.rule_index) {
     :fires(at) => {
-      ui.text("Fires: no earlier rule matches.", style: look.good)
+      has_earlier = app.cluster().idle_after(app.steps_done).any(it => it.rule < app.rule_index)
+      ui.text(
+        "Fires: no earlier rule {if has_earlier { "in play " } else { "" }}matches.",
+        style: look.good,
+      )
       show_comparison(app, at)
     }
     :outranked(at, winner) => {
@@ -75,7 +79,7 @@ pub fn show_details(app: App) {
       show_comparison(app, at)
     }
     :idle(at) => {
-      ui.text("Matches too late.", style: look.caution)
+      show_too_late(app)
       show_comparison(app, at)
     }
     :blocked(misses) => show_misses(app, misses)
@@ -83,6 +87,16 @@ pub fn show_details(app: App) {
   }
 
   ui.text(explanation.rule_outcome(app.shaped.value, app.cluster(), app.rule_index))
+}
+
+fn show_too_late(app: App) {
+  font = app.shaped.font
+  feature = font.features[font.rules[app.rule_index].feature]
+  ui.text("Matches too late: {feature.name} is over.", style: look.caution)
+
+  step = app.cause_of_match(app.rule_index) else panic("it didn't match when its feature ended")
+  cause = font.rules[app.cluster().steps[step].winner().rule]
+  ui.text("It was made to match by step {step + 1}, {font.full_name(cause)}.")
 }
 
 fn show_misses(app: App, misses: NearMisses) {

@@ -64,6 +64,8 @@ pub fn Cluster.stage(self, count: Size) -> read Stage {
   if count < @steps.size { @steps[count].before } else { @result }
 }
 
+pub fn Shaping.is_off(self, rule: Size) -> Bool { @off.has(@font.rules[rule].feature) }
+
 // Returns what's in play after `count` of a cluster's steps.
 pub fn Shaping.play(self, cluster: Cluster, count: Size) -> Play {
   Play { reached: feature_reached(cluster.steps, count, @font.rules), off: @off }
@@ -97,6 +99,21 @@ pub fn Cluster.first_step_matching(self, rule: Size) -> Size? {
 
 spec fn lists_rule(step: Step, rule: Size) -> Bool {
   any one in step.matches { one.rule == rule }
+}
+
+// Returns the rules in play that match after `count` steps.
+pub fn Cluster.in_play_after(self, count: Size) -> [Match] {
+  if count < @steps.size { @steps[count].matches } else { [] }
+}
+
+// Returns the rules that match after `count` steps, but are too late or off.
+pub fn Cluster.idle_after(self, count: Size) -> [Match] {
+  if count < @steps.size { @steps[count].idle } else { @idle }
+}
+
+// Says whether a rule matches after `count` steps, in play or not.
+pub fn Cluster.has_match(self, rule: Size, count: Size) -> Bool {
+  @idle_after(count).any(it => it.rule == rule) or @in_play_after(count).any(it => it.rule == rule)
 }
 
 pub fn shape(take font: Font, text: Str, off: Set<Size> = Set()) -> Shaping {

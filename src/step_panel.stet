@@ -3,6 +3,7 @@ import extra/term_ui as ui
 import extra/tui { Run, Style }
 import ./app { App }
 import ./look { run }
+import ./matching { Match }
 import ./rule { Rule }
 import ./shaping { Step }
 import ./stage { Glyph, Removal, Stage }
@@ -45,8 +46,8 @@ fn show_step(app: App, step: Step, room: Room) {
   landing = step.before.landing(fired, winner.at)
 
   rule_room = Room { ..room, rows: min(room.rows / 4, rows_for_rules) }
-  rule = [run(fired.name, look.good), run("  {fired.text}")]
-  also = loser_runs(step.matches[1..].map(it => rules[it.rule].name), rule_room)
+  rule = [run(app.shaped.font.full_name(fired), look.good), run("  {fired.text}")]
+  also = loser_runs(app, step.matches[1..], step.idle, rule_room)
   rows_left = room.rows - rule_room.rows_taken_by(rule) - rule_room.rows_taken_by(also)
   glyph_room = Room { ..room, rows: rows_left / 2 }
 
@@ -56,24 +57,56 @@ fn show_step(app: App, step: Step, room: Room) {
   field("also", also, rule_room)
 }
 
-fn loser_runs(names: [Text], room: Room) -> List<Run> {
-  if names.is_empty() { return [run("no other rule matches", look.muted)] }
+fn loser_runs(app: App, outranked: [Match], idle: [Match], room: Room) -> List<Run> {
+  total = outranked.size + idle.size
+  if total == 0 { return [run("no other rule matches", look.muted)] }
 
   // Each name takes at least three cells, with its comma.
-  room.longest_fit(min(names.size, room.columns * room.rows / 3), count => {
-    shown = run(names[..count].join(", "), look.caution)
-    if count == names.size { return [shown, run("  (later in the file)", look.muted)] }
+  room.longest_fit(min(total, room.columns * room.rows / 3), count => {
+    shown = first_losers(app, outranked, idle, count)
+    if count == total { return shown }
     gap = if count == 0 { "" } else { "  " }
-    [shown, run("{gap}({names.size - count} more: press a for all)", look.muted)]
+    shown + [run("{gap}({total - count} more: press a for all)", look.muted)]
   })
+}
+
+// Names `count` rules, beginning with those in play.
+fn first_losers(app: App, outranked: [Match], idle: [Match], count: Size) -> List<Run> {
+  rules = app.shaped.font.rules
+  names = outranked.first_items(count).map(it => rules[it.rule].name)
+  var runs: List<Run> = [run(names.join(", "), look.caution)]
+  if not names.is_empty() and count == outranked.size + idle.size {
+    runs.push(run("  (later in the file)", look.muted))
+  }
+
+  for i, one in idle[..count - names.size] {
+    gap = if i > 0 { ", " } else if names.is_empty() { "" } else { "; " }
+    runs.push(run("{gap}{rules[one.rule].name}", look.caution))
+    runs.push(run(" ({idle_word(app, one.rule)})", look.muted))
+  }
+
+  runs
+}
+
+fn idle_word(app: App, rule: Size) -> Str {
+  if app.shaped.is_off(rule) { "off" } else { "too late" }
 }
 
 // Lists every rule that matches at this step, however many there are.
 pub fn show_matches(app: App) {
-  step = app.cluster().steps.get(app.steps_done) else return ui.text("No rule matches.")
-  ui.scroll_list("matches", step.matches.size, i => {
-    rule = app.shaped.font.rules[step.matches[i].rule]
-    (outcome, style) = if i == 0 { ("fires", look.good) } else { ("outranked", look.caution) }
+  in_play = app.cluster().in_play_after(app.steps_done)
+  all = in_play + app.cluster().idle_after(app.steps_done)
+  if all.is_empty() { return ui.text("No rule matches.") }
+  ui.scroll_list("matches", all.size, i => {
+    rule = app.shaped.font.rules[all[i].rule]
+    (outcome, style) = if i >= in_play.size {
+      (idle_word(app, all[i].rule), look.caution)
+    } else if i == 0 {
+      ("fires", look.good)
+    } else {
+      ("outranked", look.caution)
+    }
+
     ui.styled_text([run(rule.name, style), run(" on line {rule.line}, {outcome}", look.muted)])
   })
 }
@@ -89,11 +122,21 @@ fn result_size(fired: Rule) -> Size {
 
 fn show_result(app: App, room: Room) {
   cluster = app.cluster()
-  share = Room { ..room, rows: (room.rows - 1) / 3 }
-  field("rule", [run("no rule matches", look.muted)], Room { ..room, rows: 1 })
+
+  // The rules that are too late or off take the place of the row that says that none matches.
+  also_room = Room { ..room, rows: min(room.rows / 4, rows_for_rules) }
+  also = loser_runs(app, [], cluster.idle, also_room)
+  rule_rows = if cluster.idle.is_empty() { 1 } else { also_room.rows_taken_by(also) }
+  share = Room { ..room, rows: (room.rows - rule_rows) / 3 }
+
+  if cluster.idle.is_empty() {
+    field("rule", [run("no rule matches", look.muted)], Room { ..room, rows: 1 })
+  }
+
   field("typed", glyph_runs(cluster.stage(0), 0, none, share), share)
   field("drawn", glyph_runs(cluster.result, 0, none, share), share)
   field("gone", removal_runs(cluster.result.removals, app.shaped.font.rules, share), share)
+  if not cluster.idle.is_empty() { field("also", also, also_room) }
 }
 
 fn removal_runs(removals: [Removal], rules: [Rule], room: Room) -> List<Run> {

@@ -1,0 +1,90 @@
+// What the screen says about features, at 80 columns and 24 rows unless a test says otherwise.
+import extra/term_ui as ui
+import ./app { App }
+import ./font { Font }
+import ./font_file
+import ./samples
+import ./view
+
+const down = "\x1b[B"
+
+type Screen { app: App, session: ui.Session }
+
+fn Screen.new(font: Font, headline: Str, size: (Size, Size) = (80, 24)) -> Screen {
+  Screen { app: App.new(font, headline), session: ui.Session.new(size) }
+}
+
+fn Screen.rows(edit self, keys: Str) -> List<Text> {
+  @session.send_keys(keys)
+  frame = @session.render((edit provider) => with ui.View = edit provider { view.show(edit @app) })
+  frame.text().lines().map(it => it.words().list().join(" "))
+}
+
+// Returns the screen after the keys, with each run of blanks as one space.
+fn Screen.press(edit self, keys: Str) -> Text { @rows(keys).join(" ") }
+
+// Returns just the explanation.
+fn Screen.why(edit self, keys: Str) -> Text {
+  text = @rows(keys).filter_map(it => copy it.split_text("││").get(1)).join(" ")
+  text.replace("│", "").replace("┃", "").words().list().join(" ")
+}
+
+test "a step and an explanation name their rule's feature" {
+  var screen = Screen(font_file.parse(samples.three_features), "aa")
+  expect screen.press("").contains("rule ab in two [a] -> b")
+  expect screen.why("").starts_with("early in one, line 3: [c] -> d")
+}
+
+test "a rule is too late once it matches, and names the step that made it match" {
+  var screen = Screen(font_file.parse(samples.three_features), "aa")
+  for keys in [each("", "n"), "l"] { expect screen.press(keys).contains("│early no match") }
+  for title in ["Step 3 of 3", "Result after 3 steps"] {
+    shown = screen.press("l")
+    expect shown.contains(title) and shown.contains("│early too late")
+    expect shown.contains("also early (too late) │") and not shown.contains("rule matches")
+    expect screen.why("")
+      .contains("too late: one is over. It was made to match by step 2, bc in two.")
+    expect screen.why("").ends_with("In this cluster it never matches in time.")
+  }
+}
+
+test "the cause is the latest so far, for a rule that matches, stops and matches again" {
+  font = font_file.parse("""
+    letters l: a=a
+    feature one:
+    replace early: [a|c] edge -> x
+    remove late: [b]
+    feature two:
+    replace first: [x] -> b
+    replace undo: [b] -> c
+    replace again: [c] -> b
+    """)
+  var screen = Screen(font, "a")
+  expect screen.why("{down}ll").contains("by step 2, first")
+  expect screen.press("l").contains("│late no match") and screen.press("").contains("│early done")
+  expect screen.why("l").contains("by step 4, again")
+}
+
+test "the rules in play come before those that are too late" {
+  var screen = Screen(font_file.parse(samples.three_features + "\nremove rival: [c]"), "a")
+  expect screen.press("ll").contains("also rival (later in the file); early (too late) │")
+  expect screen.why(down.repeat(3)).contains("Fires: no earlier rule in play matches.")
+
+  listed = screen.rows("a").filter(it => it.contains(" on line "))
+  expect listed.size == 3 and listed[0].contains("last on line 8, fires")
+  expect listed[1].contains("rival on line 9, outranked")
+  expect listed[2].contains("early on line 3, too late")
+}
+
+test "a crowded result names or counts each rule that's too late, and a lists them all" {
+  rules = List.filled_by(60, n => "remove late{n}: [b]\n").join("")
+  font = font_file.parse("feature one:\n{rules}feature two:\nreplace make: [*] -> b")
+  var screen = Screen(font, "a", each((80, 24), (50, 15), (200, 60)))
+  shown = screen.press("l").replace("│ │ ", "")
+  expect shown.contains("({60 - shown.count("(too late)")} more: press a for all)")
+  expect shown.contains("drawn b(1)") and shown.contains("│late0 too late")
+
+  var seen = screen.press("a")
+  for _ in 0..6 { seen.add(screen.press("\x1b[6~")) }
+  for n in 0..60 { expect seen.contains("late{n} on line {n + 2}, too late") }
+}
