@@ -148,6 +148,6 @@ pub fn App.cause_of_match(self, rule: Size) -> Size? {
 
 // Goes to the step that says most about the selected rule, if there is one.
 pub fn App.go_to_nearest_step(edit self) {
-  rule = @shaped.font.rules.get(@rule_index) else return
-  @steps_done = diagnosis.nearest_step(rule, @rule_index, @cluster()) else return
+  if @shaped.font.rules.is_empty() { return }
+  @steps_done = diagnosis.nearest_step(@shaped.font.rules, @rule_index, @cluster()) else return
 }

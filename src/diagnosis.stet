@@ -193,18 +193,38 @@ pub fn fault_count(rule: Rule, index: Size, glyphs: [Frozen<Glyph>], at: Int) ->
 }
 
 // Returns how many steps are done when a rule first fires, or else first matches, or else comes
-// nearest to matching. It's none if no part of the rule's target is ever in the cluster.
-pub fn nearest_step(rule: Rule, index: Size, cluster: Cluster) -> Size? {
+// nearest to matching, up to its last chance. It's none if no part of the rule's target is ever in
+// the cluster.
+pub fn nearest_step(rules: [Rule], index: Size, cluster: Cluster) -> Size? {
   if cluster.steps_won_by(index).first() is some(step) { return step }
-  if cluster.first_step_matching(index) is some(step) { return step }
+
+  rule = rules[index]
+  last = last_chance(rules, index, cluster)
+  for done in 0..=last {
+    if cluster.has_match(index, done) { return done }
+  }
 
   var nearest: (Size, (Int, Int))? = none
-  for done in 0..=cluster.steps.size {
+  for done in 0..=last {
     glyphs = cluster.stage(done).glyphs
     [miss, ..] = near_misses(rule, index, glyphs) else continue
     gap = distance(rule, index, glyphs, miss.at)
     if nearest is not some((_, best)) or gap < best { nearest = (done, gap) }
   }
 
-  nearest?.0
+  if nearest is some((done, _)) { return done }
+
+  // If the target appears only later, then what stopped the rule is that it wasn't there in time.
+  for done in last + 1..cluster.steps.size + 1 {
+    misses = near_misses(rule, index, cluster.stage(done).glyphs)
+    if not misses.is_empty() or cluster.has_match(index, done) { return last }
+  }
+
+  none
+}
+
+// Returns how many steps are done at the first step of a later feature, or else at the result.
+fn last_chance(rules: [Rule], index: Size, cluster: Cluster) -> Size {
+  cluster.steps.find_where(it => rules[it.winner().rule].feature > rules[index].feature)
+    else cluster.steps.size
 }

@@ -69,6 +69,6 @@ test "the nearest step is where a rule fires, loses or comes closest" {
     remove  absent: [z]
     """)
   cluster = shaping.shape(font, "abc").clusters[0]
-  steps = [0, 1, 2, 3, 4].map(index => nearest_step(font.rules[index], index, cluster))
+  steps = [0, 1, 2, 3, 4].map(index => nearest_step(font.rules, index, cluster))
   expect steps == [0, 1, 1, 2, none]
 }

@@ -88,3 +88,25 @@ test "a crowded result names or counts each rule that's too late, and a lists th
   for _ in 0..6 { seen.add(screen.press("\x1b[6~")) }
   for n in 0..60 { expect seen.contains("late{n} on line {n + 2}, too late") }
 }
+
+test "Enter stops at the first step of a later feature, though the rule gets nearer after it" {
+  font = font_file.parse("""
+    letters l: a=a b=b c=c
+    join all: l + l
+    feature one:
+    remove goal: [x y z]
+    replace ax: [a] -> x
+    feature two:
+    replace by: [b] -> y
+    {each("", "replace cz: [c] -> z")}
+    """)
+  var screen = Screen(font, "abc")
+  expect screen.press("{each("", "ll")}\r").contains("Step 2 of")
+  expect screen.why("").contains("Blocked by b(2).")
+}
+
+test "Enter shows that a glyph which came too late wasn't there in time" {
+  var screen = Screen(font_file.parse(samples.three_features), "a")
+  expect screen.press("lll\r").contains("Step 1 of 3")
+  expect screen.why("").contains("Nothing that it changes is in the cluster now.")
+}
