@@ -29,7 +29,8 @@ class conjunct: k_ssa j_nya t_ta d_ya d_dha sh_ra ra_u ra_uu
 class base:     consonant conjunct *.nukta *.rakar
 class half:     *.half
 
-# The earliest rule that matches fires, and then the search starts again from the top.
+# The features run in turn. After each step, the search starts again from the top of the feature.
+feature conjuncts:
 replace stray-sign: edge [matra|bindu|virama] !base|half|dotted_circle -> dotted_circle *
 replace nukta:      [consonant nukta] -> *.nukta
 replace kssa:       [ka virama ssa] -> k_ssa
@@ -40,9 +41,13 @@ replace rakar:      [base virama ra] -> *.rakar
 replace tta:        [ta virama ta] -> t_ta
 replace dya:        [da virama ya] -> d_ya
 replace ddha:       [da virama dha] -> d_dha
+
+feature forms:
 replace half:       [base virama] base|half|zwj -> *.half
 replace ru:         [ra u_sign] -> ra_u
 replace ruu:        [ra uu_sign] -> ra_uu
+
+feature reorder:
 remove  joiners:    [joiner]
 move    reph-last:  [reph] -> right over base|half|matra
 move    i-first:    [i_sign] -> left over base|half|dotted_circle

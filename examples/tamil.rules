@@ -19,6 +19,7 @@ join marks: consonant|mark + mark
 join kssa:  ka virama + ssa
 join shrii: sha|sa virama + ra
 
+feature forms:
 replace split-o:  [o_sign] -> e_sign aa_sign
 replace split-oo: [oo_sign] -> ee_sign aa_sign
 replace split-au: [au_sign] -> e_sign au_mark
@@ -27,5 +28,7 @@ replace shrii:    [sha|sa virama ra ii_sign] -> sh_rii
 replace pulli:    [base virama] -> *.pulli
 replace with-u:   [base u_sign] -> *.u
 replace with-uu:  [base uu_sign] -> *.uu
+
+feature reorder:
 move    left:     [left_sign] -> left over base
 remove  joiners:  [joiner]

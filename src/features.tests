@@ -110,3 +110,29 @@ test "Enter shows that a glyph which came too late wasn't there in time" {
   expect screen.press("lll\r").contains("Step 1 of 3")
   expect screen.why("").contains("Nothing that it changes is in the cluster now.")
 }
+
+test "removing a stray joiner doesn't hide the conjunct that it stopped" {
+  var screen = Screen(samples.devanagari(), "क\u{200c}\u{94d}ष")
+  expect screen.press("").contains("Step 1 of 1")
+  expect screen.press("").contains("rule joiners in reorder")
+
+  result = screen.press("l")
+  expect result.contains("drawn ka(1) virama(3) ssa(4) │") and result.contains("│kssa too late")
+  expect result.contains("also kssa (too late), half (too late) │")
+  listed = screen.press("a")
+  expect listed.contains("kssa on line 36, too late")
+    and listed.contains("half on line 46, too late")
+  expect screen.press("a{down.repeat(10)}").contains("│half too late")
+  expect screen.why("\x1b[A".repeat(8))
+    .contains("conjuncts is over. It was made to match by step 1, joiners in reorder.")
+
+  stopped = screen.press("\r")
+  expect stopped.contains("Step 1 of 1") and stopped.contains("│kssa blocked")
+  expect stopped.contains("Blocked by zwnj(2).")
+}
+
+test "a stray joiner keeps a Tamil u from its letter" {
+  var screen = Screen(samples.tamil(), "க\u{200c}\u{bc1}")
+  result = screen.press("l")
+  expect result.contains("drawn ka(1) u_sign(3) │") and result.contains("│with-u too late")
+}

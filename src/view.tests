@@ -30,7 +30,8 @@ test "the headline is shown in clusters, as typed and as drawn" {
 
 test "a step shows its rule, the change and the rules that lost" {
   screen = screen_after("क्षि", "")
-  expect screen.contains("Step 1 of 2") and screen.contains("kssa  [ka virama ssa] -> k_ssa")
+  expect screen.contains("Step 1 of 2")
+    and screen.contains("kssa in conjuncts  [ka virama ssa] -> k_ssa")
   expect screen.contains("before  [ka(1) virama(2) ssa(3)] i_sign(4)")
   expect screen.contains("after   [k_ssa(1-3)] i_sign(4)")
   expect screen.contains("also    half, i-first  (later in the file)")
@@ -352,7 +353,7 @@ test "a lists every rule that matches, however many there are" {
 
 test "the list of matches has only this step's, and closes without changing anything else" {
   screen = screen_after("क्षि", "a")
-  expect screen.count(" on line ") == 3 and screen.contains("kssa on line 35, fires")
+  expect screen.count(" on line ") == 3 and screen.contains("kssa on line 36, fires")
   expect screen_after("क्षि", "lla").contains("No rule matches.")
   expect screen_after("क्षि", "la{down}n") == screen_after("क्षि", "l")
   expect screen_after("क्षि", "{down}aa{down}") == screen_after("क्षि", down + down)
