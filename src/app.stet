@@ -28,9 +28,9 @@ pub type App {
   pub notice: Text = "",
 }
 
-pub fn App.new(take font: Font, headline: Headline) -> App {
+pub fn App.new(take font: Font, headline: Headline, off: Set<Size> = Set()) -> App {
   notice = warning(font) else ""
-  App { shaped: Frozen.of(shaping.shape(font, headline)), notice }
+  App { shaped: Frozen.of(shaping.shape(font, headline, off)), notice }
 }
 
 // A misspelled name would otherwise look like a rule that's blocked for no reason.
@@ -41,7 +41,8 @@ fn warning(font: Font) -> Text? {
   "Line {line} uses {name}, which isn't a class, a letter or a rule's result.{more}"
 }
 
-// Shapes the headline again with an edited font, staying on the same character and rule.
+// Shapes the headline again with an edited font, staying on the same character and rule. Features
+// stay off by their names.
 pub fn App.replace_font(edit self, take font: Font) {
   // If the font is refused, the old one stays, and so do the cluster, the step and the selection.
   claim if fails { identical(self, old self) }
@@ -51,7 +52,8 @@ pub fn App.replace_font(edit self, take font: Font) {
   var text = ""
   for letter in @shaped.letters { text.push_char(letter.char) }
 
-  @shaped = Frozen.of(shaping.shape(font, text))
+  off = font.features_named(@shaped.off_names())
+  @shaped = Frozen.of(shaping.shape(font, text, off))
   index = @shaped.clusters.find_where(it => character < it.result.span.end)
   @open_cluster(index else panic("the clusters cover the headline"))
   @character_index = character - @stage().span.start

@@ -63,14 +63,17 @@ pub fn rule_outcome(shaped: Shaping, cluster: Cluster, rule: Size) -> Text {
     return "In this cluster it fires at {if won.size == 1 { "step" } else { "steps" }} {step_numbers(won)}."
   }
 
-  step = cluster.first_step_matching(rule) else return outcome_out_of_play(cluster, rule)
+  step = cluster.first_step_matching(rule) else return outcome_out_of_play(shaped, cluster, rule)
   winner = shaped.font.rules[cluster.steps[step].winner().rule]
   "It never fires in this cluster: it matches at step {step + 1}, but {winner.name} wins."
 }
 
-fn outcome_out_of_play(cluster: Cluster, rule: Size) -> Text {
+fn outcome_out_of_play(shaped: Shaping, cluster: Cluster, rule: Size) -> Text {
   for done in 0..=cluster.steps.size {
-    if cluster.has_match(rule, done) { return "In this cluster it never matches in time." }
+    if not cluster.has_match(rule, done) { continue }
+    if not shaped.is_off(rule) { return "In this cluster it never matches in time." }
+    when = if done < cluster.steps.size { "step {done + 1}" } else { "the result" }
+    return "In this cluster it would first match at {when}."
   }
 
   "It never matches in this cluster."

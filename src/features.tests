@@ -10,8 +10,13 @@ const down = "\x1b[B"
 
 type Screen { app: App, session: ui.Session }
 
-fn Screen.new(font: Font, headline: Str, size: (Size, Size) = (80, 24)) -> Screen {
-  Screen { app: App.new(font, headline), session: ui.Session.new(size) }
+fn Screen.new(
+  font: Font,
+  headline: Str,
+  size: (Size, Size) = (80, 24),
+  off: [Text] = [],
+) -> Screen {
+  Screen { app: App.new(font, headline, font.features_named(off)), session: ui.Session.new(size) }
 }
 
 fn Screen.rows(edit self, keys: Str) -> List<Text> {
@@ -135,4 +140,72 @@ test "a stray joiner keeps a Tamil u from its letter" {
   var screen = Screen(samples.tamil(), "க\u{200c}\u{bc1}")
   result = screen.press("l")
   expect result.contains("drawn ka(1) u_sign(3) │") and result.contains("│with-u too late")
+}
+
+fn Screen.drawn(self) -> Text {
+  @app.shaped.clusters.map(it => it.result.names()).join(" | ")
+}
+
+const education_policy = "शिक्षा नीति"
+
+test "features that are off don't shape, and are named at every step" {
+  var screen = Screen(samples.devanagari(), education_policy, off: ["reorder", "conjuncts"])
+  expect screen.drawn() == "sha i_sign | ka.half ssa aa_sign | space | na ii_sign | ta i_sign"
+  for keys in ["", "l", "l", "\t", "n"] {
+    expect screen.rows(keys)[0].contains(" of 5, off: conjuncts, reorder ─")
+  }
+}
+
+test "a rule that's off still says whether it would match, or what blocks it" {
+  (headline, reason) = each(
+    ("क्ष", "The rule would match."),
+    ("क्\u{200c}ष", "Blocked by zwnj(3)."),
+    ("न", "Nothing that it changes"),
+  )
+
+  var screen = Screen(samples.devanagari(), headline, off: ["conjuncts"])
+  expect screen.press(down + down).contains("│kssa off")
+  expect screen.why("").contains("conjuncts is off. {reason}")
+}
+
+test "rules that are off and too late are one group, in the file's order" {
+  font = font_file.parse("""
+    feature one:
+    remove w: [b]
+    feature two:
+    remove x: [b]
+    feature three:
+    replace make: [*] -> b
+    feature four:
+    remove y: [b]
+    """)
+  var screen = Screen(font, "a", off: ["one", "four"])
+  expect screen.press("l").contains("also w (off), x (too late), y (off) │")
+  expect screen.why("").ends_with("it would first match at the result.")
+  expect screen.press("a").contains("w on line 2, off")
+}
+
+test "each feature that's off is named in full, or counted" {
+  first = "F".repeat(each(1, 52, 53, 200))
+  names = [first] + List.filled_by(each(0, 1, 7, 300), n => "feat{n}")
+  font = font_file.parse(names.map(it => "feature {it}:\n").join(""))
+  var screen = Screen(font, "a", (each(30, 79, 80, 81), 24), off: names)
+  title = screen.rows("")[0].replace("─", "").trim_prefix("╭ Cluster 1 of 1, ").trim_suffix(" ╮")
+
+  shown = names.filter(name => title.replace(",", "").words().has(name))
+  rest = if shown.size < names.size { " ({names.size - shown.size} more)" } else { "" }
+  expect title
+    == if shown.is_empty() { "{names.size} off" } else { "off: {shown.join(", ")}{rest}" }
+}
+
+test "a reload keeps features off by name, and forgets those that are gone" {
+  file = samples.devanagari_file.utf8_lossy()
+  var screen = Screen(samples.devanagari(), education_policy, off: ["conjuncts"])
+  screen.app.replace_font(font_file.parse("feature new:\n{file}"))
+  expect screen.rows("")[0].contains("off: conjuncts ─") and screen.drawn().contains("ka.half")
+
+  for edited in [file.replace("feature conjuncts", "feature akhn"), file] {
+    screen.app.replace_font(font_file.parse(edited))
+    expect not screen.press("").contains("off") and screen.drawn().contains("k_ssa")
+  }
 }

@@ -17,7 +17,23 @@ pub data Join { name: Text, before: List<GlyphSet>, next: GlyphSet }
 
 pub data Feature { name: Text, line: Int }
 
+pub fn Font.feature_name(self, rule: Rule) -> Text { @features[rule.feature].name }
+
 // As in "kssa in conjuncts", or just "kssa" if the font has no features.
 pub fn Font.full_name(self, rule: Rule) -> Text {
-  if @features.is_empty() { rule.name } else { "{rule.name} in {@features[rule.feature].name}" }
+  if @features.is_empty() { rule.name } else { "{rule.name} in {@feature_name(rule)}" }
+}
+
+// Returns the positions of the features that have these names.
+pub fn Font.features_named(self, names: [Text]) -> Set<Size> {
+  claim every index: Size {
+    result.has(index) == (index < @features.size and names.has(@features[index].name))
+  }
+
+  var found = Set<Size>()
+  for index, feature in @features {
+    if names.has(feature.name) { found.add(index) }
+  }
+
+  found
 }

@@ -13,8 +13,11 @@ type Cell { typed: Text, drawn: Text, has_unknown_letter: Bool }
 
 fn Cell.width(self) -> Int { max(@typed.size, @drawn.size) }
 
-pub fn show(app: App) {
-  title = "Cluster {app.cluster_index + 1} of {app.shaped.clusters.size}"
+pub fn show(app: App, columns: Size) {
+  position = "Cluster {app.cluster_index + 1} of {app.shaped.clusters.size}"
+
+  // A title has a corner and a blank at each side.
+  title = position + off_note(app.shaped.off_names(), columns - 4 - position.size)
   ui.panel(title, padding: (1, 0), () => ui.row(gap: 2, () => {
     ui.text("typed\ndrawn", style: look.muted, width: :fixed(6))
     ui.canvas(
@@ -22,6 +25,25 @@ pub fn show(app: App) {
       (edit frame) => draw(edit frame, app.shaped.value, app.cluster_index),
     )
   }))
+}
+
+// Names the features that are off, in at most `room` columns, and counts those that don't fit.
+fn off_note(names: [Text], room: Int) -> Text {
+  if names.is_empty() { return "" }
+  whole = listing(names, 0)
+  if whole.size <= room { return whole }
+
+  var shown = List<Text>()
+  for name in names {
+    shown.push(name)
+    if listing(shown, names.size - shown.size).size > room { _ = shown.pop() }
+  }
+
+  if shown.is_empty() { ", {names.size} off" } else { listing(shown, names.size - shown.size) }
+}
+
+fn listing(names: [Text], others: Int) -> Text {
+  ", off: {names.join(", ")}{if others > 0 { " ({others} more)" } else { "" }}"
 }
 
 fn cell_for(shaped: Shaping, index: Size) -> Cell {

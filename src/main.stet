@@ -8,6 +8,7 @@ import system
 import terminal
 import extra/term_ui as ui
 import ./app { App, Headline }
+import ./font { Font }
 import ./headline
 import ./loading
 import ./view
@@ -16,9 +17,12 @@ import ./view
 data Options {
   rules: cli.File,     // the file of letter classes and shaping rules
   headline: Headline,  // the text to shape
+  off: List<Text>,     // start with these features off, as in forms,reorder
 }
 
-Options is cli.Cli { rules as "RULES", headline as "HEADLINE" }
+Options is cli.Cli {
+  rules as "RULES", headline as "HEADLINE", off as "--off NAMES"
+}
 
 // How long the program has to finish after a signal such as SIGTERM.
 const time_to_stop = 5s
@@ -30,6 +34,14 @@ fn reload(edit app: App, rules_path: Path) {
   }
 
   app.replace_font(font) catch e { app.notice = "Kept the old rules. {e.text()}" }
+}
+
+// Returns a complaint about the first name that isn't one of the font's features.
+fn unknown_feature(font: Font, names: [Text]) -> Text? {
+  known = font.features.map(it => it.name)
+  name = try names.first_where(it => not known.has(it))
+  choices = if known.is_empty() { "none" } else { known.join(", ") }
+  "--off: '{headline.spelled_out(name)}' isn't a feature. The rules file has {choices}"
 }
 
 // Takes over the terminal, runs the view until it ends, and then puts the terminal back.
@@ -57,7 +69,13 @@ fn main() -> u8 {
     return io.report(1, "glyphs: {system.unquoted_line(e.message)}")
   }
 
-  var app = App.new(font, text) catch e {
+  off_names = options.off.flat_map(it => it.split(',').map(name => copy name))
+  if unknown_feature(font, off_names) is some(message) {
+    return io.report(2, "glyphs: {system.unquoted_line(message)}")
+  }
+
+  off = font.features_named(off_names)
+  var app = App.new(font, text, off) catch e {
     return io.report(1, "glyphs: {system.unquoted_line(e.text())}")
   }
 

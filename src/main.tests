@@ -5,6 +5,7 @@ import tasks
 import unix { FakeTerminal }
 import extra/tui
 import ./samples
+import ./font_file
 
 fn disk_with_rules() -> FakeDisk {
   var disk = FakeDisk.new()
@@ -136,10 +137,11 @@ test "rules that came from a stream aren't replaced by nothing" {
 }
 
 // Starts the program, and quits if it opens. Returns the exit code.
-fn run_with(rules: Str, headline: Str) -> u8 {
+fn run_with(rules: Str, headline: Str, options: [Text] = []) -> u8 {
   run_as_written()
   io.save("font.rules", rules)
   Env.arguments = ["font.rules", headline]
+  Env.arguments.extend(options)
   Stdin.after(3s, "q")
   main()
 }
@@ -218,4 +220,36 @@ test "a refusal fits the bottom line, with a name of 16 letters, a late cluster 
   frame = session.render((edit provider) => with ui.View = edit provider { view.show(edit app) })
   expect frame.text().lines()[23]
     == "Kept the old rules. Cluster 10001 tops 1,000 steps: akhand-ligatures, line 10011"
+}
+
+test "--off may make the rules run away" {
+  expect run_with(samples.guarded_file(), "a", ["--off", "guard"]) == 1
+  expect Log.lines == ["glyphs: Cluster 1 tops 1,000 steps: s10, line 14"]
+}
+
+test "--off takes several names" {
+  options = each("--off guard,split", "--off split --off=guard,split").words().map(it => copy it)
+  expect run_with(samples.guarded_file(), "a", options) == 0
+  expect Stdout.out.contains("off: guard, split") and Stdout.out.contains("Result after 0 steps")
+}
+
+test "an unknown name after --off lists the features, and the screen doesn't open" {
+  (names, shown) = each(("liga", "liga"), ("forms,", ""), ("forms\u{200c}", "forms<U+200C>"))
+  expect run_with(samples.devanagari_file.utf8_lossy(), "कि", ["--off", names]) == 2
+  expect Log.lines[0]
+    == "glyphs: --off: '{shown}' isn't a feature. The rules file has conjuncts, forms, reorder"
+  expect Stdout.out.is_empty() and not Terminal.has_set_mode
+}
+
+test "--off is refused if there are no features, before rules that run away" {
+  expect run_with(samples.doubling_file(13), "a", ["--off", "s1"]) == 2
+  expect Log.lines[0].ends_with("The rules file has none")
+}
+
+test "a reload that fails forgets no feature that's off" {
+  var app = App.new(font_file.parse(samples.guarded_file()), "a", off: Set.of([0, 1]))
+  io.save("font.rules", each("oops", samples.guarded_file().replace("split", "renamed")))
+  reload(edit app, "font.rules")
+  expect app.notice.starts_with("Kept the old rules.")
+  expect app.shaped.off_names() == ["guard", "split"]
 }

@@ -22,6 +22,7 @@ fn status(app: App, index: Size) -> (Str, Style) {
     result.0 != "no match"
   }
 
+  if app.shaped.is_off(index) { return ("off", look.muted) }
   match app.verdict(index) {
     :fires(_) => ("fires", look.good)
     :outranked(_, _) => ("outranked", look.caution)
@@ -62,6 +63,11 @@ pub fn show_details(app: App) {
     look.run(rule.text),
   ])
 
+  is_off = app.shaped.is_off(app.rule_index)
+  if is_off {
+    ui.text("{app.shaped.font.feature_name(rule)} is off.", style: look.caution)
+  }
+
   match app.verdict(app.rule_index) {
     :fires(at) => {
       has_earlier = app.cluster().idle_after(app.steps_done).any(it => it.rule < app.rule_index)
@@ -79,7 +85,7 @@ pub fn show_details(app: App) {
       show_comparison(app, at)
     }
     :idle(at) => {
-      show_too_late(app)
+      if is_off { ui.text("The rule would match.") } else { show_too_late(app) }
       show_comparison(app, at)
     }
     :blocked(misses) => show_misses(app, misses)
@@ -91,8 +97,8 @@ pub fn show_details(app: App) {
 
 fn show_too_late(app: App) {
   font = app.shaped.font
-  feature = font.features[font.rules[app.rule_index].feature]
-  ui.text("Matches too late: {feature.name} is over.", style: look.caution)
+  feature = font.feature_name(font.rules[app.rule_index])
+  ui.text("Matches too late: {feature} is over.", style: look.caution)
 
   step = app.cause_of_match(app.rule_index) else panic("it didn't match when its feature ended")
   cause = font.rules[app.cluster().steps[step].winner().rule]

@@ -26,3 +26,9 @@ pub const three_features = """
   feature three:
   replace last: [a|c] -> * e
   """
+
+// Only the feature `guard` keeps the rules of `split` from running away. s10 is on line 14.
+pub fn guarded_file() -> Text {
+  "letters l: a=a\nfeature guard:\nremove drop: [a]\nfeature split:\n"
+    + List.filled_by(13, i => "replace s{i + 1}: [a] -> * *\n").join("")
+}

@@ -66,6 +66,11 @@ pub fn Cluster.stage(self, count: Size) -> read Stage {
 
 pub fn Shaping.is_off(self, rule: Size) -> Bool { @off.has(@font.rules[rule].feature) }
 
+// Returns the names of the features that are off, in the file's order.
+pub fn Shaping.off_names(self) -> List<Text> {
+  @off.keys().sorted().map(it => @font.features[it].name)
+}
+
 // Returns what's in play after `count` of a cluster's steps.
 pub fn Shaping.play(self, cluster: Cluster, count: Size) -> Play {
   Play { reached: feature_reached(cluster.steps, count, @font.rules), off: @off }

@@ -57,7 +57,7 @@ pub fn show(edit app: App) {
 }
 
 fn show_panels(edit app: App, columns: Size, rows: Size) {
-  headline_panel.show(app)
+  headline_panel.show(app, columns)
   step_panel.show(app, columns, rows - rows_beside_step)
   ui.row(height: :fill, () => match app.pane {
     :rules => {
