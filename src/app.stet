@@ -49,16 +49,69 @@ pub fn App.replace_font(edit self, take font: Font) {
 
   character = @character()
   rule_name: Text? = @shaped.font.rules.get(@rule_index)?.name
-  var text = ""
-  for letter in @shaped.letters { text.push_char(letter.char) }
 
   off = font.features_named(@shaped.off_names())
-  @shaped = Frozen.of(shaping.shape(font, text, off))
+  @shaped = Frozen.of(shaping.shape(font, @headline(), off))
   index = @shaped.clusters.find_where(it => character < it.result.span.end)
   @open_cluster(index else panic("the clusters cover the headline"))
   @character_index = character - @stage().span.start
   @rule_index = @shaped.font.rules.find_where(it => it.name == rule_name) else 0
   @notice = warning(@shaped.font) else "Reloaded the rules."
+}
+
+// Switches the selected rule's feature off, or on again, and says what came of it.
+pub fn App.switch_selected_feature(edit self) {
+  if @shaped.font.features.is_empty() {
+    @notice = "The rules file has no features."
+    return
+  }
+
+  rule = @shaped.font.rules.get(@rule_index) else return
+  @switch_feature(rule.feature) catch e { @notice = "Refused the switch. {e.text()}" }
+}
+
+fn App.switch_feature(edit self, feature: Size) {
+  claim if fails { identical(self, old self) }
+  claim if succeeds {
+    every other: Size {
+      @shaped.off.has(other) == ((old @shaped).off.has(other) != (other == feature))
+    }
+  }
+
+  claim identical(@shaped.font, (old @shaped).font)
+  claim if succeeds {
+    identical(self, App { ..old self, shaped: @shaped, steps_done: 0, notice: @notice })
+  }
+
+  var off = copy @shaped.off
+  if off.has(feature) { _ = off.swap_remove(feature) } else { off.add(feature) }
+  next = shaping.shape(@shaped.font, @headline(), off)
+
+  state = if off.has(feature) { "off" } else { "on" }
+  @notice =
+    "{changes(@shaped.clusters, next.clusters)} {next.font.features[feature].name} is {state}."
+  @shaped = Frozen.of(next)
+  @steps_done = 0
+}
+
+// Joins belong to no feature, so a switch leaves the clusters where they were.
+fn changes(before: [Cluster], after: [Cluster]) -> Text {
+  var changed = List<Int>()
+  for index, cluster in before {
+    if cluster.result.names() != after[index].result.names() { changed.push(index + 1) }
+  }
+
+  match changed {
+    [] => "0 clusters changed."
+    [only] => "1 cluster changed, cluster {only}."
+    [first, ..] => "{changed.size} clusters changed, the first being cluster {first}."
+  }
+}
+
+fn App.headline(self) -> Text {
+  var text = ""
+  for letter in @shaped.letters { text.push_char(letter.char) }
+  text
 }
 
 pub fn App.cluster(self) -> read Cluster { @shaped.clusters[@cluster_index] }

@@ -209,3 +209,71 @@ test "a reload keeps features off by name, and forgets those that are gone" {
     expect not screen.press("").contains("off") and screen.drawn().contains("k_ssa")
   }
 }
+
+test "f switches the selected rule's feature off, and on again" {
+  var screen = Screen(samples.devanagari(), education_policy)
+  expect screen.press("n").contains("│kssa fires")
+  expect screen.press("a").contains("half on line 46, outranked")
+  expect screen.press("al").contains("drawn k_ssa(3-5) aa_sign(6) │")
+
+  switched = screen.press("{down}{down}f")
+  expect switched.contains("Cluster 2 of 5") and switched.contains("Step 1 of 1")
+  expect switched.contains("rule half in forms") and switched.contains("also kssa (off) │")
+  expect switched.contains("│kssa off") and switched.contains("│jnya off")
+  expect screen.why("").starts_with("kssa in conjuncts")
+  expect screen.rows("")[23] == "1 cluster changed, cluster 2. conjuncts is off."
+  expect screen.press("l").contains("drawn ka.half(3-4) ssa(5) aa_sign(6) │")
+  expect screen.press("n").contains("off: conjuncts")
+
+  expect screen.rows("f")[23] == "1 cluster changed, cluster 2. conjuncts is on."
+  expect screen.drawn().contains("k_ssa") and not screen.press("").contains("off")
+}
+
+test "f counts the clusters whose order changed, and leaves the other features alone" {
+  var screen = Screen(samples.devanagari(), education_policy, off: ["conjuncts", "reorder"])
+  expect screen.rows(down.repeat(15) + "f")[23]
+    == "2 clusters changed, the first being cluster 1. reorder is on."
+  screen.app.replace_font(samples.devanagari())
+  expect screen.rows("")[0].contains("off: conjuncts ─")
+}
+
+test "a cluster hasn't changed if only its steps and its glyphs' characters have" {
+  font = font_file.parse("join all: * + *\nfeature one:\nmove swap: edge [*] -> right over *")
+  var screen = Screen(font, "aa")
+  expect screen.rows("f")[23] == "0 clusters changed. one is off."
+}
+
+test "f keeps the selected character, and does nothing in the list of characters" {
+  var screen = Screen(samples.devanagari(), education_policy)
+  before = screen.press("n\t{down}{down}")
+  expect screen.press("f") == before
+  expect screen.why("\tf\t").starts_with("This is character 5, ssa")
+}
+
+test "a switch that needs too many steps changes only the bottom line" {
+  both: List<Text> = ["guard", "split"]
+  (off, keys) = each((List<Text>(), "l"), (both, down))
+  var screen = Screen(font_file.parse(samples.guarded_file()), "a", off: off)
+  before = screen.rows(keys)
+  expect before[4].contains("Result after {if off.is_empty() { 1 } else { 0 }} step")
+  expect screen.rows("f")
+    == before[..23] + ["Refused the switch. Cluster 1 tops 1,000 steps: s10, line 14"]
+}
+
+test "without features, f only says so" {
+  var screen = Screen(font_file.parse(each("", "remove x: [*]")), "a")
+  before = screen.rows("l")
+  expect screen.rows("f") == before[..23] + ["The rules file has no features."]
+}
+
+test "with no rule to select, f does nothing" {
+  var screen = Screen(font_file.parse("feature empty:"), "a")
+  before = screen.press("")
+  expect screen.press("f") == before
+}
+
+test "the help explains the key and the words" {
+  var screen = Screen(samples.devanagari(), "कि")
+  help = screen.press("?")
+  for words in ["f Switch", "too late It", "off Its", "in play"] { expect help.contains(words) }
+}

@@ -21,6 +21,7 @@ const help = """
   ↑ ↓         Select a rule or a character
   Enter       Go to the step where the rule comes nearest to firing
   a           List all the rules that match at this step
+  f           Switch the selected rule's feature off, or on again
   Tab         Switch between rules and characters
   PgUp PgDn   Scroll the explanation
   r           Read the rules file again
@@ -28,8 +29,10 @@ const help = """
 
   ka.half(1-2) is a glyph made from characters 1 and 2.
 
-  fires       The earliest rule that matches at this step
+  fires       The earliest rule in play that matches at this step
   outranked   It matches too, but comes later in the file
+  too late    It matches, but its feature is over, so it's not in play
+  off         Its feature is switched off, so it's not in play
   blocked     Its pattern fails in just one place
   done        It has already shaped this glyph
 
@@ -113,6 +116,7 @@ fn press(edit app: App, key: Key) -> Bool {
     :char('p') => app.previous_cluster()
     :tab => app.switch_pane()
     :enter if app.pane is :rules => app.go_to_nearest_step()
+    :char('f') if app.pane is :rules => app.switch_selected_feature()
     :char('a') => app.dialog = :matches
     :char('?') => app.dialog = :help
     :char('q') => ui.quit()

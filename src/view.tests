@@ -387,6 +387,7 @@ test "any keys at any size show only ASCII and borders" (
     "\t",
     "?",
     "a",
+    "f",
     page_down,
   ]
   var text = "र"
