@@ -3,7 +3,7 @@
 import extra/term_ui as ui
 import ./app { App }
 import ./font_file
-import ./model { ModelRule, Piece, Snapshot }
+import ./model { Piece, Sample, Snapshot }
 import ./view
 
 const up = "\x1b[A"
@@ -34,9 +34,28 @@ fn Piece.shown(self) -> Text {
 
 fn shown(pieces: [Piece]) -> Text { pieces.map(it => it.shown()).join(" ") }
 
-// Returns a rule's word in the list, and the sentence that its explanation leads with.
-fn wording(rules: [ModelRule], index: Int, pieces: [Piece], matching: [Int]) -> (Str, Text) {
-  if matching.first() == index { return ("fires", "Fires: no earlier rule matches.") }
+fn full_name(sample: Sample, index: Int) -> Text {
+  if sample.features == 0 { "r{index}" } else { "r{index} in f{sample.rules[index].feature}" }
+}
+
+fn has_match(now: Snapshot, index: Int) -> Bool { now.matching.has(index) or now.idle.has(index) }
+
+// Returns a rule's word in the list, and the sentence that its explanation leads with, at the last
+// snapshot of `so_far`. A rule that's off has that word instead.
+fn wording(sample: Sample, index: Int, so_far: [Snapshot]) -> (Str, Text) {
+  rules = sample.rules
+  Snapshot { pieces, matching, idle } = so_far[so_far.size - 1]
+  if idle.has(index) {
+    if sample.is_off(index) { return ("off", "The rule would match.") }
+    cause = so_far.find_last_where(it => not has_match(it, index)) else panic("it's too late")
+    return ("too late", "by step {cause + 1}, {full_name(sample, so_far[cause].matching[0])}.")
+  }
+
+  if matching.first() == index {
+    rivals = if (matching + idle).min() == index { "rule" } else { "rule in play" }
+    return ("fires", "Fires: no earlier {rivals} matches.")
+  }
+
   if matching.has(index) {
     return ("outranked", "Matches, but r{matching[0]} is earlier")
   }
@@ -51,24 +70,22 @@ fn wording(rules: [ModelRule], index: Int, pieces: [Piece], matching: [Int]) -> 
 }
 
 // Selects each rule in turn, and then the first again.
-fn compare_rules(
-  edit session: ui.Session,
-  edit app: App,
-  rules: [ModelRule],
-  pieces: [Piece],
-  matching: [Int],
-) {
+fn compare_rules(edit session: ui.Session, edit app: App, sample: Sample, so_far: [Snapshot]) {
+  rules = sample.rules
+  now = so_far[so_far.size - 1]
   for index in 0..rules.size {
     screen = press(edit session, edit app, if index == 0 { "" } else { down })
-    (word, sentence) = wording(rules, index, pieces, matching)
-    expect screen.contains("│r{index} {word} ") and screen.contains(sentence)
+    (word, sentence) = wording(sample, index, so_far)
+    expect screen.contains("│r{index} {if sample.is_off(index) { "off" } else { word }} ")
+    expect screen.contains("││ {full_name(sample, index)}, line") and screen.contains(sentence)
+    expect screen.contains("f{rules[index].feature} is off.") == sample.is_off(index)
     expect screen.contains("Blocked by") == sentence.starts_with("Blocked by")
 
     // The comparison has a NO for each thing that's asked and fails, even two of one place.
-    flaws = if matching.has(index) {
+    flaws = if has_match(now, index) {
       0
     } else {
-      model.attempts(rules[index], index, pieces).first()?.flaws.size else 0
+      model.attempts(rules[index], index, now.pieces).first()?.flaws.size else 0
     }
 
     expect screen.count("││ NO ") == flaws
@@ -77,38 +94,39 @@ fn compare_rules(
   _ = press(edit session, edit app, up.repeat(rules.size))
 }
 
-fn matching_rules(rules: [ModelRule], pieces: [Piece]) -> List<Int> {
-  var matching = List<Int>()
-  for index, rule in rules {
-    if model.leftmost_match(rule, index, pieces) is not none { matching.push(index) }
+fn also_line(sample: Sample, now: Snapshot) -> Text {
+  var groups = List<Text>()
+  if now.matching.size > 1 {
+    groups.push("{now.matching[1..].map(it => "r{it}").join(", ")} (later in the file)")
   }
 
-  matching
+  marked = now.idle.map(it => "r{it} ({if sample.is_off(it) { "off" } else { "too late" }})")
+  if not marked.is_empty() { groups.push(marked.join(", ")) }
+  if groups.is_empty() { "also no other rule matches │" } else { "also {groups.join("; ")} │" }
 }
 
 // Returns how many steps it compared.
-fn walk_through(seed: Int) -> Int {
-  sample = model.random_sample(seed, has_features: false)
+fn walk_through(sample: Sample) -> Int {
   rules = sample.rules
-  var app = App.new(font_file.parse(sample.file), sample.headline)
+  var app = App.new(font_file.parse(sample.file), sample.headline, sample.off)
   var session = ui.Session.new((120, 32)), steps = 0
   for typed in sample.clusters {
-    var pieces = typed
-    loop {
-      matching = matching_rules(rules, pieces)
-      compare_rules(edit session, edit app, rules, pieces, matching)
+    history = sample.history(typed)
+    for done, now in history {
+      pieces = now.pieces
+      compare_rules(edit session, edit app, sample, history[..done + 1])
       screen = press(edit session, edit app, "")
       _ = press(edit session, edit app, "l")
-      [winner, ..] = matching else {
-        expect screen.contains("rule no rule matches")
+      has_also = screen.replace("│ │ ", "").contains(also_line(sample, now))
+      [winner, ..] = now.matching else {
+        expect screen.contains("rule no rule matches") == now.idle.is_empty()
+        expect has_also != now.idle.is_empty()
         break
       }
 
       at = model.leftmost_match(rules[winner], winner, pieces) else panic("it matched")
-      losers = matching[1..].map(it => "r{it}").join(", ")
-      also = if losers.is_empty() { "no other rule matches" } else { "{losers} (later" }
       target = "[{shown(pieces[at..at + rules[winner].target.size])}]"
-      expect screen.contains("rule r{winner} ") and screen.contains("also {also}")
+      expect screen.contains("rule {full_name(sample, winner)} ") and has_also
       expect screen.cut_text(" after ").0.replace("│ │ ", "").contains(target)
 
       next = model.fire(rules[winner], winner, pieces, at) else panic("it matched")
@@ -119,7 +137,6 @@ fn walk_through(seed: Int) -> Int {
       }
 
       expect (screen.cut_text(" after ").1 else "").replace("│ │ ", "").contains("[{made}]")
-      pieces = next
       steps += 1
     }
   }
@@ -129,12 +146,20 @@ fn walk_through(seed: Int) -> Int {
 
 test "the screen names the winner, the losers and the neighbor that the model does" {
   var steps = 0
-  for seed in 0..100 { steps += walk_through(seed) }
+  for seed in 0..100 {
+    steps += walk_through(model.random_sample(seed, has_features: false))
+  }
+
   expect steps > 200
 }
 
+test "with features, the screen names what's too late or off, and the cause, as the model does" {
+  _ = walk_through(model.random_sample(each(0..100), has_features: true))
+}
+
 // Returns what the explanation ends with, and how many steps are done where Enter goes.
-fn outcome(rules: [ModelRule], index: Int, history: [Snapshot]) -> (Text, Int?) {
+fn outcome(sample: Sample, index: Int, history: [Snapshot]) -> (Text, Int?) {
+  rules = sample.rules
   all = List.filled_by(history.size, done => done)
   won = all.filter(done => history[done].matching.first() == index)
   if won.first() is some(first) {
@@ -146,22 +171,38 @@ fn outcome(rules: [ModelRule], index: Int, history: [Snapshot]) -> (Text, Int?) 
     return ("it matches at step {lost + 1}, but r{history[lost].matching[0]} wins.", lost)
   }
 
-  misses = all.filter_map(done => {
+  // A match is nearer than any miss.
+  tries = all.filter_map(done => {
+    if history[done].idle.has(index) { return ((0, 0), done) }
     nearest = try model.attempts(rules[index], index, history[done].pieces).first()
     (nearest.distance(), done)
   })
 
-  ("It never matches in this cluster.", misses.min()?.1)
+  limit = history.count(it => {
+    it.matching.first() is some(winner) and rules[winner].feature <= rules[index].feature
+  })
+
+  goal: Int? = if tries.is_empty() {
+    none
+  } else {
+    tries.filter(it => it.1 <= limit).min()?.1 else limit
+  }
+
+  first = history.find_where(it => it.idle.has(index))
+    else return ("It never matches in this cluster.", goal)
+  if not sample.is_off(index) { return ("it never matches in time.", goal) }
+  if first == history.size - 1 { return ("it would first match at the result.", goal) }
+  ("it would first match at step {first + 1}.", goal)
 }
 
 test "the screen says what becomes of each rule, and Enter goes to the step that shows it" {
-  sample = model.random_sample(each(0..200), has_features: false)
-  var app = App.new(font_file.parse(sample.file), sample.headline)
-  var session = ui.Session.new((400, 50))
+  sample = model.random_sample(each(0..200), has_features: each(false, true))
+  var app = App.new(font_file.parse(sample.file), sample.headline, sample.off)
+  var session = ui.Session.new((200, 36))
   for typed in sample.clusters {
     history = sample.history(typed)
     for index in 0..sample.rules.size {
-      (sentence, goal) = outcome(sample.rules, index, history)
+      (sentence, goal) = outcome(sample, index, history)
       from = app.steps_done
       expect press(edit session, edit app, "\r").contains(sentence)
       expect app.steps_done == (goal else from)
@@ -169,5 +210,36 @@ test "the screen says what becomes of each rule, and Enter goes to the step that
     }
 
     _ = press(edit session, edit app, "{up.repeat(sample.rules.size)}n")
+  }
+}
+
+fn drawn(sample: Sample, typed: [Piece]) -> List<Text> {
+  history = sample.history(typed)
+  history[history.size - 1].pieces.map(it => it.name)
+}
+
+test "f counts the clusters that the model draws differently" {
+  var sample = model.random_sample(each(0..50), has_features: true)
+  var app = App.new(font_file.parse(sample.file), sample.headline, sample.off)
+  var session = ui.Session.new((80, 24))
+  for feature in sample.rules.map(it => it.feature) {
+    before = sample.clusters.map(it => drawn(sample, it))
+    if sample.off.has(feature) {
+      _ = sample.off.swap_remove(feature)
+    } else {
+      sample.off.add(feature)
+    }
+
+    changed = List
+      .filled_by(before.size, i => i)
+      .filter(i => drawn(sample, sample.clusters[i]) != before[i])
+
+    screen = press(edit session, edit app, "f")
+    expect screen.contains("╯ {changed.size} cluster")
+    if changed.first() is some(first) {
+      expect screen.contains("cluster {first + 1}. f{feature} is")
+    }
+
+    _ = press(edit session, edit app, down)
   }
 }
