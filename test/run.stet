@@ -68,6 +68,13 @@ fn main() {
   play("आर्थिक स्थिति ".repeat(3400), [("n", "Cluster 2 of 23800")])
   play("{"स्".repeat(500)}ति", [(" ", "Step 2 of 501"), ("\t", "This is character 1, sa")])
 
+  // A switch shapes all of the longest headline again.
+  play("आर्थिक स्थिति ".repeat(3400), [
+    ("f", "3400 clusters changed, the first being cluster 2. conjuncts is off."),
+    ("r", "Reloaded the rules."),
+    ("n", "Cluster 2 of 23800, off: conjuncts"),
+  ])
+
   // Far more rules match than the screen has room for.
   var crowd = ""
   for n in 1..=2000 { crowd.add("remove akhand-ligature-{n}: [*]\n") }
