@@ -2,7 +2,8 @@
 import ./blame
 import ./diagnosis { Verdict }
 import ./font { Font }
-import ./shaping { Cluster, Shaping }
+import ./matching { matches }
+import ./shaping { Cluster, Shaping, records_match }
 import ./stage { Stage }
 
 pub type Headline = Text where not it.is_empty(), "can't be empty"
@@ -46,6 +47,13 @@ fn warning(font: Font) -> Text? {
 pub fn App.replace_font(edit self, take font: Font) {
   // If the font is refused, the old one stays, and so do the cluster, the step and the selection.
   claim if fails { identical(self, old self) }
+  claim if succeeds {
+    every index, feature in @shaped.font.features {
+      @shaped.off.has(index) == any before, known in (old @shaped).font.features {
+        known.name == feature.name and (old @shaped).off.has(before)
+      }
+    }
+  }
 
   character = @character()
   rule_name: Text? = @shaped.font.rules.get(@rule_index)?.name
@@ -194,15 +202,65 @@ pub fn App.verdict(self, rule: Size) -> Verdict {
 
 // Returns the latest step so far that made a rule go from not matching to matching.
 pub fn App.cause_of_match(self, rule: Size) -> Size? {
+  require rule < @shaped.font.rules.size, @steps_done <= @cluster().steps.size
+  claim if result is some(step) { step < @steps_done and @makes_match(rule, step) }
+  claim every step in 0..@steps_done {
+    if @makes_match(rule, step) { result is some(latest) and step <= latest }
+  }
+
+  // A rule that's too late always has a cause.
+  claim if @has_passed(rule) and not @shaped.is_off(rule) {
+    result is not none or not matches(@shaped.font.rules[rule], rule, @stage().glyphs)
+  }
+
+  prove every done in 0..@steps_done + 1 {
+    records_match(@cluster(), rule, done)
+      == matches(@shaped.font.rules[rule], rule, @cluster().stage(done).glyphs)
+  } by {
+    shaping.records_are_true(@shaped.value, @cluster_index, rule, done)
+  }
+
+  // It didn't match at the first step of a later feature.
+  spec rules = @shaped.font.rules
+  spec ending =
+    @cluster().steps.find_where(it => shaping.feature_fired(it, rules) > rules[rule].feature)
+  prove every step in 0..@cluster().steps.size {
+    if ending == step and not @shaped.is_off(rule) { not records_match(@cluster(), rule, step) }
+  } by {
+    shaping.no_feature_ends_early(@shaped.value, @cluster_index, rule, step)
+    shaping.records_are_true(@shaped.value, @cluster_index, rule, step)
+  }
+
   for step in reverse 0..@steps_done {
+    invariant every later in step..@steps_done {
+      records_match(@cluster(), rule, later) or not records_match(@cluster(), rule, later + 1)
+    }
+
+    invariant if records_match(@cluster(), rule, @steps_done) {
+      every later in step..@steps_done { records_match(@cluster(), rule, later) }
+    }
+
     if not @cluster().has_match(rule, step) and @cluster().has_match(rule, step + 1) { return step }
   }
 
   none
 }
 
+spec fn App.makes_match(self, rule: Size, step: Size) -> Bool {
+  not matches(@shaped.font.rules[rule], rule, @cluster().stage(step).glyphs)
+    and matches(@shaped.font.rules[rule], rule, @cluster().stage(step + 1).glyphs)
+}
+
+pub spec fn App.has_passed(self, rule: Size) -> Bool {
+  rules = @shaped.font.rules
+  rule < rules.size and shaping.has_passed(@cluster(), @steps_done, rules[rule], rules)
+}
+
 // Goes to the step that says most about the selected rule, if there is one.
 pub fn App.go_to_nearest_step(edit self) {
+  // It never goes to a step at which the rule has lost its chance.
+  claim @steps_done == old @steps_done or not @has_passed(@rule_index)
+
   if @shaped.font.rules.is_empty() { return }
   @steps_done = diagnosis.nearest_step(@shaped.font.rules, @rule_index, @cluster()) else return
 }

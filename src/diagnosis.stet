@@ -5,7 +5,7 @@ import ./matching {
 }
 import ./play { Play, is_in_play }
 import ./rule { Rule, Slot }
-import ./shaping { Cluster }
+import ./shaping { Cluster, has_passed }
 import ./stage { Glyph }
 
 // A place where some of a rule's target is present, but the pattern doesn't match. `at` is negative
@@ -196,6 +196,12 @@ pub fn fault_count(rule: Rule, index: Size, glyphs: [Frozen<Glyph>], at: Int) ->
 // nearest to matching, up to its last chance. It's none if no part of the rule's target is ever in
 // the cluster.
 pub fn nearest_step(rules: [Rule], index: Size, cluster: Cluster) -> Size? {
+  require index < rules.size
+  claim if result is some(done) {
+    not has_passed(cluster, done, rules[index], rules)
+      or (done < cluster.steps.size and cluster.steps[done].matches[0].rule == index)
+  }
+
   if cluster.steps_won_by(index).first() is some(step) { return step }
 
   rule = rules[index]
@@ -225,6 +231,12 @@ pub fn nearest_step(rules: [Rule], index: Size, cluster: Cluster) -> Size? {
 
 // Returns how many steps are done at the first step of a later feature, or else at the result.
 fn last_chance(rules: [Rule], index: Size, cluster: Cluster) -> Size {
+  require index < rules.size
+  claim result <= cluster.steps.size
+  claim every done in 0..cluster.steps.size + 1 {
+    has_passed(cluster, done, rules[index], rules) == (done > result)
+  }
+
   cluster.steps.find_where(it => rules[it.winner().rule].feature > rules[index].feature)
     else cluster.steps.size
 }

@@ -22,6 +22,12 @@ fn status(app: App, index: Size) -> (Str, Style) {
     result.0 != "no match"
   }
 
+  spec is_off = app.shaped.off.has(app.shaped.font.rules[index].feature)
+  spec is_match = matching.matches(app.shaped.font.rules[index], index, app.stage().glyphs)
+  claim (result.0 == "off") == is_off
+  claim (result.0 == "too late") == (is_match and not is_off and app.has_passed(index))
+  claim if is_match { result.0 != "blocked" and result.0 != "no match" }
+
   if app.shaped.is_off(index) { return ("off", look.muted) }
   match app.verdict(index) {
     :fires(_) => ("fires", look.good)

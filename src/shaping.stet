@@ -33,6 +33,8 @@ pub type Shaping {
   claim every cluster in @clusters { is_shaped(cluster, @letters, @font.rules, @off) }
   // The screen shows only a Shaping, so no rules can make it wait for more steps than this.
   claim every cluster in @clusters { cluster.steps.size <= 1000 }
+  claim is_in_feature_order(@font.rules)
+  claim every cluster in @clusters { keeps_to_features(cluster.steps, @font.rules, @off) }
 
 // Refuses a font for a headline. It has the first cluster that needs too many steps, and the rule
 // that fired most often in it.
@@ -118,12 +120,75 @@ pub fn Cluster.idle_after(self, count: Size) -> [Match] {
 
 // Says whether a rule matches after `count` steps, in play or not.
 pub fn Cluster.has_match(self, rule: Size, count: Size) -> Bool {
+  claim result == records_match(self, rule, count)
+
   @idle_after(count).any(it => it.rule == rule) or @in_play_after(count).any(it => it.rule == rule)
 }
 
+pub spec fn records_match(cluster: Cluster, rule: Size, count: Int) -> Bool {
+  step = cluster.steps.get(count) else return any one in cluster.idle { one.rule == rule }
+  lists_rule(step, rule) or any one in step.idle { one.rule == rule }
+}
+
+pub proof fn records_are_true(shaped: Shaping, index: Size, rule: Size, count: Size) {
+  require index < shaped.clusters.size, rule < shaped.font.rules.size
+  require count <= shaped.clusters[index].steps.size
+
+  spec cluster = shaped.clusters[index]
+  claim records_match(cluster, rule, count)
+    == matches(shaped.font.rules[rule], rule, cluster.stage(count).glyphs)
+}
+
+// No rule is robbed of its turn: a feature that's on isn't left while one of its rules matches.
+pub proof fn no_feature_ends_early(shaped: Shaping, index: Size, rule: Size, count: Size) {
+  require index < shaped.clusters.size, rule < shaped.font.rules.size
+  require count < shaped.clusters[index].steps.size
+
+  spec cluster = shaped.clusters[index]
+  spec rules = shaped.font.rules
+  spec step = cluster.steps[count]
+  spec is_waiting = matches(rules[rule], rule, step.before.glyphs)
+    and not shaped.off.has(rules[rule].feature)
+    and not has_passed(cluster, count, rules[rule], rules)
+  claim if is_waiting { feature_fired(step, rules) <= rules[rule].feature }
+
+  prove if is_waiting { reached(cluster.steps, count, rules) <= rules[rule].feature }
+  prove if is_waiting { lists_rule(step, rule) }
+  prove every i in 1..step.matches.size { step.matches[i - 1].rule < step.matches[i].rule }
+  prove every one in step.matches { step.matches[0].rule <= one.rule }
+}
+
+// A font without features has all of its rules in play throughout.
+pub proof fn without_features(shaped: Shaping, index: Size) {
+  require index < shaped.clusters.size, shaped.off.size == 0
+  require every rule in shaped.font.rules { rule.feature == 0 }
+
+  spec cluster = shaped.clusters[index]
+  claim every step in cluster.steps { step.idle.size == 0 }
+  claim every at, rule in shaped.font.rules { not matches(rule, at, cluster.result.glyphs) }
+
+  spec rules = shaped.font.rules
+  prove is_shaped(cluster, shaped.letters, rules, shaped.off)
+  prove not shaped.off.has(0)
+  prove every count in 0..cluster.steps.size + 1 { reached(cluster.steps, count, rules) == 0 }
+  prove every step in cluster.steps {
+    if step.idle.size > 0 { step.idle[0].rule >= rules.size }
+  }
+}
+
+// Says that a rule of a later feature than `rule`'s fires in the cluster's first `count` steps.
+pub spec fn has_passed(cluster: Cluster, count: Int, rule: Rule, rules: [Rule]) -> Bool {
+  any i, step in cluster.steps { i < count and feature_fired(step, rules) > rule.feature }
+}
+
 pub fn shape(take font: Font, text: Str, off: Set<Size> = Set()) -> Shaping {
+  require every i in 1..font.rules.size { font.rules[i - 1].feature <= font.rules[i].feature }
+
   claim if succeeds { result.letters.map(it => it.char) == text.char_list() }
-  claim if succeeds { identical(result.font, old font) }
+  claim if succeeds {
+    identical(result.font, old font) and identical(result.off, off)
+  }
+
   claim terminates
 
   // It refuses only for a cluster that really needs more steps, and names the first of those.
@@ -154,6 +219,7 @@ fn shape_cluster(
       and result.steps.size <= 1000
   }
 
+  claim if succeeds { keeps_to_features(result.steps, rules, off) }
   claim if fails Runaway(refusal) {
     refusal.cluster_index == index and runs_away(refusal, span, letters, rules, off)
   }
@@ -163,6 +229,7 @@ fn shape_cluster(
   loop {
     invariant steps.size + budget.budget(rules, current.glyphs)
       <= budget.most_steps(rules, span.end - span.start)
+    invariant keeps_to_features(steps, rules, off)
     decreases budget.budget(rules, current.glyphs)
 
     play = Play { reached: feature_reached(steps, steps.size, rules), off }
@@ -284,6 +351,22 @@ spec fn reached(steps: [Step], count: Int, rules: [Rule]) -> Size {
 
 pub spec fn feature_fired(step: Step, rules: [Rule]) -> Size {
   rules.get(step.matches[0].rule)?.feature else 0
+}
+
+spec fn is_in_feature_order(rules: [Rule]) -> Bool {
+  every i, rule in rules {
+    every earlier in 0..i { rules[earlier].feature <= rule.feature }
+  }
+}
+
+// No rule fires while its feature is off, or after a later feature's rule has. This doesn't rely on
+// what's said to be in play.
+spec fn keeps_to_features(steps: [Step], rules: [Rule], off: Set<Size>) -> Bool {
+  every i, step in steps {
+    not off.has(feature_fired(step, rules)) and every earlier in 0..i {
+      feature_fired(steps[earlier], rules) <= feature_fired(step, rules)
+    }
+  }
 }
 
 spec fn follows(next: Stage, step: Step, rules: [Rule]) -> Bool {
