@@ -213,6 +213,7 @@ pub fn App.cause_of_match(self, rule: Size) -> Size? {
     result is not none or not matches(@shaped.font.rules[rule], rule, @stage().glyphs)
   }
 
+  // The loop reads what the cluster recorded, and the claims are about the glyphs themselves.
   prove every done in 0..@steps_done + 1 {
     records_match(@cluster(), rule, done)
       == matches(@shaped.font.rules[rule], rule, @cluster().stage(done).glyphs)
@@ -232,10 +233,6 @@ pub fn App.cause_of_match(self, rule: Size) -> Size? {
   }
 
   for step in reverse 0..@steps_done {
-    invariant every later in step..@steps_done {
-      records_match(@cluster(), rule, later) or not records_match(@cluster(), rule, later + 1)
-    }
-
     invariant if records_match(@cluster(), rule, @steps_done) {
       every later in step..@steps_done { records_match(@cluster(), rule, later) }
     }

@@ -152,10 +152,8 @@ pub proof fn no_feature_ends_early(shaped: Shaping, index: Size, rule: Size, cou
     and not has_passed(cluster, count, rules[rule], rules)
   claim if is_waiting { feature_fired(step, rules) <= rules[rule].feature }
 
-  prove if is_waiting { reached(cluster.steps, count, rules) <= rules[rule].feature }
   prove if is_waiting { lists_rule(step, rule) }
   prove every i in 1..step.matches.size { step.matches[i - 1].rule < step.matches[i].rule }
-  prove every one in step.matches { step.matches[0].rule <= one.rule }
 }
 
 // A font without features has all of its rules in play throughout.
@@ -169,8 +167,6 @@ pub proof fn without_features(shaped: Shaping, index: Size) {
 
   spec rules = shaped.font.rules
   prove is_shaped(cluster, shaped.letters, rules, shaped.off)
-  prove not shaped.off.has(0)
-  prove every count in 0..cluster.steps.size + 1 { reached(cluster.steps, count, rules) == 0 }
   prove every step in cluster.steps {
     if step.idle.size > 0 { step.idle[0].rule >= rules.size }
   }
@@ -229,7 +225,6 @@ fn shape_cluster(
   loop {
     invariant steps.size + budget.budget(rules, current.glyphs)
       <= budget.most_steps(rules, span.end - span.start)
-    invariant keeps_to_features(steps, rules, off)
     decreases budget.budget(rules, current.glyphs)
 
     play = Play { reached: feature_reached(steps, steps.size, rules), off }
