@@ -5,6 +5,7 @@ Steps a headline through a font's reordering and joining rules, to find why a cl
     stet build
     tmp/main examples/devanagari.rules $'शिक्\xe2\x80\x8cषा नीति'
     tmp/main examples/tamil.rules 'கொழும்பு'
+    tmp/main --off conjuncts,reorder examples/devanagari.rules 'शिक्षा नीति'
 
 Put `--` before a headline that starts with `-`. The first headline above has an invisible non-joiner pasted into it, so its ka and ssa don't join. Press `n` for the second cluster, and `↓` twice for the rule `kssa`:
 
@@ -14,28 +15,28 @@ Put `--` before a headline that starts with `-`. The first headline above has an
 │ drawn   i_sign sha │ ka virama      │ ssa aa_sign │ space │ na ii_sign │ i_… │
 ╰──────────────────────────────────────────────────────────────────────────────╯
 ╭ Step 1 of 1 ─────────────────────────────────────────────────────────────────╮
-│ rule    joiners  [joiner]                                                    │
+│ rule    joiners in reorder  [joiner]                                         │
 │ before  ka(3) virama(4) [zwnj(5)]                                            │
 │ after   ka(3) virama(4) []                                                   │
 │ also    no other rule matches                                                │
 ╰──────────────────────────────────────────────────────────────────────────────╯
 ╭ Rules ──────────────────────╮╭ Why ──────────────────────────────────────────╮
-│Rule         Now       Fires ││ kssa, line 35: [ka virama ssa] -> k_ssa       │
-│stray-sign   blocked        ┃││ Blocked by zwnj(5).                           │
-│nukta        blocked        ┃││ The rule needs ssa there. It found character  │
-│kssa         blocked        ┃││ 5, zwnj (U+200C).                             │
-│jnya         no match       ┃││       finds      needs                        │
-│reph         no match       ┃││   ok  ka(3)      [ka]                         │
-│shra         no match        ││   ok  virama(4)  [virama]                     │
-│rakar        blocked         ││   NO  zwnj(5)    [ssa]                        │
-│tta          no match        ││ It never matches in this cluster.             │
-│dya          no match        ││                                               │
+│Rule         Now       Fires ││ kssa in conjuncts, line 36: [ka virama ssa]   │
+│stray-sign   blocked        ┃││ -> k_ssa                                      │
+│nukta        blocked        ┃││ Blocked by zwnj(5).                           │
+│kssa         blocked        ┃││ The rule needs ssa there. It found character  │
+│jnya         no match       ┃││ 5, zwnj (U+200C).                             │
+│reph         no match       ┃││       finds      needs                        │
+│shra         no match        ││   ok  ka(3)      [ka]                         │
+│rakar        blocked         ││   ok  virama(4)  [virama]                     │
+│tta          no match        ││   NO  zwnj(5)    [ssa]                        │
+│dya          no match        ││ It never matches in this cluster.             │
 │ddha         no match        ││                                               │
 ╰─────────────────────────────╯╰───────────────────────────────────────────────╯
 ←→ step  n/p cluster  ↑↓ select  Tab rules/characters  ? help  q quit
 ```
 
-`zwnj(5)` is a glyph that stands for character 5 of the headline. The "also" line names the other rules that match at this step, and lose. If they don't all fit, it counts the rest, and `a` lists them.
+`zwnj(5)` is a glyph that stands for character 5 of the headline. The "also" line names the other rules that match at this step: those that lose, and then those that are too late or off. If they don't all fit, it counts the rest, and `a` lists them.
 
 | Key | Does |
 |-|-|
@@ -43,8 +44,9 @@ Put `--` before a headline that starts with `-`. The first headline above has an
 | `n`, `p` | Next or previous cluster |
 | `↑`, `↓` | Select a rule to see why it does or doesn't fire, or a character to trace it |
 | `a` | List all the rules that match at this step |
+| `f` | In the list of rules, switch the selected rule's feature off, or on again |
 | Tab | Switch between rules and characters |
-| Enter | Go to the step where the selected rule fires, loses, or comes nearest to matching |
+| Enter | Go to the step where the selected rule fires, loses, or comes nearest to matching, but no further than the first step of a later feature |
 | Page Up, Page Down | Scroll the explanation, or the help |
 | `r` | Read the rules file again, after you've edited it |
 | `?`, `q` | Help, quit |
@@ -64,9 +66,12 @@ join marks:    consonant|mark + mark
 join conjunct: consonant virama + consonant
 
 # Shaping rules, in order. A rule changes what's in brackets. The rest are neighbors.
+feature forms:
 replace kssa:    [ka virama ssa] -> k_ssa
 replace reph:    edge [ra virama] base -> reph
 replace half:    [base virama] base|zwj -> *.half
+
+feature reorder:
 move    i-first: [i_sign] -> left over base
 move    r-last:  [reph] -> right over base|i_sign
 remove  joiner:  [zwj]
@@ -81,15 +86,26 @@ remove  joiner:  [zwj]
 
 - After `->`, `*` is the name of the first glyph in the brackets, so `*.half` makes `ka.half`. Several names split a glyph, and each part stands for all of its characters.
 - A move passes every glyph of the given kind that's in its way. It matches only if there's at least one.
-- At each step, the earliest rule that matches anywhere in the cluster fires, at its leftmost match. Then the search starts again from the first rule.
+- At each step, the earliest rule in play that matches anywhere in the cluster fires, at its leftmost match. Then the search starts again from the first rule of its feature.
 - A rule never changes a glyph that it has made or moved, or one made from such a glyph.
 - A character that the file doesn't list gets a name such as `uni200B`, which patterns can use.
 
-A cluster may take at most 1,000 steps. If a rule still matches after that, the rules are refused for this headline: the program doesn't open, or `r` keeps the old rules. The message gives the first such cluster, and the rule that fired most often in its 1,000 steps, or the earliest in the file of those that tie:
+A cluster may take at most 1,000 steps, in all features together. If a rule in play still matches after that, the rules are refused for this headline: the program doesn't open, `r` keeps the old rules, or `f` changes nothing. The message gives the first such cluster, and the rule that fired most often in its 1,000 steps, or the earliest in the file of those that tie:
 
     Cluster 2 tops 1,000 steps: s10, line 11
 
 The examples are small teaching fonts. The program doesn't read OpenType files.
+
+## Features
+
+`feature NAME:` starts a feature, which has the shaping rules down to the next such line. It may be empty, or share a name with a rule, class or glyph. Letters, classes and joins belong to no feature. A file needn't have features, but if it does, no shaping rule may stand above the first.
+
+Each cluster goes through the features in order, and never goes back. Once none of a feature's rules matches, it's over for that cluster. A rule is *in play* unless its feature is over or off.
+
+- **too late**: the rule matches, but its feature is over. Its explanation gives the latest step that made it match, and Enter shows what stopped it while it could still fire.
+- **off**: its feature was switched off, by `f` or by `--off NAME,NAME`. Its explanation still says whether it would match, or what blocks it.
+
+The top border names the features that are off, and counts those that don't fit. After `f`, the bottom line says how many clusters are drawn differently, and which is the first. `r` keeps features off by name, and forgets names that are gone. An unknown name after `--off` gives exit code 2, and lists the features.
 
 ## What's proved, and what's tested
 
@@ -97,22 +113,25 @@ Proved, for every font and headline:
 - **Clusters.** They're the whole headline, in order, and break just where the joins say. No step brings a character into a cluster or takes one to another.
 - **Steps.** A cluster starts as it was typed. A step changes only the glyphs in its rule's brackets: a new glyph stands for exactly their characters, a move passes just the glyphs that it may, and a removal is put down to the rule that fired.
 - **Traces.** At every step, each character is in a glyph or was removed. Its trace has just those glyphs and rules, and just the steps that had it in their brackets. No other step does anything to it.
-- **Order.** Each step records exactly the rules that match, in the supplied order, and fires the first at its leftmost match. A rule's verdict agrees with that step on whether it fires or is outranked, where, and by which rule. The steps at which a rule is said to fire, and the first at which it's said to match, are exact.
+- **Order.** Each step, and the result, records exactly the rules that match, those in play apart from the others, in the supplied order. A step fires the first in play at its leftmost match. A rule's verdict agrees with that record on whether it fires, is outranked or is out of play, where, and by which rule. The steps at which a rule is said to fire, and the first at which it's said to match in play, are exact.
+- **Features.** A rule never fires while its feature is off, or after a later feature's rule has fired in that cluster. A feature that's on isn't left while one of its rules matches. Without features, no rule that matches is out of play. Enter never goes past the first step of a later feature.
+- **Too late, and off.** The list's word is "off" just when the rule's feature is. Otherwise it's "too late" just when the rule matches and a later feature's rule has fired. Such a rule always has a cause, which is the latest step so far that made it match.
+- **Switches.** A switch flips just one feature, goes to the first step, and keeps the rules, the cluster's number and the selection. One that's refused changes nothing. After a reload, just the features whose names were off are off.
 - **Patterns.** A rule asks for each place that was read from its line, in order, and a move also for a glyph to pass. It asks for nothing else.
 - **Blame.** It's for the step that the screen is on. A rule that matches is never judged blocked. One that doesn't is blamed on a neighbor only where some of its bracketed glyphs are present, for a reason that's true, and it can't match there while that neighbor stays. The place and the neighbor are the nearest, as NOTES.md defines that. Nothing is blamed only if none of the bracketed glyphs is in the cluster.
 - **One wrong neighbor.** If a rule's brackets fit somewhere, and just one place beside them fails, the word that's chosen for the list isn't "no match".
-- **Shaping ends.** Unless the rules are refused, every cluster took at most 1,000 steps, and no rule matches its result. If no rule splits a glyph, a cluster takes at most as many steps as its letters times the font's rules. Each rule that splits multiplies that bound by its number of parts.
-- **Refusals.** Rules are refused for their steps only if a rule still matches after some cluster's 1,000th step. The refusal has the first such cluster, and the rule that fired most often in those steps, or the earliest that ties. A refused font leaves the old rules, the cluster, the step and the selection as they were.
+- **Shaping ends.** Unless the rules are refused, every cluster took at most 1,000 steps, and no rule in play matches its result. If no rule splits a glyph, a cluster takes at most as many steps as its letters times the font's rules. Each rule that splits multiplies that bound by its number of parts.
+- **Refusals.** Rules are refused for their steps only if a rule in play still matches after some cluster's 1,000th step. The refusal has the first such cluster, and the rule that fired most often in those steps, or the earliest that ties. A refused font leaves the old rules, the cluster, the step and the selection as they were.
 
 Where the proofs stop:
-- They take the rules as they were read and the letters as they were named, and share with the code its test of whether a name fits a place in a pattern.
-- They end before the screen: but for that one word, its words and layout aren't proved, and nor are the keys or the text of a message.
+- They take the rules as they were read and the letters as they were named, and share with the code its test of whether a name fits a place in a pattern. That the rules are in their features' order is checked each time a headline is shaped.
+- They end before the screen: but for the list's word, its words and layout aren't proved, and nor are the keys or the text of a message.
 - They don't rule out a crash. Indexes and arithmetic are checked at run time, and memory can run out.
 
 Only tested:
-- Against a separate model, on random fonts: reading the rules, naming the letters, that test of names, which of two equally near neighbors is blamed, the warnings about names, where Enter goes, a refusal's message, and what the screen gives as a step's winner, losers and bracketed glyphs, and as a rule's state, blocker and outcome. The model checks the proved answers too.
+- Against a separate model, on random fonts: reading the rules and their features, naming the letters, that test of names, which of two equally near neighbors is blamed, the warnings about names, where Enter goes, a refusal's message, the count of clusters that `f` changed, and what the screen gives as a step's winner, other matches and bracketed glyphs, and as a rule's state, blocker, cause and outcome. The model checks the proved answers too.
 - With random keys, headlines and sizes: that the screen has only ASCII and its own borders and arrows. With a random character in the rules file: that a reload's message is ASCII too.
-- By examples: that the first mistake in a rules file is the one reported, that a crowded screen names or counts every rule that loses and `a` lists them all, that paging shows every row, the wording of reasons and traces, that a refusal exits with 1 before the screen opens or else fits the bottom line, reloading and the other keys.
+- By examples: that the first mistake in a rules file is the one reported, that a crowded screen names or counts every rule that loses and `a` lists them all, that paging shows every row, the wording of reasons and traces, that a refusal exits with 1 before the screen opens or else fits the bottom line, `--off`, that the features that are off are named or counted, reloading and the other keys.
 
 ## What can still be slow
 
@@ -121,4 +140,4 @@ An ordinary 128 KB headline opens in about 0.1 s, and a dozen rules that each do
 - **Rules that split a glyph into very many parts.** With 100 parts each, they take 7 s and 400 MB to refuse. With 1,000, they take over a minute and several GB.
 - **Many clusters that each stay under the limit.** A thousand clusters of 511 steps take 27 s and 2.3 GB.
 
-More rules make each of these slower. After `r`, no key works until the headline is shaped or refused, even Ctrl-C.
+More rules make each of these slower. After `r` or `f`, no key works until the headline is shaped or refused, even Ctrl-C.
