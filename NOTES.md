@@ -1,7 +1,7 @@
 # Notes
 
 ## Open questions
-- **Where should Enter go if none of a rule's bracketed glyphs appears until its feature is over,** as with a rule for `c` when only a later feature makes `c`? Here it goes to the first step of a later feature, which shows that the rule had nothing to change. It stays put only if none of them is ever in the cluster.
+- **How should the bottom line show a pasted piece of the headline?** The ticket for `/` says that it shows what was pasted, and rule 6 says that the headline appears only as names and code points. Rule 6 is kept: the prompt and both messages spell out whatever isn't printable ASCII, as in `Find: <U+0915><U+094D>`. The search uses the characters themselves.
 
 ## Rules that must always hold
 1. Every character of my headline can be traced, at every step, to the glyphs it became or the rule that removed it.
@@ -15,6 +15,8 @@
 9. A rule that doesn't match, where just one neighbor is wrong, is never listed as "no match". A glyph inside the brackets isn't a neighbor.
 10. A rule never fires while its feature is off, or after a later feature's rule has fired in that cluster.
 11. A file without features is shaped and explained with every rule in play at every step, and no word about features.
+12. Repeating a search visits every hit, in order, and no other cluster.
+13. A search never changes the rules, the features that are off, or the selected rule.
 
 ## Other rules
 - The headline isn't normalized, since the exact characters are often the fault. Characters are numbered from 1, by code point.
@@ -28,9 +30,14 @@
 - The list says "blocked" if that place has just one fault, "done" if the rule has already shaped the glyph, and otherwise "no match". That goes for a rule whose feature is over, too.
 - A rule whose feature is off is "off", and never "too late". Those two kinds are one group on the "also" line and in `a`. At a result, that line takes the place of "no rule matches".
 - Of two steps where a rule comes as near to matching, Enter goes to the first. For a rule that's off, it goes to the first step where it would match, or else comes nearest, and no further than for any other rule.
+- If none of a rule's bracketed glyphs appears until its feature is over, Enter goes to the first step of a later feature. It stays put only if none of them is ever in the cluster.
 - `--off` may be given more than once, and may repeat a name. An empty name is an unknown one. A mistake in the file is reported before an unknown name.
 - `f` does nothing in the list of characters. A feature with no rules can only be switched off by `--off`.
 - The features that are off are named in the top border, in the file's order.
 - The explanation needs a terminal of at least 14 rows, and the list of rules 15.
 - A reload goes to the first step of the selected character's cluster, and keeps the selected rule by its name. If the file now has a mistake, needs too many steps, or is a pipe or a device, the old rules stay, and so do the cluster, the step and the selection. At 80 columns, the bottom line shows a refusal's cluster, rule and line, for a rule's name of up to 16 letters, after `f` as after `r`.
 - The step panel shows at most 12 glyphs on each side of a change, and two rows of the rules that lost. It shows fewer if the lists would be left with under two rules, and counts the rest.
+- A search compares code points, and isn't normalized either. Backspace takes back one code point. A text that's too long for its row loses whole characters, never part of a `<U+0915>`.
+- A paste is added to the prompt as it arrives, so a line break in it is text, and doesn't start the search.
+- While the prompt is open, keys that aren't text, such as the arrows and Tab, do nothing, and nor does a click. Ctrl-Z and Ctrl-L still work.
+- The last search is kept through Esc, `f` and `r`, and its hits are found afresh each time.
