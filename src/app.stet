@@ -3,6 +3,7 @@ import ./blame
 import ./diagnosis { Verdict }
 import ./font { Font }
 import ./matching { matches }
+import ./search
 import ./shaping { Cluster, Shaping, records_match }
 import ./stage { Stage }
 
@@ -12,6 +13,9 @@ pub type Headline = Text where not it.is_empty(), "can't be empty"
 pub type Pane = rules | characters
 
 pub type Dialog = help | matches
+
+// What came of a search. `number` says which of the hits was opened, counting from 1.
+pub type Finding = found(number: Size, total: Size) | not_found
 
 pub type App {
   // The App is copied for each key, so this is shared.
@@ -27,6 +31,12 @@ pub type App {
   pub dialog: Dialog? = none,
   // A message that stays until the next key.
   pub notice: Text = "",
+  // What's been typed so far, while the prompt is open.
+  pub prompt: Text? = none,
+  // This is empty until there's been a search.
+  pub readonly last_search: Text = "",
+  // Like a notice, this stays until the next key.
+  pub finding: Finding? = none,
 }
 
 pub fn App.new(take font: Font, headline: Headline, off: Set<Size> = Set()) -> App {
@@ -148,15 +158,39 @@ pub fn App.previous_cluster(edit self) {
   if @cluster_index > 0 { @open_cluster(@cluster_index - 1) }
 }
 
+// Closes the prompt, and searches for its text. An empty one repeats the last search, if any.
+pub fn App.submit_prompt(edit self) {
+  if @prompt.take() is some(text) and not text.is_empty() { @last_search = text }
+  if not @last_search.is_empty() { @open_next_hit() }
+}
+
+// Starts at the next cluster, wraps around, and tries the current one last.
+fn App.open_next_hit(edit self) {
+  hits = search.hits(@shaped.value, @last_search)
+  if hits.is_empty() {
+    @finding = :not_found
+    return
+  }
+
+  next = hits.find_where(it => it > @cluster_index) else 0
+  @open_cluster(hits[next])
+  @finding = :found(next + 1, hits.size)
+}
+
 fn App.open_cluster(edit self, index: Size) {
   @cluster_index = index
   @steps_done = 0
   @character_index = 0
 }
 
-pub fn App.select_rule(edit self, index: Size) { @rule_index = index }
+// A click still reaches a list while the prompt is open, but mustn't change the selection.
+pub fn App.select_rule(edit self, index: Size) {
+  if @prompt is none { @rule_index = index }
+}
 
-pub fn App.select_character(edit self, index: Size) { @character_index = index }
+pub fn App.select_character(edit self, index: Size) {
+  if @prompt is none { @character_index = index }
+}
 
 // Returns the selected character's position in the headline.
 pub fn App.character(self) -> Size { @stage().span.start + @character_index }

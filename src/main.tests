@@ -35,6 +35,22 @@ test "Ctrl-C isn't a success" {
   expect main() == 130
 }
 
+test "in the prompt, q and r are only text, and Ctrl-C still quits" {
+  run_as_written()
+  Stdin.after(1s, "/qr")
+  Stdin.after(3s, "\x03")
+  _ = tasks.all(
+    () => { expect main() == 130 },
+    () => {
+      _ = tasks.sleep(500ms)
+      before = screen_rows()
+      io.save("font.rules", "letters l: renamed=क")
+      _ = tasks.sleep(1500ms)
+      expect screen_rows() == before[..23] + ["Find: qr"]
+    },
+  )
+}
+
 test "the terminal is put back after SIGTERM" {
   run_as_written()  // If the signal were lost, the program would rightly keep running.
   Signals.after(1s, :term)

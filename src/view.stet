@@ -1,14 +1,14 @@
 // How the panels are laid out, and what each key does.
 import extra/term_ui as ui
-import extra/tui { Key }
+import extra/tui { Event, Key }
 import ./app { App }
+import ./bottom_line
 import ./characters_panel
 import ./headline_panel
 import ./look
 import ./rules_panel
 import ./step_panel
 
-const key_line = "←→ step  n/p cluster  ↑↓ select  Tab rules/characters  ? help  q quit"
 const list_width = 31
 
 // The step panel leaves rows for the headline, for the lists and for the bottom line.
@@ -18,6 +18,7 @@ const help = """
   → l Space   Next step, and then the next cluster
   ← h         Previous step
   n p         Next or previous cluster
+  /           Find a cluster by a name, or by a piece of the headline
   ↑ ↓         Select a rule or a character
   Enter       Go to the step where the rule comes nearest to firing
   a           List all the rules that match at this step
@@ -28,7 +29,6 @@ const help = """
   q           Quit
 
   ka.half(1-2) is a glyph made from characters 1 and 2.
-
   fires       The earliest rule in play that matches at this step
   outranked   It matches too, but comes later in the file
   too late    It matches, but its feature is over, so it's not in play
@@ -42,6 +42,8 @@ const help = """
 pub fn show(edit app: App) {
   ui.intercept_keys(event => {
     app.notice.clear()
+    app.finding = none
+    if app.prompt is not none { return press_in_prompt(edit app, event) }
     :key(key, :plain) = event else return false
     if key is :page_up | :page_down { return false }
     if app.dialog is some(:matches) and key is :up | :down { return false }
@@ -73,11 +75,7 @@ fn show_panels(edit app: App, columns: Size, rows: Size) {
     }
   })
 
-  if app.notice.is_empty() {
-    ui.label(key_line, style: look.muted)
-  } else {
-    ui.text(app.notice, style: look.caution)
-  }
+  bottom_line.show(app)
 }
 
 fn show_details(title: Str, app: App, content: fn()) {
@@ -117,10 +115,28 @@ fn press(edit app: App, key: Key) -> Bool {
     :tab => app.switch_pane()
     :enter if app.pane is :rules => app.go_to_nearest_step()
     :char('f') if app.pane is :rules => app.switch_selected_feature()
+    :char('/') => app.prompt = ""
     :char('a') => app.dialog = :matches
     :char('?') => app.dialog = :help
     :char('q') => ui.quit()
     else => return false
+  }
+
+  true
+}
+
+// Takes every key but those that quit, suspend and redraw, so that none reaches a list.
+fn press_in_prompt(edit app: App, event: Event) -> Bool {
+  edit text = app.prompt else panic("the prompt is open")
+  match event {
+    :key(:char('c' | 'z' | 'l'), :ctrl) => return false
+    :key(:char(char), :plain) => text.push_char(char)
+    :paste(pasted) => text.add(pasted)
+    // Some terminals send Ctrl-H for Backspace.
+    :key(:backspace, _) | :key(:char('h'), :ctrl) => _ = text.pop()
+    :key(:enter, _) => app.submit_prompt()
+    :key(:escape, _) => app.prompt = none
+    else => {}
   }
 
   true
