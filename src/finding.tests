@@ -137,6 +137,21 @@ test "a paste is added whole, and a line break in it doesn't start the search" {
   expect screen.bottom_line("/a{pasted(" b\rq")}c") == "Find: a b<U+000D>qc"
 }
 
+test "a long text loses its start, and no panel moves" {
+  var screen = Screen(troubled)
+  panels = screen.press("")[..23]
+  expect screen.press("/{"x".repeat(200)}end") == panels + ["Find: …{"x".repeat(70)}end"]
+  expect screen.press("\r") == panels + ["Not found: …{"x".repeat(65)}end"]
+}
+
+test "a long hit keeps its count, and is fitted again when the terminal is resized" {
+  text = "{"x".repeat(100)}end"
+  var screen = Screen(text)
+  expect screen.search(text) == (1, 0, "Found …{"x".repeat(62)}end: 1 of 1")
+  screen.session.resize((120, 24))
+  expect screen.bottom_line("") == "Found {text}: 1 of 1"
+}
+
 test "a search's message stays until the next key, and gives way to another" {
   var screen = Screen(troubled)
   expect screen.bottom_line("/zwnj\rx").ends_with("q quit")
@@ -147,4 +162,17 @@ test "the help gives the key, and still fits the screen" {
   var screen = Screen(troubled)
   help = screen.press("?").join(" ").words().list().join(" ")
   expect help.contains("/ Find a cluster") and help.contains("Press any other key to go back.")
+}
+
+test "any text at any width takes one row of ASCII" (text: Text, columns: u8) {
+  piece = "कि{text}"
+  var screen = Screen(each(piece, "क"))
+  screen.session.resize((columns, 24))
+  for keys in ["", "\r"] {
+    _ = screen.press("/")
+    screen.session.send_event(:paste(piece))
+    rows = screen.press(keys)
+    expect rows.join("").char_list().all(it => it is ' '..='~' or "╭╮╰╯─│┃…".contains("{it}"))
+    expect screen.press(escape).first_items(23) == rows.first_items(23)
+  }
 }

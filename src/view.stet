@@ -75,7 +75,7 @@ fn show_panels(edit app: App, columns: Size, rows: Size) {
     }
   })
 
-  bottom_line.show(app)
+  bottom_line.show(app, columns)
 }
 
 fn show_details(title: Str, app: App, content: fn()) {
