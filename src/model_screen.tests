@@ -243,3 +243,39 @@ test "f counts the clusters that the model draws differently" {
     _ = press(edit session, edit app, down)
   }
 }
+
+// Returns the numbers of the clusters that a search should find, counting from 1.
+fn hits(sample: Sample, text: Str) -> List<Int> {
+  var numbers = List<Int>()
+  for index, typed in sample.clusters {
+    names = typed.map(it => it.name) + drawn(sample, typed)
+    begins_here = typed.any(it => sample.headline[it.characters[0]..].starts_with(text))
+    if begins_here or names.any(it => it == text) { numbers.push(index + 1) }
+  }
+
+  numbers
+}
+
+test "repeating a search goes round the model's hits, and keeps the selection and what's off" {
+  sample = model.random_sample(each(0..100), has_features: true)
+  var app = App.new(font_file.parse(sample.file), sample.headline, sample.off)
+  var session = ui.Session.new((80, 24)), current = 1
+  _ = press(edit session, edit app, down)
+  selected = app.rule_index
+  for text in ["a", "b", "c", "ab", "aa", "cab", "a.x", "b.x", ".x", sample.headline] {
+    numbers = hits(sample, text)
+    in_turn = numbers.filter(it => it > current) + numbers + numbers
+    screen = press(edit session, edit app, "/{text}\r")
+    expect screen.ends_with("Not found: {text}") == numbers.is_empty()
+    for turn, number in in_turn {
+      shown = press(edit session, edit app, if turn == 0 { "" } else { "/\r" })
+      place = numbers.count(it => it <= number)
+      expect shown.contains("Cluster {number} of") and app.steps_done == 0
+      expect shown.ends_with("Found {text}: {place} of {numbers.size}")
+      current = number
+    }
+
+    expect app.cluster_index + 1 == current
+    expect app.rule_index == selected and app.shaped.off == sample.off
+  }
+}
