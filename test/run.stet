@@ -55,6 +55,8 @@ fn expect_refusal(file: Str, headline: Str, message: Str) {
   }
 }
 
+fn pasted_search(text: Str) -> Text { "/\x1b[200~{text}\x1b[201~\r" }
+
 fn main() {
   io.save("font.rules", rules)
 
@@ -74,6 +76,18 @@ fn main() {
     ("r", "Reloaded the rules."),
     ("n", "Cluster 2 of 23800, off: conjuncts"),
   ])
+
+  // Searches of the longest headline, by a name and by pasting all of it.
+  play("आर्थिक स्थिति ".repeat(3400), [
+    ("/qr", "Find: qr"),
+    ("\x1b", "q quit"),
+    ("/reph\r", "Found reph: 1 of 3400"),
+    ("/\r", "Cluster 9 of 23800"),
+    (pasted_search("आर्थिक स्थिति ".repeat(3400)), "<U+0924><U+093F> : 1 of 1"),
+  ])
+
+  // The slowest search: half of a headline that's all one letter.
+  play("a".repeat(130_000), [(pasted_search("a".repeat(65_000)), "aaa: 2 of 65001")])
 
   // Far more rules match than the screen has room for.
   var crowd = ""
