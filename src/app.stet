@@ -3,7 +3,7 @@ import ./blame
 import ./diagnosis { Verdict }
 import ./font { Font }
 import ./matching { matches }
-import ./search
+import ./search { is_hit }
 import ./shaping { Cluster, Shaping, records_match }
 import ./stage { Stage }
 
@@ -160,12 +160,47 @@ pub fn App.previous_cluster(edit self) {
 
 // Closes the prompt, and searches for its text. An empty one repeats the last search, if any.
 pub fn App.submit_prompt(edit self) {
+  // A search never changes the rules, the features that are off, the selected rule or the list.
+  claim identical(@shaped, old @shaped) and @rule_index == old @rule_index and @pane == old @pane
+  claim @last_search
+    == if old @prompt is some(text) and text != "" { text } else { old @last_search }
+
   if @prompt.take() is some(text) and not text.is_empty() { @last_search = text }
   if not @last_search.is_empty() { @open_next_hit() }
 }
 
 // Starts at the next cluster, wraps around, and tries the current one last.
 fn App.open_next_hit(edit self) {
+  spec all = search.hits((old @shaped).value, old @last_search)
+  spec from = old @cluster_index
+  claim if all.size == 0 { identical(self, App { ..old self, finding: :not_found }) }
+  claim if all.size > 0 {
+    @steps_done == 0
+      and @character_index == 0
+      and @finding is some(:found(number, total))
+      and total == all.size
+      and all.get(number - 1) == @cluster_index
+      and is_hit(@cluster(), @shaped.letters, @last_search)
+  }
+
+  // It passes over no hit, going forward from the cluster that it was on and around the end.
+  claim every index, cluster in @shaped.clusters {
+    is_passed = if from < @cluster_index {
+      from < index < @cluster_index
+    } else {
+      from < index or index < @cluster_index
+    }
+
+    if is_passed { not is_hit(cluster, @shaped.letters, @last_search) }
+  }
+
+  // So repeating it visits every hit in order.
+  claim every i, hit in all {
+    if hit == from {
+      @cluster_index == all[if i + 1 < all.size { i + 1 } else { 0 }]
+    }
+  }
+
   hits = search.hits(@shaped.value, @last_search)
   if hits.is_empty() {
     @finding = :not_found
