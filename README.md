@@ -42,6 +42,7 @@ Put `--` before a headline that starts with `-`. The first headline above has an
 |-|-|
 | `→` `l` Space, `←` `h` | Next or previous step, carrying on through the clusters |
 | `n`, `p` | Next or previous cluster |
+| `/` | Find a cluster by a name, or by a piece of the headline |
 | `↑`, `↓` | Select a rule to see why it does or doesn't fire, or a character to trace it |
 | `a` | List all the rules that match at this step |
 | `f` | In the list of rules, switch the selected rule's feature off, or on again |
@@ -50,6 +51,16 @@ Put `--` before a headline that starts with `-`. The first headline above has an
 | Page Up, Page Down | Scroll the explanation, or the help |
 | `r` | Read the rules file again, after you've edited it |
 | `?`, `q` | Help, quit |
+
+## Finding a cluster
+
+Press `/`, type or paste some text, and press Enter. Backspace takes back a character, and Esc closes the prompt. A cluster is a *hit* if either is true:
+- The text is the whole name of one of its typed letters, such as `zwnj`, or of a glyph that it's now drawn as.
+- The text occurs in the headline, beginning at one of the cluster's characters. It may run on into later clusters.
+
+Case matters, and nothing is trimmed. The search starts at the next cluster, wraps around, and tries the current one last. The bottom line then says `Found i_sign: 2 of 2`, counting hits from the headline's start, or `Not found: sign`. Enter on an empty prompt repeats the last search.
+
+Whatever isn't printable ASCII is shown as code points, as in `Find: <U+0915><U+094D>`. A text that doesn't fit the row loses its start.
 
 ## The rules file
 
@@ -117,6 +128,7 @@ Proved, for every font and headline:
 - **Features.** A rule never fires while its feature is off, or after a later feature's rule has fired in that cluster. A feature that's on isn't left while one of its rules matches. Without features, no rule that matches is out of play. Enter never goes past the first step of a later feature.
 - **Too late, and off.** The list's word is "off" just when the rule's feature is. Otherwise it's "too late" just when the rule matches and a later feature's rule has fired. Such a rule always has a cause, which is the latest step so far that made it match.
 - **Switches.** A switch flips just one feature, goes to the first step, and keeps the rules, the cluster's number and the selection. One that's refused changes nothing. After a reload, just the features whose names were off are off.
+- **Searches.** The hits are exactly the clusters described above. A search opens the next hit at its first step, wrapping around and passing over none, so repeating it visits every hit in order. Its number and the total are exact. With no hit, nothing moves. A search never changes the rules, the features that are off, or the selected rule.
 - **Patterns.** A rule asks for each place that was read from its line, in order, and a move also for a glyph to pass. It asks for nothing else.
 - **Blame.** It's for the step that the screen is on. A rule that matches is never judged blocked. One that doesn't is blamed on a neighbor only where some of its bracketed glyphs are present, for a reason that's true, and it can't match there while that neighbor stays. The place and the neighbor are the nearest, as NOTES.md defines that. Nothing is blamed only if none of the bracketed glyphs is in the cluster.
 - **One wrong neighbor.** If a rule's brackets fit somewhere, and just one place beside them fails, the word that's chosen for the list isn't "no match".
@@ -129,9 +141,9 @@ Where the proofs stop:
 - They don't rule out a crash. Indexes and arithmetic are checked at run time, and memory can run out.
 
 Only tested:
-- Against a separate model, on random fonts: reading the rules and their features, naming the letters, that test of names, which of two equally near neighbors is blamed, the warnings about names, where Enter goes, a refusal's message, the count of clusters that `f` changed, and what the screen gives as a step's winner, other matches and bracketed glyphs, and as a rule's state, blocker, cause and outcome. The model checks the proved answers too.
-- With random keys, headlines and sizes: that the screen has only ASCII and its own borders and arrows. With a random character in the rules file: that a reload's message is ASCII too.
-- By examples: that the first mistake in a rules file is the one reported, that a crowded screen names or counts every rule that loses and `a` lists them all, that paging shows every row, the wording of reasons and traces, that a refusal exits with 1 before the screen opens or else fits the bottom line, `--off`, that the features that are off are named or counted, reloading and the other keys.
+- Against a separate model, on random fonts: reading the rules and their features, naming the letters, that test of names, which of two equally near neighbors is blamed, the warnings about names, where Enter goes, a refusal's message, the count of clusters that `f` changed, where `/` goes and what it says, and what the screen gives as a step's winner, other matches and bracketed glyphs, and as a rule's state, blocker, cause and outcome. The model checks the proved answers too.
+- With random keys, headlines and sizes: that the screen has only ASCII and its own borders and arrows. With a random character in the rules file: that a reload's message is ASCII too. With random text and widths: that the prompt and a search's message are one row of ASCII, but for `…`.
+- By examples: that the first mistake in a rules file is the one reported, that a crowded screen names or counts every rule that loses and `a` lists them all, that paging shows every row, the wording of reasons and traces, that a refusal exits with 1 before the screen opens or else fits the bottom line, `--off`, that the features that are off are named or counted, typing and pasting in the prompt, where a long text is cut, reloading and the other keys.
 
 ## What can still be slow
 
@@ -141,3 +153,5 @@ An ordinary 128 KB headline opens in about 0.1 s, and a dozen rules that each do
 - **Many clusters that each stay under the limit.** A thousand clusters of 511 steps take 27 s and 2.3 GB.
 
 More rules make each of these slower. After `r` or `f`, no key works until the headline is shaped or refused, even Ctrl-C.
+
+A search of the longest headline takes a few milliseconds, unless a long text matches, or nearly does, in many places. The worst case, 65,000 `a` in a headline of 130,000, takes about 1 s.
