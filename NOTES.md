@@ -39,5 +39,5 @@
 - The step panel shows at most 12 glyphs on each side of a change, and two rows of the rules that lost. It shows fewer if the lists would be left with under two rules, and counts the rest.
 - A search compares code points, and isn't normalized either. Backspace takes back one code point. A text that's too long for its row loses whole characters, never part of a `<U+0915>`.
 - A paste is added to the prompt as it arrives, so a line break in it is text, and doesn't start the search.
-- While the prompt is open, keys that aren't text, such as the arrows and Tab, do nothing, and nor does a click. The mouse wheel, Ctrl-Z and Ctrl-L still work.
+- While the prompt is open, keys that aren't text, such as the arrows and Tab, do nothing, and the mouse can't change the selection. Ctrl-Z and Ctrl-L still work.
 - The last search is kept through Esc, `f` and `r`, and its hits are found afresh each time.
