@@ -124,24 +124,25 @@ Proved, for every font and headline:
 - **Clusters.** They're the whole headline, in order, and break just where the joins say. No step brings a character into a cluster or takes one to another.
 - **Steps.** A cluster starts as it was typed. A step changes only the glyphs in its rule's brackets: a new glyph stands for exactly their characters, a move passes just the glyphs that it may, and a removal is put down to the rule that fired.
 - **Traces.** At every step, each character is in a glyph or was removed. Its trace has just those glyphs and rules, and just the steps that had it in their brackets. No other step does anything to it.
-- **Order.** Each step, and the result, records exactly the rules that match, those in play apart from the others, in the supplied order. A step fires the first in play at its leftmost match. A rule's verdict agrees with that record on whether it fires, is outranked or is out of play, where, and by which rule. The steps at which a rule is said to fire, and the first at which it's said to match in play, are exact.
+- **Order.** At each step, the earliest rule in play that matches fires, at its leftmost match. Every other rule that matches is found, in play or not, and so is each one that matches the result. The explanation agrees on whether a rule fires, loses or is out of play, where it matches, and which rule beats it. It has just the steps where the rule fires, and the first where it matches in play.
 - **Features.** A rule never fires while its feature is off, or after a later feature's rule has fired in that cluster. A feature that's on isn't left while one of its rules matches. Without features, no rule that matches is out of play. Enter never goes past the first step of a later feature.
-- **Too late, and off.** The list's word is "off" just when the rule's feature is. Otherwise it's "too late" just when the rule matches and a later feature's rule has fired. Such a rule always has a cause, which is the latest step so far that made it match.
+- **Too late, and off.** The list says "off" just when the rule's feature is off. Otherwise it says "too late" just when the rule matches and a later feature's rule has fired. Such a rule always has a cause, which is the latest step so far that made it match.
 - **Switches.** A switch flips just one feature, goes to the first step, and keeps the rules, the cluster's number and the selection. One that's refused changes nothing. After a reload, just the features whose names were off are off.
 - **Searches.** The hits are exactly the clusters described above. A search opens the next hit at its first step, wrapping around and passing over none, so repeating it visits every hit in order. Its number and the total are exact. With no hit, nothing moves. A search never changes the rules, the features that are off, or the selected rule.
 - **Patterns.** A rule asks for each place that was read from its line, in order, and a move also for a glyph to pass. It asks for nothing else.
-- **Blame.** It's for the step that the screen is on. A rule that matches is never judged blocked. One that doesn't is blamed on a neighbor only where some of its bracketed glyphs are present, for a reason that's true, and it can't match there while that neighbor stays. The place and the neighbor are the nearest, as NOTES.md defines that. Nothing is blamed only if none of the bracketed glyphs is in the cluster.
-- **One wrong neighbor.** If a rule's brackets fit somewhere, and just one place beside them fails, the word that's chosen for the list isn't "no match".
+- **Blame.** A rule that matches is never called blocked. Any other rule gets a blocker, unless none of its bracketed glyphs is in the cluster. The blocker really is wrong at the step you're on, for the reason that's given, and the rule can't match there while it stays. The place and the blocker are the nearest, as NOTES.md defines that.
+- **One wrong neighbor.** If a rule's brackets fit somewhere, and just one place beside them fails, the list doesn't say "no match".
 - **Shaping ends.** Unless the rules are refused, every cluster took at most 1,000 steps, and no rule in play matches its result. If no rule splits a glyph, a cluster takes at most as many steps as its letters times the font's rules. Each rule that splits multiplies that bound by its number of parts.
 - **Refusals.** Rules are refused for their steps only if a rule in play still matches after some cluster's 1,000th step. The refusal has the first such cluster, and the rule that fired most often in those steps, or the earliest that ties. A refused font leaves the old rules, the cluster, the step and the selection as they were.
 
 Where the proofs stop:
-- They take the rules as they were read and the letters as they were named, and share with the code its test of whether a name fits a place in a pattern. That the rules are in their features' order is checked each time a headline is shaped.
-- They end before the screen: but for the list's word, its words and layout aren't proved, and nor are the keys or the text of a message.
+- They take the rules as they were read and the letters as they were named. They also trust the code that says whether a name fits a place in a pattern or a join. That the rules are in their features' order is checked each time a headline is shaped.
+- They don't cover the keys. It's only tested that `f` switches the selected rule's feature and not another, that `r` uses the new rules, that both keep your headline, and that Enter in the prompt starts the search.
+- They end before the screen, so its wording, layout and messages aren't proved. Of the words in the list of rules, only what's said above is proved. The rest of the choice among "fires", "outranked", "blocked", "done" and "no match" is only tested.
 - They don't rule out a crash. Indexes and arithmetic are checked at run time, and memory can run out.
 
 Only tested:
-- Against a separate model, on random fonts: reading the rules and their features, naming the letters, that test of names, which of two equally near neighbors is blamed, the warnings about names, where Enter goes, a refusal's message, the count of clusters that `f` changed, where `/` goes and what it says, and what the screen gives as a step's winner, other matches and bracketed glyphs, and as a rule's state, blocker, cause and outcome. The model checks the proved answers too.
+- Against a separate model, on random fonts: reading the rules and their features, naming the letters, whether a name fits a place, which of two equally near neighbors is blamed, the warnings about names, where Enter goes, a refusal's message, the count of clusters that `f` changed, where `/` goes and what it says, and what the screen gives as a step's winner, other matches and bracketed glyphs, and as a rule's state, blocker, cause and outcome. The model checks the proved answers too.
 - With random keys, headlines and sizes: that the screen has only ASCII and its own borders and arrows. With a random character in the rules file: that a reload's message is ASCII too. With random text and widths: that the prompt and a search's message are one row of ASCII, but for `…`.
 - By examples: that the first mistake in a rules file is the one reported, that a crowded screen names or counts every rule that loses and `a` lists them all, that paging shows every row, the wording of reasons and traces, that a refusal exits with 1 before the screen opens or else fits the bottom line, `--off`, that the features that are off are named or counted, typing and pasting in the prompt, where a long text is cut, reloading and the other keys.
 
