@@ -122,6 +122,45 @@ test "an outranked rule names the winner, and Enter goes back to where it lost" 
   expect details_after("क्षि", "l" + to_rule("half") + "\r").contains("Matches, but kssa is earlier")
 }
 
+// Opens a headline with the rule of this name selected, and returns the screen after the keys.
+fn screen_for_rule(font: Font, name: Str, headline: Str, keys: Str = "", off: [Text] = []) -> Text {
+  var app = App.new(font, headline, font.features_named(off)), session = ui.Session.new((80, 24))
+  index = font.rules.find_where(it => it.name == name) else panic("it's a rule")
+  session.send_keys(down.repeat(index) + keys)
+  render(edit session, edit app).text()
+}
+
+test "a rule that never fires names the rule that took its letters, and Enter goes there" {
+  steps = right.repeat(each(0..4))
+  expect details_of(screen_for_rule(samples.tamil(), "pulli", "க்ஷ\u{bcb}", steps + page_down))
+    .ends_with("It never fires in this cluster: it last matches at step 2, where kssa wins.")
+  expect screen_for_rule(samples.tamil(), "pulli", "க்ஷ\u{bcb}", steps + "\r")
+    .contains("Step 2 of 3")
+}
+
+test "a rule that's off still goes to the first step where it would match" {
+  result = screen_for_rule(samples.tamil(), "pulli", "க்ஷ\u{bc7}", right, off: ["forms"])
+  expect result.contains("Result after 1 step")
+  expect details_of(result).ends_with("In this cluster it would first match at step 1.")
+  expect screen_for_rule(samples.tamil(), "pulli", "க்ஷ\u{bc7}", right + "\r", off: ["forms"])
+    .contains("Step 1 of 1")
+}
+
+test "the last match is named, whether a rule loses many times or just once" {
+  font = font_file.parse("""
+    letters l: a=a b=b c=c
+    join j: l + l
+    replace one: [a] b -> x
+    replace two: [c] -> y
+    replace three: y [a] -> z
+    replace late: [a] -> w
+    """)
+  (headline, step, winner) = each(("abca", 3, "three"), ("ab", 1, "one"))
+  screen = screen_for_rule(font, "late", headline, "\r")
+  expect details_of(screen).ends_with("it last matches at step {step}, where {winner} wins.")
+  expect screen.contains("Step {step} of")
+}
+
 test "the list gives each rule's state, and the steps where it fires" {
   rows = screen_after("क्षि", "").lines().map(it => it.words().list().join(" "))
   expect rows.any(it => it.contains("kssa fires 1"))
