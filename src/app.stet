@@ -327,6 +327,13 @@ pub fn App.go_to_nearest_step(edit self) {
   // It never goes to a step at which the rule has lost its chance.
   claim @steps_done == old @steps_done or not @has_passed(@rule_index)
 
+  // For a rule that matches in play but never fires, it's the step that the explanation blames.
+  claim if @rule_index < @shaped.font.rules.size
+      and (every step in @cluster().steps { step.matches[0].rule != @rule_index })
+      and @cluster().first_step_matching(@rule_index) is some(blamed) {
+    @steps_done == blamed
+  }
+
   if @shaped.font.rules.is_empty() { return }
   @steps_done = diagnosis.nearest_step(@shaped.font.rules, @rule_index, @cluster()) else return
 }

@@ -167,8 +167,8 @@ fn outcome(sample: Sample, index: Int, history: [Snapshot]) -> (Text, Int?) {
     return ("it fires at step{if won.size > 1 { "s" } else { "" }} {numbers}.", first)
   }
 
-  if history.find_where(it => it.matching.has(index)) is some(lost) {
-    return ("it matches at step {lost + 1}, but r{history[lost].matching[0]} wins.", lost)
+  if history.find_last_where(it => it.matching.has(index)) is some(lost) {
+    return ("it last matches at step {lost + 1}, where r{history[lost].matching[0]} wins.", lost)
   }
 
   // A match is nearer than any miss.

@@ -104,7 +104,7 @@ pub fn Cluster.first_step_matching(self, rule: Size) -> Size? {
   @steps.find_where(step => step.matches.any(it => it.rule == rule))
 }
 
-spec fn lists_rule(step: Step, rule: Size) -> Bool {
+pub spec fn lists_rule(step: Step, rule: Size) -> Bool {
   any one in step.matches { one.rule == rule }
 }
 
@@ -137,6 +137,28 @@ pub proof fn records_are_true(shaped: Shaping, index: Size, rule: Size, count: S
   spec cluster = shaped.clusters[index]
   claim records_match(cluster, rule, count)
     == matches(shaped.font.rules[rule], rule, cluster.stage(count).glyphs)
+}
+
+// Nobody is sent after a rule that only made theirs wait: a rule matches in play just before the
+// step that's blamed, and never again. No step is blamed only if it never matches in play.
+pub proof fn blamed_step_is_final(shaped: Shaping, index: Size, rule: Size, count: Size) {
+  require index < shaped.clusters.size, rule < shaped.font.rules.size
+  require count <= shaped.clusters[index].steps.size
+
+  // This looks at the glyphs themselves, and not at what the step recorded.
+  spec cluster = shaped.clusters[index]
+  spec rules = shaped.font.rules
+  spec matches_in_play = matches(rules[rule], rule, cluster.stage(count).glyphs)
+    and not shaped.off.has(rules[rule].feature)
+    and not has_passed(cluster, count, rules[rule], rules)
+  spec blamed = cluster.first_step_matching(rule)
+  claim if blamed == count { matches_in_play }
+  claim if matches_in_play { blamed is some(at) and count <= at }
+
+  prove is_shaped(cluster, shaped.letters, rules, shaped.off)
+  prove has_passed(cluster, count, rules[rule], rules)
+    == (rules[rule].feature < reached(cluster.steps, count, rules))
+  prove matches_in_play == (count < cluster.steps.size and lists_rule(cluster.steps[count], rule))
 }
 
 // No rule is robbed of its turn: a feature that's on isn't left while one of its rules matches.
