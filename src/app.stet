@@ -330,10 +330,11 @@ pub fn App.go_to_nearest_step(edit self) {
   // For a rule that matches in play but never fires, it's the step that the explanation blames.
   claim if @rule_index < @shaped.font.rules.size
       and (every step in @cluster().steps { step.matches[0].rule != @rule_index })
-      and @cluster().first_step_matching(@rule_index) is some(blamed) {
+      and @cluster().last_step_matching(@rule_index) is some(blamed) {
     @steps_done == blamed
   }
 
   if @shaped.font.rules.is_empty() { return }
   @steps_done = diagnosis.nearest_step(@shaped.font.rules, @rule_index, @cluster()) else return
+  proof shaping.listed_is_in_time(@shaped.value, @cluster_index, @rule_index, @steps_done)
 }

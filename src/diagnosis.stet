@@ -5,7 +5,7 @@ import ./matching {
 }
 import ./play { Play, is_in_play }
 import ./rule { Rule, Slot }
-import ./shaping { Cluster, has_passed }
+import ./shaping { Cluster, has_passed, lists_rule }
 import ./stage { Glyph }
 
 // A place where some of a rule's target is present, but the pattern doesn't match. `at` is negative
@@ -192,17 +192,23 @@ pub fn fault_count(rule: Rule, index: Size, glyphs: [Frozen<Glyph>], at: Int) ->
   count
 }
 
-// Returns how many steps are done when a rule first fires, or else first matches, or else comes
-// nearest to matching, up to its last chance. It's none if no part of the rule's target is ever in
-// the cluster.
+// Returns how many steps are done when a rule first fires, or else last matches in play, or else
+// first comes nearest to matching, up to its last chance. It's none if no part of the rule's target
+// is ever in the cluster.
 pub fn nearest_step(rules: [Rule], index: Size, cluster: Cluster) -> Size? {
   require index < rules.size
   claim if result is some(done) {
     not has_passed(cluster, done, rules[index], rules)
-      or (done < cluster.steps.size and cluster.steps[done].matches[0].rule == index)
+      or (done < cluster.steps.size and lists_rule(cluster.steps[done], index))
+  }
+
+  claim if (every step in cluster.steps { step.matches[0].rule != index })
+      and cluster.last_step_matching(index) is some(blamed) {
+    result == blamed
   }
 
   if cluster.steps_won_by(index).first() is some(step) { return step }
+  if cluster.last_step_matching(index) is some(step) { return step }
 
   rule = rules[index]
   last = last_chance(rules, index, cluster)

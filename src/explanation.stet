@@ -63,9 +63,9 @@ pub fn rule_outcome(shaped: Shaping, cluster: Cluster, rule: Size) -> Text {
     return "In this cluster it fires at {if won.size == 1 { "step" } else { "steps" }} {step_numbers(won)}."
   }
 
-  step = cluster.first_step_matching(rule) else return outcome_out_of_play(shaped, cluster, rule)
+  step = cluster.last_step_matching(rule) else return outcome_out_of_play(shaped, cluster, rule)
   winner = shaped.font.rules[cluster.steps[step].winner().rule]
-  "It never fires in this cluster: it matches at step {step + 1}, but {winner.name} wins."
+  "It never fires in this cluster: it last matches at step {step + 1}, where {winner.name} wins."
 }
 
 fn outcome_out_of_play(shaped: Shaping, cluster: Cluster, rule: Size) -> Text {

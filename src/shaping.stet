@@ -97,11 +97,15 @@ pub fn Cluster.steps_won_by(self, rule: Size) -> List<Size> {
   won
 }
 
-pub fn Cluster.first_step_matching(self, rule: Size) -> Size? {
+// Returns the last step at which a rule matches in play. If the rule never fires, this step's
+// winner is what stopped it, since the earlier ones only made it wait.
+pub fn Cluster.last_step_matching(self, rule: Size) -> Size? {
   claim if result is some(at) { at < @steps.size and lists_rule(@steps[at], rule) }
-  claim every earlier in 0..(result else @steps.size) { not lists_rule(@steps[earlier], rule) }
+  claim every at, step in @steps {
+    if lists_rule(step, rule) { result is some(last) and at <= last }
+  }
 
-  @steps.find_where(step => step.matches.any(it => it.rule == rule))
+  @steps.find_last_where(step => step.matches.any(it => it.rule == rule))
 }
 
 pub spec fn lists_rule(step: Step, rule: Size) -> Bool {
@@ -139,6 +143,17 @@ pub proof fn records_are_true(shaped: Shaping, index: Size, rule: Size, count: S
     == matches(shaped.font.rules[rule], rule, cluster.stage(count).glyphs)
 }
 
+// A step lists a rule among those in play only while that rule's feature isn't over.
+pub proof fn listed_is_in_time(shaped: Shaping, index: Size, rule: Size, count: Size) {
+  require index < shaped.clusters.size, rule < shaped.font.rules.size
+
+  spec cluster = shaped.clusters[index]
+  spec rules = shaped.font.rules
+  claim if count < cluster.steps.size and lists_rule(cluster.steps[count], rule) {
+    not has_passed(cluster, count, rules[rule], rules)
+  }
+}
+
 // Nobody is sent after a rule that only made theirs wait: a rule matches in play just before the
 // step that's blamed, and never again. No step is blamed only if it never matches in play.
 pub proof fn blamed_step_is_final(shaped: Shaping, index: Size, rule: Size, count: Size) {
@@ -151,7 +166,7 @@ pub proof fn blamed_step_is_final(shaped: Shaping, index: Size, rule: Size, coun
   spec matches_in_play = matches(rules[rule], rule, cluster.stage(count).glyphs)
     and not shaped.off.has(rules[rule].feature)
     and not has_passed(cluster, count, rules[rule], rules)
-  spec blamed = cluster.first_step_matching(rule)
+  spec blamed = cluster.last_step_matching(rule)
   claim if blamed == count { matches_in_play }
   claim if matches_in_play { blamed is some(at) and count <= at }
 

@@ -118,7 +118,7 @@ test "a cluster's edge names the character beyond it" {
 
 test "an outranked rule names the winner, and Enter goes back to where it lost" {
   later = details_after("क्षि", "l" + to_rule("half"))
-  expect later.contains("it matches at step 1, but kssa wins.")
+  expect later.contains("it last matches at step 1, where kssa wins.")
   expect details_after("क्षि", "l" + to_rule("half") + "\r").contains("Matches, but kssa is earlier")
 }
 
