@@ -17,6 +17,7 @@
 11. A file without features is shaped and explained with every rule in play at every step, and no word about features.
 12. Repeating a search visits every hit, in order, and no other cluster.
 13. A search never changes the rules, the features that are off, or the selected rule.
+14. When I'm told why a rule never fires, it matches just before the step that's named, and never again in play after it.
 
 ## Other rules
 - The headline isn't normalized, since the exact characters are often the fault. Characters are numbered from 1, by code point.
@@ -29,7 +30,7 @@
 - A rule that doesn't match is explained at the place with the fewest faults in its brackets, then the fewest in all, then the leftmost. The blame goes to the fault nearest the first bracketed glyph that's present, or of two, the left one.
 - The list says "blocked" if that place has just one fault, "done" if the rule has already shaped the glyph, and otherwise "no match". That goes for a rule whose feature is over, too.
 - A rule whose feature is off is "off", and never "too late". Those two kinds are one group on the "also" line and in `a`. At a result, that line takes the place of "no rule matches".
-- Of two steps where a rule comes as near to matching, Enter goes to the first. For a rule that's off, it goes to the first step where it would match, or else comes nearest, and no further than for any other rule.
+- Of two steps where a rule that never matches in play comes as near to it, Enter goes to the first. For a rule that's off, it goes to the first step where it would match, or else comes nearest, and no further than for any other rule.
 - If none of a rule's bracketed glyphs appears until its feature is over, Enter goes to the first step of a later feature. It stays put only if none of them is ever in the cluster.
 - `--off` may be given more than once, and may repeat a name. An empty name is an unknown one. A mistake in the file is reported before an unknown name.
 - `f` does nothing in the list of characters. A feature with no rules can only be switched off by `--off`.

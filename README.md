@@ -38,6 +38,8 @@ Put `--` before a headline that starts with `-`. The first headline above has an
 
 `zwnj(5)` is a glyph that stands for character 5 of the headline. The "also" line names the other rules that match at this step: those that lose, and then those that are too late or off. If they don't all fit, it counts the rest, and `a` lists them.
 
+If a rule matches in play but never fires, its explanation ends with the last step where it does, and that step's winner: `It never fires in this cluster: it last matches at step 2, where kssa wins.`
+
 | Key | Does |
 |-|-|
 | `→` `l` Space, `←` `h` | Next or previous step, carrying on through the clusters |
@@ -47,7 +49,7 @@ Put `--` before a headline that starts with `-`. The first headline above has an
 | `a` | List all the rules that match at this step |
 | `f` | In the list of rules, switch the selected rule's feature off, or on again |
 | Tab | Switch between rules and characters |
-| Enter | Go to the step where the selected rule fires, loses, or comes nearest to matching, but no further than the first step of a later feature |
+| Enter | Go to the step where the selected rule first fires, last loses, or comes nearest to matching, but no further than the first step of a later feature |
 | Page Up, Page Down | Scroll the explanation, or the help |
 | `r` | Read the rules file again, after you've edited it |
 | `?`, `q` | Help, quit |
@@ -124,7 +126,8 @@ Proved, for every font and headline:
 - **Clusters.** They're the whole headline, in order, and break just where the joins say. No step brings a character into a cluster or takes one to another.
 - **Steps.** A cluster starts as it was typed. A step changes only the glyphs in its rule's brackets: a new glyph stands for exactly their characters, a move passes just the glyphs that it may, and a removal is put down to the rule that fired.
 - **Traces.** At every step, each character is in a glyph or was removed. Its trace has just those glyphs and rules, and just the steps that had it in their brackets. No other step does anything to it.
-- **Order.** At each step, the earliest rule in play that matches fires, at its leftmost match. Every other rule that matches is found, in play or not, and so is each one that matches the result. The explanation agrees on whether a rule fires, loses or is out of play, where it matches, and which rule beats it. It has just the steps where the rule fires, and the first where it matches in play.
+- **Order.** At each step, the earliest rule in play that matches fires, at its leftmost match. Every other rule that matches is found, in play or not, and so is each one that matches the result. The explanation agrees on whether a rule fires, loses or is out of play, where it matches, and which rule beats it. It has just the steps where the rule fires.
+- **Never fires.** A rule that never fires matches in play just before the step that's named, and never again after it. Enter goes to that step.
 - **Features.** A rule never fires while its feature is off, or after a later feature's rule has fired in that cluster. A feature that's on isn't left while one of its rules matches. Without features, no rule that matches is out of play. Enter never goes past the first step of a later feature.
 - **Too late, and off.** The list says "off" just when the rule's feature is off. Otherwise it says "too late" just when the rule matches and a later feature's rule has fired. Such a rule always has a cause, which is the latest step so far that made it match.
 - **Switches.** A switch flips just one feature, goes to the first step, and keeps the rules, the cluster's number and the selection. One that's refused changes nothing. After a reload, just the features whose names were off are off.
