@@ -1,5 +1,7 @@
 // Compares the warnings about names with the names that glyphs can really have.
+import ./app { App }
 import ./font_file
+import ./samples
 import ./shaping
 
 // With just two letters, names and endings often overlap.
@@ -49,4 +51,36 @@ test "a character's default name is noted just when a rule for it doesn't fire" 
   font = font_file.parse("{letters}\nremove r: [{wanted}]\nreplace alt: [*] -> *.alt")
   is_removed = shaping.shape(font, char).clusters[0].result.glyphs.is_empty()
   expect font.unknown_names.is_empty() == is_removed
+}
+
+fn notice_for(file: Str) -> Text { App.new(font_file.parse(file), "a").notice }
+
+fn warning(line: Int, name: Str) -> Text {
+  "Line {line} uses {name}, which isn't a class, a letter or a rule's result."
+}
+
+test "a name is warned of if its endings are in an order that no rules give" {
+  file = samples.devanagari_file.utf8_lossy()
+  for name in ["ja.half.nukta", "virama.half", "ka.half.half"] {
+    expect notice_for("{file}replace z-alt: [{name}] -> z_alt") == warning(55, name)
+  }
+
+  for name in ["ja.nukta.half", "k_ssa.rakar.half", "ka.rakar.rakar", "*.half.nukta"] {
+    expect notice_for("{file}replace z-alt: [{name}] -> z_alt") == ""
+  }
+}
+
+test "both examples open with no warning" {
+  expect App.new(each(samples.devanagari(), samples.tamil()), "a").notice == ""
+}
+
+test "an ending is added only to what fits the first place in its rule's brackets" {
+  file = "letters l: a=a b=b\nreplace two: [b.alt] -> c\nreplace one: "
+  for target in ["[a]", "[a b]", "[!b]"] {
+    expect notice_for("{file}{target} -> *.alt") == warning(2, "b.alt")
+  }
+
+  for target in ["[b a]", "[l]", "[!a]", "[*]"] {
+    expect notice_for("{file}{target} -> *.alt") == ""
+  }
 }
