@@ -1,0 +1,118 @@
+// Compares what's said about names with a plain model of the names that are given, written from
+// README.md, and with the glyphs that headlines really become.
+import random { Rng }
+import ./font_file
+import ./shaping
+
+type Place { words: List<Text>, is_negated: Bool }
+type Maker { before: List<Place>, target: List<Place>, outputs: List<Text> }
+
+// The character c isn't listed, and stands for all that aren't. The rules start on line 5.
+const declarations = "letters l: a=a b=b\nletters m: ed=e\nclass k: b *.y\njoin j: * + *\n"
+const typed: List<Text> = ["a", "b", "ed", "uni0063"]
+const words: List<Text> = ["a", "b", "l", "k", "n", "a.x", "uni0063", "*", "*.x", "*y", "edge"]
+
+// Endings overlap, so that a name can be made in several ways.
+const results: List<Text> = ["*", "*.x", "*.x", "*.y", "*.x.y", "*.", "*x", "n", "b.x"]
+
+fn pick(edit rng: Rng, items: [Text]) -> List<Text> {
+  List.filled_by(rng.between(1, 2), _ => items[rng.below(items.size)])
+}
+
+fn some_places(edit rng: Rng, low: Int, high: Int) -> List<Place> {
+  List.filled_by(rng.between(low, high), _ => {
+    Place { words: pick(edit rng, words), is_negated: rng.chance(0.2) }
+  })
+}
+
+fn some_makers(edit rng: Rng, outputs: [Text]) -> List<Maker> {
+  List.filled_by(rng.between(1, 5), _ => {
+    before = some_places(edit rng, 0, 1)
+    target = some_places(edit rng, 1, 2)
+    Maker { before, target, outputs: pick(edit rng, outputs) }
+  })
+}
+
+fn written(places: [Place]) -> Text {
+  places.map(it => "{if it.is_negated { "!" } else { "" }}{it.words.join("|")}").join(" ")
+}
+
+fn file_for(makers: [Maker]) -> Text {
+  var file: Text = declarations
+  for i, maker in makers {
+    pattern = "{written(maker.before)} [{written(maker.target)}]"
+    file.add("replace r{i}: {pattern} -> {maker.outputs.join(" ")}\n")
+  }
+
+  file
+}
+
+fn Place.takes(self, name: Str) -> Bool {
+  @is_negated != @words.any(word => match word {
+    "edge" => false
+    "l" => name == "a" or name == "b"
+    "k" => name == "b" or name.ends_with(".y")
+    else => if word.starts_with("*") { name.ends_with(word[1..]) } else { name == word }
+  })
+}
+
+// Returns the longer names that a rule makes of a name.
+fn Maker.lengthened(self, name: Str) -> List<Text> {
+  if not @target[0].takes(name) { return [] }
+  @outputs.filter(it => it.starts_with("*") and it != "*").map(it => it.replace("*", name))
+}
+
+// Returns every given name of up to 11 letters.
+fn given_names(makers: [Maker]) -> Set<Text> {
+  in_full = makers.flat_map(it => it.outputs).filter(it => not it.starts_with("*"))
+  var names = Set.of(typed + in_full), done = 0
+  while done < names.size {
+    stem = copy names.key_at(done)
+    names.extend(makers.flat_map(it => it.lengthened(stem)).filter(it => it.size <= 11))
+    done += 1
+  }
+
+  names
+}
+
+// Returns the name of each glyph, at any step, of all the clusters of up to three letters.
+fn produced_names(file: Str) -> Set<Text> {
+  font = font_file.parse(file)
+  letters = ["", "a", "b", "c", "e"]
+  var names = Set<Text>()
+  for pair in letters.flat_map(first => letters.map(it => "{first}{it}")) {
+    for last in letters[1..] {
+      cluster = shaping.shape(font, "{pair}{last}").clusters[0]
+      for done in 0..=cluster.steps.size {
+        names.extend(cluster.stage(done).glyphs.map(it => it.name))
+      }
+    }
+  }
+
+  names
+}
+
+// Returns those of the names that are warned of, if a class lists them all.
+fn warned_of(file: Str, names: [Text]) -> List<Text> {
+  noted = font_file.parse("class asked: {names.join(" ")}\n{file}").unknown_names
+  noted.filter(it => it.0 == 1).map(it => it.1)
+}
+
+test "a glyph's name is warned of just when it isn't given" {
+  var rng = random.new(u64.wrap(each(0..300)))
+  makers = some_makers(edit rng, results)
+  endings = ["", ".x", ".y", ".", "x"]
+  var names = typed + ["n", "z", "uni0061"]
+  for _ in 0..2 {
+    names = Set.of(names.flat_map(name => endings.map(it => "{name}{it}"))).keys()
+  }
+
+  given = given_names(makers)
+  expect warned_of(file_for(makers), names) == names.filter(it => not given.has(it))
+}
+
+test "no name that a headline produces is warned of" {
+  var rng = random.new(u64.wrap(each(0..100)))
+  file = file_for(some_makers(edit rng, results))
+  expect warned_of(file, produced_names(file).keys()).is_empty()
+}
