@@ -103,6 +103,15 @@ remove  joiner:  [zwj]
 - A rule never changes a glyph that it has made or moved, or one made from such a glyph.
 - A character that the file doesn't list gets a name such as `uni200B`, which patterns can use.
 
+A name is *given* if any of these is true:
+- It's a letter's name, or the name of a character that the file doesn't list.
+- A rule makes it, written in full after `->`.
+- A rule makes it by `*ENDING`, from a given name that fits the first place in that rule's brackets.
+
+A glyph's name in a class or pattern gets a warning on the bottom line just when it isn't given. Nothing else counts: not the rule's other places, the order of rules or features, what's off, or that a rule never changes its own glyph. So you're never warned about a name that some headline can produce, but a given name may be one that none can.
+
+A `*ENDING` in a class or pattern is checked more loosely, as if any rule could add its ending to any name. So `*.half.nukta` gets no warning in the Devanagari example, though `ja.half.nukta` does.
+
 A cluster may take at most 1,000 steps, in all features together. If a rule in play still matches after that, the rules are refused for this headline: the program doesn't open, `r` keeps the old rules, or `f` changes nothing. The message gives the first such cluster, and the rule that fired most often in its 1,000 steps, or the earliest in the file of those that tie:
 
     Cluster 2 tops 1,000 steps: s10, line 11

@@ -1,5 +1,6 @@
 // Reads a rules file. README.md describes the format.
 import ./font { Feature, Font, Join }
+import ./given { GivenNames }
 import ./glyph_set { GlyphSet, Members }
 import ./headline
 import ./rule { Action, Direction, Output, Outputs, Pattern, Rule }
@@ -53,7 +54,8 @@ pub fn parse(text: Str) -> Font {
   }
 
   if problems.min_by(it => it.line) is some(first) { fail first }
-  Font { ..reader.font, unknown_names: reader.unknown_names(all) }
+  unknown_names = reader.unknown_names(all, GivenNames(reader.font, reader.glyphs))
+  Font { ..reader.font, unknown_names }
 }
 
 fn statements(text: Str, edit problems: List<Problem>) -> List<Statement> {
@@ -280,14 +282,13 @@ fn parse_ending(word: Str) -> Text? {
 
 const separators = ascii_set(" \t\r\x0c[]|!+")
 
-fn Reader.unknown_names(self, all: [Statement]) -> List<(Int, Text)> {
+fn Reader.unknown_names(self, all: [Statement], given: GivenNames) -> List<(Int, Text)> {
   var first_lines = Map<Text, Int>()
   for statement in all {
-    for word in wanted_words(statement) {
-      if not @is_possible(word) { _ = first_lines.get_or_insert(word, statement.line) }
-    }
+    for word in wanted_words(statement) { _ = first_lines.get_or_insert(word, statement.line) }
   }
 
+  first_lines.retain((word, _) => not @is_possible(word, given))
   first_lines.map((name, line) => (line, name))
 }
 
@@ -304,16 +305,16 @@ fn wanted_words(statement: Statement) -> List<Str> {
   wanted.filter(it => not it.is_empty())
 }
 
-fn Reader.is_possible(self, word: Str) -> Bool {
+fn Reader.is_possible(self, word: Str, given: GivenNames) -> Bool {
   if word == "edge" or @classes.has(word) { return true }
-  ending = word.strip_prefix("*")
-    else return @stems_of(word).any(stem => @glyphs.has(stem) or @is_unlisted(stem))
+  ending = word.strip_prefix("*") else return given.has(word)
 
-  // An ending may begin partway through a name, or through another ending.
+  // An ending may begin partway through a name, or through another ending. Unlike a whole name, it
+  // isn't held to the glyphs that each rule takes.
   @stems_of(ending).any(stem => {
     @glyphs.any(it => it.ends_with(stem))
       or @endings.any(it => it.ends_with(stem))
-      or headline.default_names_ending(stem).any(it => @is_unlisted(it))
+      or headline.default_names_ending(stem).any(it => headline.is_unlisted(@font, it))
   })
 }
 
@@ -325,9 +326,4 @@ fn Reader.stems_of(self, name: Str) -> List<Str> {
   }
 
   stems
-}
-
-// Only a character that the file doesn't list has its default name.
-fn Reader.is_unlisted(self, name: Str) -> Bool {
-  headline.default_owner(name) is some(char) and not @font.letter_names.has(char)
 }

@@ -207,13 +207,13 @@ test "a name that no glyph can have is noted where it's first used" {
 }
 
 test "names that rules make, and those of unlisted characters, are known" {
-  parsed = parse(
-    letters + """
-      remove a: edge [ka.alt.half|k.alt|*.half|*.alt.half|uni200B|u1F600] *
-      replace b: [ka] -> *.alt *.half k *
-      """
-  )
-  expect parsed.unknown_names.is_empty() and samples.devanagari().unknown_names.is_empty()
+  file = letters + """
+    remove a: edge [ka.alt.half|k.alt|*.half|*.alt.half|uni200B|u1F600] *
+    replace b: [ka] -> *.alt *.half k *
+    """
+  expect parse(file).unknown_names == [(3, "ka.alt.half"), (3, "k.alt")]
+  expect parse(file.replace("[ka]", "[ka|k|*.alt]")).unknown_names.is_empty()
+  expect samples.devanagari().unknown_names.is_empty()
   expect parse("remove x: [*]").unknown_names.is_empty()
 }
 

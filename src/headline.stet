@@ -25,6 +25,12 @@ pub fn default_owner(name: Str) -> Char? {
   if default_name(char) == name { char } else { none }
 }
 
+// Says whether a character that the font doesn't list has this name. A listed one has lost its
+// default name.
+pub fn is_unlisted(font: Font, name: Str) -> Bool {
+  default_owner(name) is some(char) and not font.letter_names.has(char)
+}
+
 // Returns a default name of each length that ends so, where there's one.
 pub fn default_names_ending(ending: Str) -> List<Text> {
   ["uni0000", "u10000", "u100000"]

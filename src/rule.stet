@@ -126,6 +126,12 @@ fn lay_out(pattern: Pattern, action: Action) -> List<Slot> {
   slots.sorted_by(it => it.offset)
 }
 
+// Returns what the first place in the brackets asks for.
+pub fn Rule.first_place(self) -> read GlyphSet {
+  slot = @slots.first_where(it => it.role is :target) else panic("every rule has a target")
+  slot.wanted
+}
+
 pub fn Output.name_for(self, first_target: Str) -> Text {
   match self {
     :named(name) => name

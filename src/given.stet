@@ -1,0 +1,60 @@
+// Which names a font gives to glyphs. README.md defines that.
+//
+// Rules may give endlessly many, so this works backward from a name, by taking endings off it.
+import ./font { Font }
+import ./glyph_set { GlyphSet }
+import ./headline
+
+pub type GivenNames {
+  font: read Font,
+  // The names of the letters, and those that are written in full after a `->`.
+  written: read Set<Text>,
+  // The rules that add each ending, in the file's order.
+  adders: Map<Text, List<Adder>> = Map(),
+  ending_sizes: Set<Size> = Set(),
+}
+
+// A rule that adds an ending to the names that fit `first_place`.
+type Adder { first_place: GlyphSet }
+
+pub fn GivenNames.new(font: Font, written: Set<Text>) -> GivenNames {
+  var given = GivenNames { font, written }
+  for rule in font.rules {
+    :replace(outputs) = rule.action else continue
+    for output in outputs {
+      // A bare `*` makes no new name.
+      if output is :suffixed(ending) and not ending.is_empty() {
+        given.adders.get_or_insert(ending, []).push(Adder { first_place: rule.first_place() })
+        given.ending_sizes.add(ending.size)
+      }
+    }
+  }
+
+  given
+}
+
+pub fn GivenNames.has(self, name: Str) -> Bool {
+  // Each of these is the size of a start of the name, from which rules can make all of it.
+  var sizes = Set.of([name.size]), done = 0
+  while done < sizes.size {
+    start = name[..sizes.key_at(done)]
+    if @written.has(start) or headline.is_unlisted(@font, start) { return true }
+    for stem in @stems(start) { sizes.add(stem.size) }
+    done += 1
+  }
+
+  false
+}
+
+// Returns each name, given or not, from which a rule makes this one by adding an ending.
+fn GivenNames.stems(self, name: Str) -> List<Str> {
+  var found = List<Str>()
+  for size in @ending_sizes {
+    if size >= name.size { continue }
+    stem = name[..name.size - size]
+    adders = @adders.get(name[stem.size..]) else continue
+    if adders.any(it => it.first_place.accepts(stem)) { found.push(stem) }
+  }
+
+  found
+}
