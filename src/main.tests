@@ -269,3 +269,34 @@ test "a reload that fails forgets no feature that's off" {
   expect app.notice.starts_with("Kept the old rules.")
   expect app.shaped.off_names() == ["guard", "split"]
 }
+
+fn file_with_alt(target: Str) -> Text {
+  """
+    letters l: a=a b=b
+    join j: l + l
+    class a.alt: b
+    replace alt: {target} -> *.alt
+    replace next: a.alt [b] -> c
+    """
+}
+
+test "an ending that gives a class's name is a mistake, whatever the headline" {
+  message = "font.rules: line 4: 'a.alt' is a class, so it can't be a glyph"
+  expect_refusal(file_with_alt("[a]"), each("ab", "b"), message)
+}
+
+test "an ending that gives the name edge is a mistake" {
+  message = "font.rules: line 2: 'edge' is reserved for the edge of a cluster"
+  expect_refusal("letters l: ed=a\nreplace alt: [ed] -> *ge", "a", message)
+}
+
+test "r keeps the old rules if an ending now gives a class's name" {
+  var app = App.new(font_file.parse(file_with_alt("[b]")), "ab")
+  expect app.notice == ""
+
+  io.save("font.rules", file_with_alt("[a]"))
+  reload(edit app, "font.rules")
+  expect app.notice
+    == "Kept the old rules. font.rules: line 4: 'a.alt' is a class, so it can't be a glyph"
+  expect app.cluster().result.names() == "a b.alt"
+}
