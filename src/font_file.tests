@@ -174,10 +174,25 @@ test "of two mistakes of any kinds, the first is reported" {
   expect problem_in("{first}\n{second}") == problem_in(first)
 }
 
+test "of an ending that gives a class's name and any other mistake, the first is reported" {
+  clash = "replace clash: [{each("*", "!sign")}] -> *nant conso"
+  other = bad_lines[each(0..bad_lines.size)]
+  expect problem_in(clash) == "line 3: 'consonant' is a class, so it can't be a glyph"
+  expect problem_in("{clash}\n{other}").starts_with("line 3: ")
+  expect problem_in("{other}\n{clash}") == problem_in(other)
+}
+
 test "a good line isn't blamed because a line that it uses has a mistake" {
   users = "replace r: [early] late -> x\nclass early: more\n"
   broken = each("letters more: m=zz", "letters more m=m", "class late: early ka!", "class late ka")
   expect problem_in(users + broken).starts_with("line 5: ")
+}
+
+test "an ending isn't blamed for taking a glyph that a class with a mistake would rule out" {
+  users = "replace r: [!ssa|{each("late", "later")}] -> *.alt\nclass ka.alt:\n"
+  broken = each("class late: ka ka!", "class late ka", "clas late: ka", "class late:ka late")
+  expect problem_in("{users}{broken}\nclass later: late").starts_with("line 5: ")
+  expect problem_in("{users}class late: ka\nclass later: late") == "no problem"
 }
 
 test "any line is read or refused" (keyword: Keyword, picks: List<u8>) {

@@ -116,3 +116,43 @@ test "no name that a headline produces is warned of" {
   file = file_for(some_makers(edit rng, results))
   expect warned_of(file, produced_names(file).keys()).is_empty()
 }
+
+// Returns the mistakes that may be reported: those of the earliest rule that makes a reserved name.
+fn clashes(makers: [Maker], reserved: [Text]) -> List<Text> {
+  given = given_names(makers).keys()
+  for i, maker in makers {
+    made = given.flat_map(it => maker.lengthened(it)).filter(it => reserved.has(it))
+    if made.is_empty() { continue }
+    return made.map(name => match name {
+      "edge" => "line {i + 5}: 'edge' is reserved for the edge of a cluster"
+      else => "line {i + 5}: '{name}' is a class, so it can't be a glyph"
+    })
+  }
+
+  []
+}
+
+// Returns whether the file was refused.
+fn compare_clashes(seed: Int) -> Bool {
+  var rng = random.new(u64.wrap(seed))
+  makers = some_makers(edit rng, results + ["*ge"])
+  classes = Set.of(pick(edit rng, ["a.y", "b.x.y", "a.x.x", "n.x", "ed.x", "uni0063.y", "ax"]))
+  file =
+    file_for(makers) + classes.map(it => "{["class", "letters"][rng.below(2)]} {it}:\n").join("")
+  reserved = classes.keys() + ["edge"]
+
+  expected = clashes(makers, reserved)
+  produced = produced_names(file) catch font_file.Problem(problem) {
+    expect expected.has(problem.text())
+    return true
+  }
+
+  expect not reserved.any(it => produced.has(it))
+  expect expected.is_empty()
+  false
+}
+
+test "no glyph has a class's name or edge, and just the files that give one are refused" {
+  refused = List.filled_by(200, seed => compare_clashes(seed)).count(it => it)
+  expect 40 <= refused <= 160  // Both outcomes are well tried.
+}
