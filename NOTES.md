@@ -19,12 +19,14 @@
 13. A search never changes the rules, the features that are off, or the selected rule.
 14. When I'm told why a rule never fires, it matches just before the step that's named, and never again in play after it.
 15. I'm never warned about a name that some headline can produce.
+16. No glyph, at any step, has a class's name or the name `edge`.
 
 ## Other rules
 - The headline isn't normalized, since the exact characters are often the fault. Characters are numbered from 1, by code point.
 - A headline that's empty or isn't UTF-8 is refused, with exit code 2. A rules file that can't be read or has a mistake gives 1, with the first mistake's line. The message spells out whatever isn't printable ASCII, as in `ka<U+200C>`.
 - Rules that need too many steps give exit code 1, and the screen doesn't open. A mistake in the file, the headline or `--off` is reported first. No cluster after the first that's over the limit is shaped.
 - Names are ASCII letters, digits, `_`, `.` and `-`. No name is both a class and a glyph, no two rules, letters or features share a name, and `edge` is reserved. A class can't list itself. A name such as `uni200C` can't be given to a class, or to any letter but that character.
+- A rule isn't blamed for the name that its ending gives while its first place is `!class` and that class has a mistake. The class's line is reported.
 - The warning about a name that isn't given covers joins too. It includes `uni200C`, if the file gives that character another name.
 - A join sees only the letters of its own cluster, as they were typed. A rule doesn't see into another cluster either.
 - A place in a pattern that fails is one fault, however many things are asked of it, even beyond the cluster's edge. That count decides the word in the list, the place that's explained and the step that Enter goes to. The explanation still has a row for each thing that's asked, with its own `ok` or `NO`.

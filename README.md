@@ -112,6 +112,8 @@ A glyph's name in a class or pattern gets a warning on the bottom line just when
 
 A `*ENDING` in a class or pattern is checked more loosely, as if any rule could add its ending to any name. So `*.half.nukta` gets no warning in the Devanagari example, though `ja.half.nukta` does.
 
+No glyph may have a class's name, or the name `edge`. If a `*ENDING` gives one, in the sense above, that's a mistake on the line of the earliest rule that adds the ending to make it.
+
 A cluster may take at most 1,000 steps, in all features together. If a rule in play still matches after that, the rules are refused for this headline: the program doesn't open, `r` keeps the old rules, or `f` changes nothing. The message gives the first such cluster, and the rule that fired most often in its 1,000 steps, or the earliest in the file of those that tie:
 
     Cluster 2 tops 1,000 steps: s10, line 11

@@ -53,8 +53,15 @@ pub fn parse(text: Str) -> Font {
     }
   }
 
+  // `!class` takes too many glyphs if a mistake has cut the class short, and that isn't the fault
+  // of the rule. A file with no mistake keeps all of its rules.
+  unfinished = unfinished_classes(text, all, problems)
+  reader.font.rules.retain(it => not negates_any(it.first_place(), unfinished))
+
+  given = GivenNames(reader.font, reader.glyphs)
+  problems.append(reader.ending_problems(given))
   if problems.min_by(it => it.line) is some(first) { fail first }
-  unknown_names = reader.unknown_names(all, GivenNames(reader.font, reader.glyphs))
+  unknown_names = reader.unknown_names(all, given)
   Font { ..reader.font, unknown_names }
 }
 
@@ -148,12 +155,15 @@ fn parse_char(code: Str) -> Char? {
 }
 
 fn Reader.add_glyph(edit self, name: Str) {
+  @check_glyph_name(name)
+  @glyphs.add(name)
+}
+
+fn Reader.check_glyph_name(self, name: Str) {
   check_name(name)
   if @classes.has(name) {
     fail Mistake { message: "'{name}' is a class, so it can't be a glyph" }
   }
-
-  @glyphs.add(name)
 }
 
 fn check_not_default(name: Str) {
@@ -278,6 +288,40 @@ fn parse_ending(word: Str) -> Text? {
   ending = try word.strip_prefix("*")
   if not ending.is_empty() { check_name(ending) }
   ending
+}
+
+// Finds the rules whose endings give a name that no glyph may have. That takes the whole file,
+// since any rule may make the name that an ending is added to.
+fn Reader.ending_problems(self, given: GivenNames) -> List<Problem> {
+  var problems = List<Problem>()
+  for name in @classes.keys() + ["edge"] {
+    line = given.line_adding_ending(name) else continue
+    @check_glyph_name(name) catch e { problems.push(Problem { line, message: e.message }) }
+  }
+
+  problems
+}
+
+// Returns the classes that may lack members, for a mistake in their line or in a class they list.
+fn unfinished_classes(text: Str, all: [Statement], problems: [Problem]) -> Set<Text> {
+  var names = Set<Text>()
+  lines = text.lines()
+  for problem in problems {
+    [word, name, ..] = lines[problem.line - 1].cut(':').0.words().list() else continue
+    if Keyword.from_name(word) is none | some(:letters | :class) { names.add(name) }
+  }
+
+  for statement in all {
+    if statement.keyword is :class and statement.body.words().any(it => names.has(it)) {
+      names.add(statement.name)
+    }
+  }
+
+  names
+}
+
+fn negates_any(place: GlyphSet, classes: Set<Text>) -> Bool {
+  place.text.strip_prefix("!") is some(words) and words.split('|').any(it => classes.has(it))
 }
 
 const separators = ascii_set(" \t\r\x0c[]|!+")

@@ -15,7 +15,10 @@ pub type GivenNames {
 }
 
 // A rule that adds an ending to the names that fit `first_place`.
-type Adder { first_place: GlyphSet }
+type Adder { line: Int, first_place: GlyphSet }
+
+// One way to make a name: a start of it, given or not, and the earliest rule that adds the rest.
+type Source { stem: Str, line: Int }
 
 pub fn GivenNames.new(font: Font, written: Set<Text>) -> GivenNames {
   var given = GivenNames { font, written }
@@ -24,7 +27,8 @@ pub fn GivenNames.new(font: Font, written: Set<Text>) -> GivenNames {
     for output in outputs {
       // A bare `*` makes no new name.
       if output is :suffixed(ending) and not ending.is_empty() {
-        given.adders.get_or_insert(ending, []).push(Adder { first_place: rule.first_place() })
+        adder = Adder { line: rule.line, first_place: rule.first_place() }
+        given.adders.get_or_insert(ending, []).push(adder)
         given.ending_sizes.add(ending.size)
       }
     }
@@ -39,21 +43,26 @@ pub fn GivenNames.has(self, name: Str) -> Bool {
   while done < sizes.size {
     start = name[..sizes.key_at(done)]
     if @written.has(start) or headline.is_unlisted(@font, start) { return true }
-    for stem in @stems(start) { sizes.add(stem.size) }
+    for source in @sources(start) { sizes.add(source.stem.size) }
     done += 1
   }
 
   false
 }
 
-// Returns each name, given or not, from which a rule makes this one by adding an ending.
-fn GivenNames.stems(self, name: Str) -> List<Str> {
-  var found = List<Str>()
+// Returns the line of the earliest rule that makes the name by adding an ending to a given one.
+pub fn GivenNames.line_adding_ending(self, name: Str) -> Int? {
+  @sources(name).filter(it => @has(it.stem)).map(it => it.line).min()
+}
+
+fn GivenNames.sources(self, name: Str) -> List<Source> {
+  var found = List<Source>()
   for size in @ending_sizes {
     if size >= name.size { continue }
     stem = name[..name.size - size]
     adders = @adders.get(name[stem.size..]) else continue
-    if adders.any(it => it.first_place.accepts(stem)) { found.push(stem) }
+    adder = adders.first_where(it => it.first_place.accepts(stem)) else continue
+    found.push(Source { stem, line: adder.line })
   }
 
   found
