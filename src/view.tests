@@ -161,6 +161,19 @@ test "the last match is named, whether a rule loses many times or just once" {
   expect screen.contains("Step {step} of")
 }
 
+test "a blocker that's already named isn't listed again as elsewhere" {
+  details = details_after("क\u{200c}\u{94d}ष", to_rule("kssa"))
+  expect details.contains("Blocked by zwnj(2).")
+  expect details_after("क\u{200c}\u{94d}ष", to_rule("kssa") + page_down)
+    .ends_with("[ssa] In this cluster it never matches in time.")
+}
+
+test "the other blockers are still listed" {
+  font = font_file.parse("letters l: a=a b=b x=x y=y\njoin j: l + l\nreplace r: [a b] -> c")
+  details = details_of(screen_for_rule(font, "r", "axbayb"))
+  expect details.contains("Blocked by x(2).") and details.contains("Elsewhere, blocked by y(5).")
+}
+
 test "the list gives each rule's state, and the steps where it fires" {
   rows = screen_after("क्षि", "").lines().map(it => it.words().list().join(" "))
   expect rows.any(it => it.contains("kssa fires 1"))
