@@ -3,7 +3,7 @@
 import extra/term_ui as ui
 import ./app { App }
 import ./font_file
-import ./model { Piece, Sample, Snapshot }
+import ./model { Attempt, Piece, Sample, Snapshot }
 import ./view
 
 const up = "\x1b[A"
@@ -40,6 +40,19 @@ fn full_name(sample: Sample, index: Int) -> Text {
 
 fn has_match(now: Snapshot, index: Int) -> Bool { now.matching.has(index) or now.idle.has(index) }
 
+fn blocker_at(pieces: [Piece], position: Int) -> Text {
+  edge = if position < 0 { "the cluster's start" } else { "the cluster's end" }
+  pieces.get(position).map(it => it.shown()) else edge
+}
+
+// Returns the blockers that an explanation names, in order, from both of its sentences about them.
+fn named_blockers(screen: Str) -> List<Text> {
+  why = screen.split_text("││")[1..].map(it => it.split_text("│")[0].trim()).join(" ")
+  ["Blocked by ", "Elsewhere, blocked by "]
+    .filter_map(it => why.cut_text(it).1)
+    .flat_map(it => it.cut_text(". ").0.split_text(", ").map(name => copy name))
+}
+
 // Returns a rule's word in the list, and the sentence that its explanation leads with, at the last
 // snapshot of `so_far`. A rule that's off has that word instead.
 fn wording(sample: Sample, index: Int, so_far: [Snapshot]) -> (Str, Text) {
@@ -63,8 +76,7 @@ fn wording(sample: Sample, index: Int, so_far: [Snapshot]) -> (Str, Text) {
   [nearest, ..] = model.attempts(rules[index], index, pieces)
     else return ("no match", "Nothing that it changes is in the cluster now.")
   blamed = nearest.blamed
-  edge = if blamed.position < 0 { "the cluster's start" } else { "the cluster's end" }
-  sentence = "Blocked by {pieces.get(blamed.position).map(it => it.shown()) else edge}."
+  sentence = "Blocked by {blocker_at(pieces, blamed.position)}."
   if blamed.reason == "already_shaped" { return ("done", sentence) }
   (if nearest.faults() == 1 { "blocked" } else { "no match" }, sentence)
 }
@@ -81,14 +93,18 @@ fn compare_rules(edit session: ui.Session, edit app: App, sample: Sample, so_far
     expect screen.contains("f{rules[index].feature} is off.") == sample.is_off(index)
     expect screen.contains("Blocked by") == sentence.starts_with("Blocked by")
 
-    // The comparison has a NO for each thing that's asked and fails, even two of one place.
-    flaws = if has_match(now, index) {
-      0
+    attempts = if has_match(now, index) {
+      List<Attempt>()
     } else {
-      model.attempts(rules[index], index, now.pieces).first()?.flaws.size else 0
+      model.attempts(rules[index], index, now.pieces)
     }
 
-    expect screen.count("││ NO ") == flaws
+    // Every blocker is named just once, the nearest first.
+    blockers = attempts.map(it => blocker_at(now.pieces, it.blamed.position))
+    expect named_blockers(screen) == Set.of(blockers).keys()
+
+    // The comparison has a NO for each thing that's asked and fails, even two of one place.
+    expect screen.count("││ NO ") == (attempts.first()?.flaws.size else 0)
   }
 
   _ = press(edit session, edit app, up.repeat(rules.size))
