@@ -31,6 +31,7 @@
 - A join sees only the letters of its own cluster, as they were typed. A rule doesn't see into another cluster either.
 - A place in a pattern that fails is one fault, however many things are asked of it, even beyond the cluster's edge. That count decides the word in the list, the place that's explained and the step that Enter goes to. The explanation still has a row for each thing that's asked, with its own `ok` or `NO`.
 - A rule that doesn't match is explained at the place with the fewest faults in its brackets, then the fewest in all, then the leftmost. The blame goes to the fault nearest the first bracketed glyph that's present, or of two, the left one.
+- "Elsewhere" lists the blockers of the rule's other places, nearest first, but not the one that's already named. With no others, the line isn't shown. Blockers that read the same are one, such as two parts `a(1)` of a split glyph, or two places beyond the same edge.
 - The list says "blocked" if that place has just one fault, "done" if the rule has already shaped the glyph, and otherwise "no match". That goes for a rule whose feature is over, too.
 - A rule whose feature is off is "off", and never "too late". Those two kinds are one group on the "also" line and in `a`. At a result, that line takes the place of "no rule matches".
 - Of two steps where a rule that never matches in play comes as near to it, Enter goes to the first. For a rule that's off, it goes to the first step where it would match, or else comes nearest, and no further than for any other rule.

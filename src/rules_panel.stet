@@ -114,11 +114,14 @@ fn show_too_late(app: App) {
 fn show_misses(app: App, misses: NearMisses) {
   stage = app.stage()
   nearest = misses[0]
-  ui.text("Blocked by {explanation.blocker_name(stage, nearest)}.", style: look.bad)
+
+  // Several places may have the same blocker, which is named just once.
+  blockers = Set.of(misses.map(it => explanation.blocker_name(stage, it))).keys()
+  ui.text("Blocked by {blockers[0]}.", style: look.bad)
   ui.text(explanation.blocker_reason(app.shaped.value, stage, nearest))
   show_comparison(app, nearest.at)
 
-  others = Set.of(misses[1..].map(it => explanation.blocker_name(stage, it))).keys()
+  others = blockers[1..]
   if not others.is_empty() {
     ui.text("Elsewhere, blocked by {others.join(", ")}.", style: look.muted)
   }
