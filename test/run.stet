@@ -17,7 +17,8 @@ fn wait_for(terminal: net.Conn, edit screen: tui.Pane, text: Str) {
 }
 
 // Starts the program on a headline. At each turn, types the keys and waits for the text.
-fn play(headline: Str, turns: [(Str, Str)]) {
+// `edited` replaces the rules file once the program has opened.
+fn play(headline: Str, turns: [(Str, Str)], edited: Str? = none) {
   program = settings.program("PROGRAM") else panic("PROGRAM isn't set")
   options = exec.Start {
     input: :terminal,
@@ -32,6 +33,7 @@ fn play(headline: Str, turns: [(Str, Str)]) {
   terminal = Exec.stream(child, :input) else panic("it has no terminal")
   var screen = tui.Pane.new(80, 24, 0)
   wait_for(terminal, edit screen, "q quit")
+  if edited is some(file) { io.save("font.rules", file) }
   for (keys, text) in turns {
     terminal.add(keys.bytes)
     wait_for(terminal, edit screen, text)
@@ -56,6 +58,14 @@ fn expect_refusal(file: Str, headline: Str, message: Str) {
 }
 
 fn pasted_search(text: Str) -> Text { "/\x1b[200~{text}\x1b[201~\r" }
+
+fn lines(count: Size, line: fn(Size) -> Text) -> Text {
+  List.filled_by(count, n => "{line(n)}\n").join("")
+}
+
+fn han_letter(n: Size) -> Text { "h{n}=U+{(0x20000 + n).hex(5).upper_ascii()}" }
+
+fn han_class(count: Size) -> Text { lines(count, n => "letters han: {han_letter(n)}") }
 
 fn main() {
   io.save("font.rules", rules)
@@ -98,6 +108,12 @@ fn main() {
     ("a{"\x1b[6~".repeat(100)}", "akhand-ligature-2000 on line 2000, outranked"),
     (" ", "q quit"),
   ])
+
+  // One huge class, reloaded as it was, and without its last line.
+  for count in [60_000, 59_999] {
+    io.save("font.rules", han_class(60_000))
+    play("a", [("r", "Reloaded the rules.")], edited: han_class(count))
+  }
 
   // Rules that run away. Without the limit, the first took 22 s and the second used up memory.
   var doubling = "letters l: a=a b=b\n", ladder = "letters l: g0=a\nremove end: [g16]\n"
