@@ -16,9 +16,15 @@ fn wait_for(terminal: net.Conn, edit screen: tui.Pane, text: Str) {
   }
 }
 
+type Times { opening: Duration, turns: Duration }
+
 // Starts the program on a headline. At each turn, types the keys and waits for the text.
 // `edited` replaces the rules file once the program has opened.
 fn play(headline: Str, turns: [(Str, Str)], edited: Str? = none) {
+  _ = timed_play(headline, turns, edited)
+}
+
+fn timed_play(headline: Str, turns: [(Str, Str)], edited: Str? = none) -> Times {
   program = settings.program("PROGRAM") else panic("PROGRAM isn't set")
   options = exec.Start {
     input: :terminal,
@@ -28,22 +34,36 @@ fn play(headline: Str, turns: [(Str, Str)], edited: Str? = none) {
     input_permit: exec.any_input(),
   }
 
+  started = Clock.monotonic()
   :started(child) = exec.start("{program} font.rules {exec.any_argument(headline)}", options)
     else panic("it didn't start")
   terminal = Exec.stream(child, :input) else panic("it has no terminal")
   var screen = tui.Pane.new(80, 24, 0)
   wait_for(terminal, edit screen, "q quit")
+  opened = Clock.monotonic()
+
   if edited is some(file) { io.save("font.rules", file) }
   for (keys, text) in turns {
     terminal.add(keys.bytes)
     wait_for(terminal, edit screen, text)
   }
 
+  times = Times { opening: opened - started, turns: Clock.monotonic() - opened }
   terminal.add("q".bytes)
 
   // Read to the end, since it can't end while the terminal's buffer is full.
   while tasks.limit_waits(10s, () => terminal.next()) is not none {}
   if not exec.wait_for_end(child) is :exited(0) { panic("it didn't end cleanly") }
+  times
+}
+
+// Checks that a reload takes about as long as opening. The margin leaves room for a busy machine.
+fn expect_quick_reload(kind: Str, file: [u8], headline: Str = "a") {
+  io.save("font.rules", file)
+  times = timed_play(headline, [("r", "Reloaded the rules.")])
+  if times.turns > times.opening * 3 + 2s {
+    panic("with {kind}, it opened in {times.opening}, but took {times.turns} to reload")
+  }
 }
 
 // Checks that the program refuses the rules for a headline. That takes well under a second, and the
@@ -63,9 +83,27 @@ fn lines(count: Size, line: fn(Size) -> Text) -> Text {
   List.filled_by(count, n => "{line(n)}\n").join("")
 }
 
+fn words(count: Size, word: fn(Size) -> Text) -> Text { List.filled_by(count, word).join(" ") }
+
 fn han_letter(n: Size) -> Text { "h{n}=U+{(0x20000 + n).hex(5).upper_ascii()}" }
 
 fn han_class(count: Size) -> Text { lines(count, n => "letters han: {han_letter(n)}") }
+
+// Makes each thing that a file or a headline can have large, in turn.
+fn time_reloads() {
+  letters = lines(60_000, n => "letters c{n}: {han_letter(n)}")
+  expect_quick_reload("many classes of letters", letters)
+  expect_quick_reload("a class of classes", "{letters}class all: {words(60_000, n => "c{n}")}")
+  expect_quick_reload("a class of glyphs", "{letters}class all: {words(60_000, n => "h{n}")}")
+  expect_quick_reload("many classes", lines(5000, n => "class c{n}: uni0061"))
+  expect_quick_reload("many joins", lines(10_000, n => "join j{n}: * + *"))
+  expect_quick_reload("many features", lines(5000, n => "feature f{n}:"))
+  expect_quick_reload("many rules", letters + lines(5000, n => "replace r{n}: [h{n}] -> *.e{n}"))
+  expect_quick_reload("many clusters", rules, "आर्थिक स्थिति ".repeat(3400))
+  expect_quick_reload("many steps", rules, "{"स्".repeat(500)}ति")
+  expect_quick_reload("a long line of letters", "letters han: {words(20_992, han_letter)}")
+  expect_quick_reload("many lines of letters", han_class(20_992))
+}
 
 fn main() {
   io.save("font.rules", rules)
@@ -108,6 +146,8 @@ fn main() {
     ("a{"\x1b[6~".repeat(100)}", "akhand-ligature-2000 on line 2000, outranked"),
     (" ", "q quit"),
   ])
+
+  time_reloads()
 
   // One huge class, reloaded as it was, and without its last line.
   for count in [60_000, 59_999] {
