@@ -32,6 +32,8 @@ type Reader {
   // Whether any line of the file starts a feature, even one that's still to be read.
   has_features: Bool,
   font: Font = Font {},
+  // The classes of letters, while more lines may still add to them. Then they move to `classes`.
+  growing: Map<Text, Members> = Map(),
   classes: Map<Text, Frozen<Members>> = Map(),
   // The names of the letters, and of the glyphs that rules make.
   glyphs: Set<Text> = Set(),
@@ -47,11 +49,8 @@ pub fn parse(text: Str) -> Font {
   var problems = List<Problem>()
   all = statements(text, edit problems)
   var reader = Reader { has_features: all.any(it => it.keyword is :feature) }
-  for statement in all.sorted_by(it => it.keyword.pass) {
-    reader.read(statement) catch e {
-      problems.push(Problem { line: statement.line, message: e.message })
-    }
-  }
+  in_order = all.sorted_by(it => it.keyword.pass)
+  for pass in in_order.chunks_by(it => it.keyword.pass) { reader.read_pass(pass, edit problems) }
 
   // `!class` takes too many glyphs if a mistake has cut the class short, and that isn't the fault
   // of the rule. A file with no mistake keeps all of its rules.
@@ -103,6 +102,17 @@ fn check_name(name: Str) {
   }
 }
 
+fn Reader.read_pass(edit self, pass: [Statement], edit problems: List<Problem>) {
+  for statement in pass {
+    @read(statement) catch e {
+      problems.push(Problem { line: statement.line, message: e.message })
+    }
+  }
+
+  for name, members in @growing { @classes[name] = Frozen.of(members) }
+  @growing.clear()
+}
+
 fn Reader.read(edit self, statement: Statement) {
   match statement.keyword {
     :letters => @read_letters(statement)
@@ -127,7 +137,7 @@ fn Reader.read(edit self, statement: Statement) {
 
 fn Reader.read_letters(edit self, statement: Statement) {
   @check_not_glyph(statement.name)
-  _ = @classes.get_or_insert(statement.name, Frozen.of(Members {}))
+  _ = @growing.get_or_insert(statement.name, Members {})
   for word in statement.body.words() {
     (name, some(code)) = word.cut('=')
       else fail Mistake { message: "expected a letter such as ka=U+0915, but found '{word}'" }
@@ -143,8 +153,8 @@ fn Reader.read_letters(edit self, statement: Statement) {
 
     @add_glyph(name)
     @font.letter_names[char] = name
-    edit class = @classes.get(statement.name) else panic("the class was added above")
-    _ = class.edit_value(members => members.names.add(name))
+    edit class = @growing.get(statement.name) else panic("the class was added above")
+    class.names.add(name)
   }
 }
 
@@ -161,7 +171,7 @@ fn Reader.add_glyph(edit self, name: Str) {
 
 fn Reader.check_glyph_name(self, name: Str) {
   check_name(name)
-  if @classes.has(name) {
+  if @classes.has(name) or @growing.has(name) {
     fail Mistake { message: "'{name}' is a class, so it can't be a glyph" }
   }
 }
