@@ -1,7 +1,7 @@
 # Notes
 
 ## Open questions
-- **How should the bottom line show a pasted piece of the headline?** The ticket for `/` says that it shows what was pasted, and rule 6 says that the headline appears only as names and code points. Rule 6 is kept: the prompt and both messages spell out whatever isn't printable ASCII, as in `Find: <U+0915><U+094D>`. The search uses the characters themselves.
+None.
 
 ## Rules that must always hold
 1. Every character of my headline can be traced, at every step, to the glyphs it became or the rule that removed it.
@@ -9,7 +9,7 @@
 3. The earliest matching rule in play wins, and I'm shown every other rule that matches, in play or not.
 4. When I'm told that a neighbor stopped a rule, it really did, and a rule that matches, in play or not, is never called blocked.
 5. Shaping ends, even if my rules undo each other.
-6. I can read the screen whatever my terminal's font is: the headline appears only as glyph names and code points.
+6. I can read the screen whatever my terminal's font is: the headline appears only as glyph names and code points, and the bottom line spells out whatever isn't printable ASCII.
 7. I'm never shown a half-shaped cluster: on the screen, every cluster took at most 1,000 steps, and no rule in play matches its result.
 8. Rules, or a switch, are refused for their steps only if some cluster really needs more than 1,000. Otherwise the limit changes no step or glyph.
 9. A rule that doesn't match, where just one neighbor is wrong, is never listed as "no match". A glyph inside the brackets isn't a neighbor.

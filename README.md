@@ -156,7 +156,9 @@ Where the proofs stop:
 - They don't rule out a crash. Indexes and arithmetic are checked at run time, and memory can run out.
 
 Only tested:
-- Against a separate model, on random fonts: reading the rules and their features, naming the letters, whether a name fits a place, which of two equally near neighbors is blamed, the warnings about names, where Enter goes, a refusal's message, the count of clusters that `f` changed, where `/` goes and what it says, and what the screen gives as a step's winner, other matches and bracketed glyphs, and as a rule's state, blocker, cause and outcome. The model checks the proved answers too.
+- Against a separate model, on random fonts: reading the rules and their features, naming the letters, whether a name fits a place, which of two equally near neighbors is blamed, the warnings about names, which endings are refused, where Enter goes, a refusal's message, the count of clusters that `f` changed, where `/` goes and what it says, and what the screen gives as a step's winner, other matches and bracketed glyphs, and as a rule's state, blockers here and elsewhere, cause and outcome. The model checks the proved answers too.
+- By shaping every short headline, on random fonts: that no glyph's name is warned about, is a class's, or is `edge`.
+- By timing the built program on large files and headlines: that a reload takes about as long as opening.
 - With random keys, headlines and sizes: that the screen has only ASCII and its own borders and arrows. With a random character in the rules file: that a reload's message is ASCII too. With random text and widths: that the prompt and a search's message are one row of ASCII, but for `…`.
 - By examples: that the first mistake in a rules file is the one reported, that a crowded screen names or counts every rule that loses and `a` lists them all, that paging shows every row, the wording of reasons and traces, that a refusal exits with 1 before the screen opens or else fits the bottom line, `--off`, that the features that are off are named or counted, typing and pasting in the prompt, where a long text is cut, reloading and the other keys.
 
@@ -167,6 +169,8 @@ An ordinary 128 KB headline opens in about 0.1 s, and a dozen rules that each do
 - **Rules that split a glyph into very many parts.** With 100 parts each, they take 7 s and 400 MB to refuse. With 1,000, they take over a minute and several GB.
 - **Many clusters that each stay under the limit.** A thousand clusters of 511 steps take 27 s and 2.3 GB.
 
-More rules make each of these slower. After `r` or `f`, no key works until the headline is shaped or refused, even Ctrl-C.
+More rules make each of these slower. A reload takes about as long as opening the same file and headline. After `r` or `f`, no key works until the headline is shaped or refused, even Ctrl-C.
+
+Checking a name tries each rule that adds its ending. With 10,000 such rules and 10,000 such names, that takes under a second.
 
 A search of the longest headline takes a few milliseconds, unless a long text matches, or nearly does, in many places. The worst case, 65,000 `a` in a headline of 130,000, takes about 1 s.
