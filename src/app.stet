@@ -287,6 +287,7 @@ pub fn App.cause_of_match(self, rule: Size) -> Size? {
     records_match(@cluster(), rule, done)
       == matches(@shaped.font.rules[rule], rule, @cluster().stage(done).glyphs)
   } by {
+    // Shaping records just the rules that match.
     shaping.records_are_true(@shaped.value, @cluster_index, rule, done)
   }
 
