@@ -1,149 +1,114 @@
-// A Session runs the view with no terminal.
-import extra/tui { Frame }
+// What the panels show, at 80 columns and 24 rows unless a test says otherwise.
 import ./font { Font }
 import ./font_file
 import ./samples
+import ./screen { Screen, down, end_key, left, page_down, page_up, right, up }
 
-const right = "\x1b[C"
-const left = "\x1b[D"
-const down = "\x1b[B"
-const page_up = "\x1b[5~"
-const page_down = "\x1b[6~"
-
-fn render(edit session: ui.Session, edit app: App) -> Frame {
-  session.render((edit provider) => with ui.View = edit provider { show(edit app) })
+fn hindi(headline: Str, size: (Size, Size) = (80, 24), rule: Str? = none) -> Screen {
+  Screen(samples.devanagari(), headline, size, rule: rule)
 }
-
-fn frame_after(headline: Str, keys: Str, rows: Int = 24) -> Frame {
-  var app = App.new(samples.devanagari(), headline), session = ui.Session.new((80, rows))
-  session.send_keys(keys)
-  render(edit session, edit app)
-}
-
-fn screen_after(headline: Str, keys: Str) -> Text { frame_after(headline, keys).text() }
 
 test "the headline is shown in clusters, as typed and as drawn" {
-  screen = screen_after("किला", "")
-  expect screen.contains("typed   ka i_sign │ la aa_sign")
-  expect screen.contains("drawn   i_sign ka │ la aa_sign")
+  shown = hindi("किला").look().text()
+  expect shown.contains("typed   ka i_sign │ la aa_sign")
+  expect shown.contains("drawn   i_sign ka │ la aa_sign")
 }
 
 test "a step shows its rule, the change and the rules that lost" {
-  screen = screen_after("क्षि", "")
-  expect screen.contains("Step 1 of 2")
-    and screen.contains("kssa in conjuncts  [ka virama ssa] -> k_ssa")
-  expect screen.contains("before  [ka(1) virama(2) ssa(3)] i_sign(4)")
-  expect screen.contains("after   [k_ssa(1-3)] i_sign(4)")
-  expect screen.contains("also    half, i-first  (later in the file)")
+  shown = hindi("क्षि").look().text()
+  expect shown.contains("Step 1 of 2")
+    and shown.contains("kssa in conjuncts  [ka virama ssa] -> k_ssa")
+  expect shown.contains("before  [ka(1) virama(2) ssa(3)] i_sign(4)")
+  expect shown.contains("after   [k_ssa(1-3)] i_sign(4)")
+  expect shown.contains("also    half, i-first  (later in the file)")
 }
 
 test "a move's brackets follow the glyph" {
-  screen = screen_after("क्षि", right)
-  expect screen.contains("before  k_ssa(1-3) [i_sign(4)]")
-  expect screen.contains("after   [i_sign(4)] k_ssa(1-3)")
-    and screen.contains("no other rule matches")
+  shown = hindi("क्षि").press(right).text()
+  expect shown.contains("before  k_ssa(1-3) [i_sign(4)]")
+  expect shown.contains("after   [i_sign(4)] k_ssa(1-3)")
+    and shown.contains("no other rule matches")
 }
 
 test "a removal leaves empty brackets, and the result names its rule" {
-  expect screen_after("क्\u{200d}ष", "l").contains("after   ka.half(1-2) [] ssa(4)")
-  screen = screen_after("क्\u{200d}ष", "ll")
-  expect screen.contains("Result after 2 steps") and screen.contains("gone    zwj(3) by joiners")
+  expect hindi("क्\u{200d}ष").press("l").text().contains("after   ka.half(1-2) [] ssa(4)")
+  shown = hindi("क्\u{200d}ष").press("ll").text()
+  expect shown.contains("Result after 2 steps") and shown.contains("gone    zwj(3) by joiners")
 }
 
 test "stepping runs through the clusters, and stops at each end" {
-  expect screen_after("किला", "  ").contains("Cluster 2 of 2")
-  expect screen_after("किला", "     n") == screen_after("किला", "n")
-  expect screen_after("किला", "n{left}") == screen_after("किला", right)
-  expect screen_after("किला", "nphhp") == screen_after("किला", "")
+  expect hindi("किला").press("  ").text().contains("Cluster 2 of 2")
+  expect hindi("किला").press("     n").text() == hindi("किला").press("n").text()
+  expect hindi("किला").press("n{left}").text() == hindi("किला").press(right).text()
+  expect hindi("किला").press("nphhp").text() == hindi("किला").look().text()
 }
 
 test "the current cluster stays in view in a long headline" {
-  frame = frame_after("{"ला".repeat(30)}कि{"ला".repeat(30)}", "n".repeat(30))
+  frame = hindi("{"ला".repeat(30)}कि{"ला".repeat(30)}").press("n".repeat(30)).frame
   expect ui.highlighted_text(frame).starts_with("ka i_sign\ni_sign ka")
   expect frame.text().contains("typed   …") and frame.text().contains("… │")
 }
 
 test "a very long cluster is shown around its change" {
   headline = "क{"\u{902}".repeat(40)}\u{200d}{"\u{902}".repeat(40)}"
-  screen = frame_after(headline, "", rows: 30).text()
-  expect screen.contains("(29 more) anusvara(30)") and screen.contains("[zwj(42)]")
-  expect screen.contains("(28 more)")
+  shown = hindi(headline, (80, 30)).look().text()
+  expect shown.contains("(29 more) anusvara(30)") and shown.contains("[zwj(42)]")
+  expect shown.contains("(28 more)")
 
-  short = screen_after(headline, "")
+  short = hindi(headline).look().text()
   expect short.contains("(30 more) anusvara(31)") and short.contains("anusvara(53) (29 more)")
 }
 
-fn to_rule(name: Str) -> Text {
-  down.repeat(
-    samples.devanagari().rules.find_where(it => it.name == name) else panic("it's a rule")
-  )
-}
-
-// Returns the panel at the bottom right as one line, without its border or scrollbar.
-fn details_of(screen: Str) -> Text {
-  screen.lines()
-    .filter_map(line => line.split_text("││").get(1))
-    .join(" ")
-    .replace("│", "")
-    .replace("┃", "")
-    .words()
-    .list()
-    .join(" ")
-}
-
-fn details_after(headline: Str, keys: Str) -> Text { details_of(screen_after(headline, keys)) }
-
 test "a blocked rule names the neighbor, and shows the whole pattern" {
-  expect details_after("क्\u{200c}ष", to_rule("kssa")).ends_with(
-    "[ka virama ssa] -> k_ssa Blocked by zwnj(3). "
-      + "The rule needs ssa there. It found character 3, zwnj (U+200C). "
-      + "finds needs ok ka(1) [ka] ok virama(2) [virama] NO zwnj(3) [ssa] "
-      + "It never matches in this cluster."
-  )
+  expect hindi("क्\u{200c}ष", rule: "kssa")
+    .look()
+    .details()
+    .ends_with(
+      "[ka virama ssa] -> k_ssa Blocked by zwnj(3). "
+        + "The rule needs ssa there. It found character 3, zwnj (U+200C). "
+        + "finds needs ok ka(1) [ka] ok virama(2) [virama] NO zwnj(3) [ssa] "
+        + "It never matches in this cluster."
+    )
 }
 
 test "a neighbor that a rule made names that rule" {
-  expect details_after("क्र्ष", "l" + to_rule("kssa"))
+  expect hindi("क्र्ष", rule: "kssa")
+    .press("l")
+    .details()
     .contains("The rule needs ka there. It found ka.rakar, which was shaped by rakar.")
 }
 
 test "a cluster's edge names the character beyond it" {
-  details = details_after("क\u{200b}ि", "nn" + to_rule("i-first"))
+  details = hindi("क\u{200b}ि", rule: "i-first").press("nn").details()
   expect details.contains("Blocked by the cluster's start. The rule only moves over base|half")
   expect details.contains("character 2, uni200B (U+200B), which the rules file doesn't list.")
-  expect details_after("क्", to_rule("half")).contains("The headline ends here.")
-  expect details_after("क्\u{200b}ष", to_rule("half"))
+  expect hindi("क्", rule: "half").look().details().contains("The headline ends here.")
+  expect hindi("क्\u{200b}ष", rule: "half")
+    .look()
+    .details()
     .contains("No join ties this cluster to character 3, uni200B")
 }
 
 test "an outranked rule names the winner, and Enter goes back to where it lost" {
-  later = details_after("क्षि", "l" + to_rule("half"))
+  later = hindi("क्षि", rule: "half").press("l").details()
   expect later.contains("it last matches at step 1, where kssa wins.")
-  expect details_after("क्षि", "l" + to_rule("half") + "\r").contains("Matches, but kssa is earlier")
-}
-
-// Opens a headline with the rule of this name selected, and returns the screen after the keys.
-fn screen_for_rule(font: Font, name: Str, headline: Str, keys: Str = "", off: [Text] = []) -> Text {
-  var app = App.new(font, headline, font.features_named(off)), session = ui.Session.new((80, 24))
-  index = font.rules.find_where(it => it.name == name) else panic("it's a rule")
-  session.send_keys(down.repeat(index) + keys)
-  render(edit session, edit app).text()
+  expect hindi("क्षि", rule: "half").press("l\r").details().contains("Matches, but kssa is earlier")
 }
 
 test "a rule that never fires names the rule that took its letters, and Enter goes there" {
-  steps = right.repeat(each(0..4))
-  expect details_of(screen_for_rule(samples.tamil(), "pulli", "க்ஷ\u{bcb}", steps + page_down))
+  var screen = Screen(samples.tamil(), "க்ஷ\u{bcb}", rule: "pulli")
+  expect screen.press(right.repeat(each(0..4)) + page_down)
+    .details()
     .ends_with("It never fires in this cluster: it last matches at step 2, where kssa wins.")
-  expect screen_for_rule(samples.tamil(), "pulli", "க்ஷ\u{bcb}", steps + "\r")
-    .contains("Step 2 of 3")
+  expect screen.press("\r").text().contains("Step 2 of 3")
 }
 
 test "a rule that's off still goes to the first step where it would match" {
-  result = screen_for_rule(samples.tamil(), "pulli", "க்ஷ\u{bc7}", right, off: ["forms"])
-  expect result.contains("Result after 1 step")
-  expect details_of(result).ends_with("In this cluster it would first match at step 1.")
-  expect screen_for_rule(samples.tamil(), "pulli", "க்ஷ\u{bc7}", right + "\r", off: ["forms"])
-    .contains("Step 1 of 1")
+  var screen = Screen(samples.tamil(), "க்ஷ\u{bc7}", off: ["forms"], rule: "pulli")
+  result = screen.press(right)
+  expect result.text().contains("Result after 1 step")
+  expect result.details().ends_with("In this cluster it would first match at step 1.")
+  expect screen.press("\r").text().contains("Step 1 of 1")
 }
 
 test "the last match is named, whether a rule loses many times or just once" {
@@ -156,47 +121,46 @@ test "the last match is named, whether a rule loses many times or just once" {
     replace late: [a] -> w
     """)
   (headline, step, winner) = each(("abca", 3, "three"), ("ab", 1, "one"))
-  screen = screen_for_rule(font, "late", headline, "\r")
-  expect details_of(screen).ends_with("it last matches at step {step}, where {winner} wins.")
-  expect screen.contains("Step {step} of")
+  shot = Screen(font, headline, rule: "late").press("\r")
+  expect shot.details().ends_with("it last matches at step {step}, where {winner} wins.")
+  expect shot.text().contains("Step {step} of")
 }
 
 test "a blocker that's already named isn't listed again as elsewhere" {
-  details = details_after("क\u{200c}\u{94d}ष", to_rule("kssa"))
+  details = hindi("क\u{200c}\u{94d}ष", rule: "kssa").look().details()
   expect details.contains("Blocked by zwnj(2).")
-  expect details_after("क\u{200c}\u{94d}ष", to_rule("kssa") + page_down)
+  expect hindi("क\u{200c}\u{94d}ष", rule: "kssa")
+    .press(page_down)
+    .details()
     .ends_with("[ssa] In this cluster it never matches in time.")
 }
 
 test "the other blockers are still listed" {
   font = font_file.parse("letters l: a=a b=b x=x y=y\njoin j: l + l\nreplace r: [a b] -> c")
-  details = details_of(screen_for_rule(font, "r", "axbayb"))
+  details = Screen(font, "axbayb").look().details()
   expect details.contains("Blocked by x(2).") and details.contains("Elsewhere, blocked by y(5).")
 }
 
 test "the list gives each rule's state, and the steps where it fires" {
-  rows = screen_after("क्षि", "").lines().map(it => it.words().list().join(" "))
-  expect rows.any(it => it.contains("kssa fires 1"))
-    and rows.any(it => it.contains("nukta blocked"))
+  shown = hindi("क्षि").look().squeezed()
+  expect shown.contains("kssa fires 1") and shown.contains("nukta blocked")
 }
 
 test "a long explanation scrolls" {
   font = font_file.parse("letters l: a=a\nremove long: [a] {"edge ".repeat(12)} a")
-  var app = App.new(font, "a"), session = ui.Session.new((80, 24))
-  expect not render(edit session, edit app).text().contains("It never matches")
-  session.send_keys(page_down.repeat(3))
-  expect render(edit session, edit app).text().contains("It never matches")
-  session.send_keys(page_up.repeat(3))
-  expect render(edit session, edit app).text().contains("line 2: [a] edge")
+  var screen = Screen(font, "a")
+  expect not screen.look().text().contains("It never matches")
+  expect screen.press(page_down.repeat(3)).text().contains("It never matches")
+  expect screen.press(page_up.repeat(3)).text().contains("line 2: [a] edge")
 }
 
 test "Page Down skips no row of an explanation that has only three" {
   headline = "क{"\u{902}".repeat(40)}\u{200d}{"\u{902}".repeat(40)}"
-  expect details_after(headline, to_rule("kssa") + page_down).contains("character 2, anusvara")
+  expect hindi(headline, rule: "kssa").press(page_down).details().contains("character 2, anusvara")
 }
 
 test "the help scrolls on a short screen" {
-  expect frame_after("कि", "?{page_down}", rows: 16).text().contains("already shaped this glyph")
+  expect hindi("कि", (80, 16)).press("?{page_down}").text().contains("already shaped this glyph")
 }
 
 // Each name has a row of its own in the first rule's comparison, and another in the trace.
@@ -206,26 +170,20 @@ test "paging shows all of an explanation, in either direction and at any height"
   for name in names { file.add("replace {name}: [*] -> *\n") }
 
   (pane_key, rows) = each(("", names.map(it => "  !{it}")), ("\t", names.map(it => ", {it}:")))
-  var app = App.new(font_file.parse(file), "a"), session = ui.Session.new((80, each(14..26)))
-  session.send_keys(pane_key)
+  var screen = Screen(font_file.parse(file), "a", (80, each(14..26)))
+  _ = screen.press(pane_key)
   for key in [page_down, page_up] {
-    var seen = render(edit session, edit app).text()
-    for _ in 0..40 {
-      session.send_keys(key)
-      seen.add(render(edit session, edit app).text())
-    }
+    var seen = screen.look().text()
+    for _ in 0..40 { seen.add(screen.press(key).text()) }
 
     for row in rows { expect seen.contains(row) }
   }
 }
 
 test "paging shows all of the help, at any height" {
-  var app = App.new(samples.devanagari(), "कि"), session = ui.Session.new((80, each(6..26)))
+  var screen = hindi("कि", (80, each(6..26)))
   var seen = ""
-  for key in ["?"] + List.filled(20, page_down) {
-    session.send_keys(key)
-    seen.add(render(edit session, edit app).text())
-  }
+  for key in ["?"] + List.filled(20, page_down) { seen.add(screen.press(key).text()) }
 
   for line in help.lines() { expect seen.contains(line) }
 }
@@ -236,9 +194,8 @@ test "two blocked rules with long, similar names can be told apart" {
     remove akhand-ligature-kssa: [a] a
     remove akhand-ligature-jnya: [a] b
     """)
-  var app = App.new(font, "a"), session = ui.Session.new((80, 24))
-  session.send_keys(down)
-  expect render(edit session, edit app).text().contains("akhand-ligature-jnya")
+  var screen = Screen(font, "a")
+  expect screen.press(down).text().contains("akhand-ligature-jnya")
 }
 
 test "whatever a list cuts short, the explanation gives whole" {
@@ -246,110 +203,110 @@ test "whatever a list cuts short, the explanation gives whole" {
   pattern = each("[*]", "[a]", "[*] a", "[b]")  // It fires, loses, is blocked or is absent.
   first = if pattern == "[a]" { "remove first: [*]" } else { "remove first: [b]" }
   font = font_file.parse("letters l: a=a b=b l{name}=c\n{first}\nremove r{name}: {pattern}")
-  var app = App.new(font, "ac"), session = ui.Session.new((80, 30))
+  var screen = Screen(font, "ac", (80, 30))
   for (keys, selected) in [(down, "r{name},"), ("n\t", "l{name}(U+0063)")] {
-    session.send_keys(keys)
-    expect details_of(render(edit session, edit app).text()).replace(" ", "").contains(selected)
+    expect screen.press(keys).details().replace(" ", "").contains(selected)
   }
 }
 
 test "a font needn't have rules" {
-  var app = App.new(font_file.parse(""), "a"), session = ui.Session.new((80, 24))
-  session.send_keys("{down}\r")
-  expect render(edit session, edit app).text().contains("The rules file has no shaping rules.")
+  var screen = Screen(font_file.parse(""), "a")
+  expect screen.press("{down}\r").text().contains("The rules file has no shaping rules.")
 }
 
 test "only a rule that fails in one place is listed as blocked" {
-  screen = screen_after("क्\u{200c}ष", "").words().list().join(" ")
-  expect screen.contains("kssa blocked") and screen.contains("jnya no match")
-  expect screen_after("कि", "l" + to_rule("i-first"))
-    .words()
-    .list()
-    .join(" ")
-    .contains("i-first done 1")
+  shown = hindi("क्\u{200c}ष").look().squeezed()
+  expect shown.contains("kssa blocked") and shown.contains("jnya no match")
+  expect hindi("कि", rule: "i-first").press("l").squeezed().contains("i-first done 1")
 }
 
-// Returns the screen after the keys, for a font with one move that has this pattern.
-fn screen_with_move(pattern: Str, headline: Str, keys: Str = "", later_rules: Str = "") -> Text {
-  font = font_file.parse("""
+// Returns a font whose first rule is a move with this pattern.
+fn font_with_move(pattern: Str, later_rules: Str = "") -> Font {
+  font_file.parse("""
     letters consonant: ka=U+0915 ga=U+0917
     letters mark: i_sign=U+093F zwnj=U+200C
     join all: * + *
     move i-first: {pattern} -> left over consonant
     {later_rules}
     """)
-  var app = App.new(font, headline), session = ui.Session.new((80, 24))
-  session.send_keys(keys)
-  render(edit session, edit app).text().words().list().join(" ")
 }
 
 test "a neighbor that fails twice is one fault, and has both of its rows" {
   (headline, blocker, found) =
     each(("क\u{200c}ि", "zwnj(2)", "zwnj(2)"), ("ि", "the cluster's start", "(edge)"))
 
-  screen = screen_with_move("ka [i_sign]", headline)
-  expect screen.contains("i-first blocked") and screen.contains("Blocked by {blocker}.")
-  expect screen.contains("NO {found} ka") and screen.contains("NO {found} over consonant")
+  shown = Screen(font_with_move("ka [i_sign]"), headline).look().squeezed()
+  expect shown.contains("i-first blocked") and shown.contains("Blocked by {blocker}.")
+  expect shown.contains("NO {found} ka") and shown.contains("NO {found} over consonant")
 }
 
 test "a neighbor that fails twice is as near as one that fails once, so the left is explained" {
-  expect screen_with_move("ka [i_sign]", "क\u{200c}िगि").contains("Blocked by zwnj(2).")
+  expect Screen(font_with_move("ka [i_sign]"), "क\u{200c}िगि")
+    .look()
+    .squeezed()
+    .contains("Blocked by zwnj(2).")
 }
 
 test "two places that fail are two faults, even beyond the same edge" {
-  expect screen_with_move("ka [i_sign] ga", "क\u{200c}ि").contains("i-first no match")
-  expect screen_with_move("ga ka [i_sign]", "ि").contains("i-first no match")
+  expect Screen(font_with_move("ka [i_sign] ga"), "क\u{200c}ि")
+    .look()
+    .squeezed()
+    .contains("i-first no match")
+  expect Screen(font_with_move("ga ka [i_sign]"), "ि")
+    .look()
+    .squeezed()
+    .contains("i-first no match")
 }
 
 test "Enter goes to the first step with one wrong neighbor, though it fails twice there" {
-  screen = screen_with_move("ka [i_sign]", "ग\u{200c}ि", "l\r", "remove joiner: [zwnj]")
-  expect screen.contains("Step 1 of 1") and screen.contains("Blocked by zwnj(2).")
+  font = font_with_move("ka [i_sign]", "remove joiner: [zwnj]")
+  shown = Screen(font, "ग\u{200c}ि").press("l\r").squeezed()
+  expect shown.contains("Step 1 of 1") and shown.contains("Blocked by zwnj(2).")
 }
 
 test "a character's trace lists each step that changes it" {
-  expect details_after("आर्थिक", "n\t{down}")
+  expect hindi("आर्थिक").press("n\t{down}").details()
     == "This is character 3, virama (U+094D). Step 1, reph: ra virama becomes reph "
       + "Step 2, reph-last: reph moves right over tha i_sign It's drawn as reph."
-  expect details_after("स्थि", "\t{down.repeat(3)}").contains("i_sign moves left over sa.half tha")
+  expect hindi("स्थि")
+    .press("\t{down.repeat(3)}")
+    .details()
+    .contains("i_sign moves left over sa.half tha")
 }
 
 test "a removed character names the rule that removed it" {
-  screen = screen_after("क्\u{200d}ष", "\t{down}{down}")
-  expect screen.contains("(removed)")
-  expect details_of(screen).ends_with("Step 2, joiners: zwj is removed It's removed by joiners.")
+  shot = hindi("क्\u{200d}ष").press("\t{down}{down}")
+  expect shot.text().contains("(removed)")
+  expect shot.details().ends_with("Step 2, joiners: zwj is removed It's removed by joiners.")
 }
 
 test "a character that's split and loses a part names its glyphs and that rule" {
   font = font_file.parse("letters l: a=a\nreplace split: [a] -> x y z\nremove lost: [y]")
-  var app = App.new(font, "a"), session = ui.Session.new((80, 24))
-  session.send_keys("\t")
-  expect details_of(render(edit session, edit app).text())
+  var screen = Screen(font, "a")
+  expect screen.press("\t").details()
     == "This is character 1, a (U+0061). Step 1, split: a becomes x y z Step 2, lost: y is removed "
       + "It's drawn as x and z. Part of it is removed by lost."
 }
 
 test "another cluster starts at its first character, and keeps the selected rule" {
-  expect details_after("स्थिक", "\t{down.repeat(3)}n").starts_with("This is character 5, ka")
-  expect details_after("स्थिक", to_rule("kssa") + "\tn\t{down}").contains("[ja virama nya]")
+  expect hindi("स्थिक").press("\t{down.repeat(3)}n").details().starts_with("This is character 5, ka")
+  expect hindi("स्थिक", rule: "kssa").press("\tn\t{down}").details().contains("[ja virama nya]")
 }
 
 test "a reload stays on the same character and rule, though the clusters have changed" {
-  var app = App.new(samples.devanagari(), "कस्थि"), session = ui.Session.new((80, 24))
-  session.send_keys(to_rule("half") + "nl\t{down}{down}")
-  _ = render(edit session, edit app)
-  app.replace_font(font_file.parse("remove first: [uni093F]\nremove half: [uni094D]"))
-  screen = render(edit session, edit app).text()
-  expect screen.contains("Cluster 4 of 5") and screen.contains("This is character 4")
-  expect screen.contains("Reloaded the rules.") and app.rule_index == 1
+  var screen = hindi("कस्थि", rule: "half")
+  _ = screen.press("nl\t{down}{down}")
+  screen.app.replace_font(font_file.parse("remove first: [uni093F]\nremove half: [uni094D]"))
+  shown = screen.look().text()
+  expect shown.contains("Cluster 4 of 5") and shown.contains("This is character 4")
+  expect shown.contains("Reloaded the rules.") and screen.app.rule_index == 1
 
-  session.send_keys("x")
-  expect render(edit session, edit app).text().contains("q quit")
+  expect screen.press("x").text().contains("q quit")
 }
 
 test "a misspelled name is pointed out at the start" {
-  var app = App.new(font_file.parse("remove x: [zwjj|zwnjj]"), "a")
-  var session = ui.Session.new((100, 24))
-  expect render(edit session, edit app)
+  var screen = Screen(font_file.parse("remove x: [zwjj|zwnjj]"), "a", (100, 24))
+  expect screen.look()
     .text()
     .contains(
       "Line 1 uses zwjj, which isn't a class, a letter or a rule's result. The file has 1 more like it."
@@ -357,8 +314,8 @@ test "a misspelled name is pointed out at the start" {
 }
 
 test "any key but a page key closes the help, and does nothing else" {
-  expect screen_after("किला", "?").contains("Press any other key to go back.")
-  expect screen_after("किला", "?{each("n", "?", down, "\r")}") == screen_after("किला", "")
+  expect hindi("किला").press("?").text().contains("Press any other key to go back.")
+  expect hindi("किला").press("?{each("n", "?", down, "\r")}").text() == hindi("किला").look().text()
 }
 
 // Returns a font in which `count` rules all remove a b that comes before an a, named `a_name`.
@@ -372,14 +329,13 @@ test "each rule that loses is named or counted, and the lists keep their rows" {
   count = each(2, 5, 6, 7, 60, 1000)
   a_name = "a".repeat(each(1, 30, 300))
   size = each((80, 24), (50, 17), (200, 60))
-  var app = App.new(crowded_font(count, a_name), "{"a".repeat(30)}b{"a".repeat(30)}")
-  var session = ui.Session.new(size)
-  screen = render(edit session, edit app).text()
-  expect screen.contains("[b(31)]") and screen.contains("q quit") == (size.0 >= 80)
-  expect screen.contains("fires     1") and screen.contains("outranked")
+  var screen = Screen(crowded_font(count, a_name), "{"a".repeat(30)}b{"a".repeat(30)}", size)
+  shown = screen.look().text()
+  expect shown.contains("[b(31)]") and shown.contains("q quit") == (size.0 >= 80)
+  expect shown.contains("fires     1") and shown.contains("outranked")
 
   // A name may be wrapped at a hyphen, so the spaces are left out.
-  (_, some(below)) = screen.cut_text("│ also") else panic("the step has an also line")
+  (_, some(below)) = shown.cut_text("│ also") else panic("the step has an also line")
   also = below.cut_text("╰").0.replace("│", "").words().list().join("")
   named = also.count("akhand")
   rest = if named == count - 1 { "laterinthefile" } else { "{count - 1 - named}more:pressaforall" }
@@ -387,15 +343,12 @@ test "each rule that loses is named or counted, and the lists keep their rows" {
 }
 
 test "a lists every rule that matches, however many there are" {
-  var app = App.new(crowded_font(60), "ba"), session = ui.Session.new((80, 24))
-  expect render(edit session, edit app).text().contains("(54 more: press a for all)")
+  var screen = Screen(crowded_font(60), "ba")
+  expect screen.look().text().contains("(54 more: press a for all)")
 
   (scroll_key, presses) = each((page_down, 2), (down, 39))
   var seen = ""
-  for key in ["a"] + List.filled(presses, scroll_key) {
-    session.send_keys(key)
-    seen.add(render(edit session, edit app).text())
-  }
+  for key in ["a"] + List.filled(presses, scroll_key) { seen.add(screen.press(key).text()) }
 
   expect seen.contains("akhand-ligature-1 on line 3, fires")
   for n in 2..=60 {
@@ -404,18 +357,16 @@ test "a lists every rule that matches, however many there are" {
 }
 
 test "the list of matches has only this step's, and closes without changing anything else" {
-  screen = screen_after("क्षि", "a")
-  expect screen.count(" on line ") == 3 and screen.contains("kssa on line 36, fires")
-  expect screen_after("क्षि", "lla").contains("No rule matches.")
-  expect screen_after("क्षि", "la{down}n") == screen_after("क्षि", "l")
-  expect screen_after("क्षि", "{down}aa{down}") == screen_after("क्षि", down + down)
+  shown = hindi("क्षि").press("a").text()
+  expect shown.count(" on line ") == 3 and shown.contains("kssa on line 36, fires")
+  expect hindi("क्षि").press("lla").text().contains("No rule matches.")
+  expect hindi("क्षि").press("la{down}n").text() == hindi("क्षि").press("l").text()
+  expect hindi("क्षि").press("{down}aa{down}").text() == hindi("क्षि").press(down + down).text()
 }
 
 test "a result counts the removals that have no room" {
-  var app = App.new(font_file.parse("join all: * + *\nremove x: [*]"), "a".repeat(40))
-  var session = ui.Session.new((80, 24))
-  session.send_keys("l".repeat(40))
-  expect render(edit session, edit app).text().contains("uni0061(11) by x (29 more)")
+  var screen = Screen(font_file.parse("join all: * + *\nremove x: [*]"), "a".repeat(40))
+  expect screen.press("l".repeat(40)).text().contains("uni0061(11) by x (29 more)")
 }
 
 test "any keys at any size show only ASCII and borders" (
@@ -433,8 +384,8 @@ test "any keys at any size show only ASCII and borders" (
     "p",
     down,
     down,
-    "\x1b[A",
-    "\x1b[F",
+    up,
+    end_key,
     "\r",
     "\t",
     "?",
@@ -445,11 +396,9 @@ test "any keys at any size show only ASCII and borders" (
   var text = "र"
   for pick in picks.first_items(30) { text.push_char(letters[pick % letters.size]) }
 
-  var app = App.new(samples.devanagari(), text)
-  var session = ui.Session.new((columns % 100, rows % 40))
+  var screen = hindi(text, (columns % 100, rows % 40))
   for key in keys.first_items(30) {
-    session.send_keys(all_keys[key % all_keys.size])
-    screen = render(edit session, edit app).text()
-    expect screen.char_list().all(it => Int(it) < 128 or "╭╮╰╯─│┃…←→↑↓".contains("{it}"))
+    shown = screen.press(all_keys[key % all_keys.size]).text()
+    expect shown.char_list().all(it => Int(it) < 128 or "╭╮╰╯─│┃…←→↑↓".contains("{it}"))
   }
 }
