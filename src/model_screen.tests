@@ -1,19 +1,11 @@
 // Walks through random fonts with the keys, and compares what the screen says with the model. The
 // proofs stop before the screen, so this checks that it passes their answers on.
-import extra/term_ui as ui
-import ./app { App }
 import ./font_file
 import ./model { Attempt, Piece, Sample, Snapshot }
-import ./view
+import ./screen { Screen }
 
-const up = "\x1b[A"
-const down = "\x1b[B"
-
-// Returns the screen after the keys, with each run of blanks as one space.
-fn press(edit session: ui.Session, edit app: App, keys: Str) -> Text {
-  session.send_keys(keys)
-  frame = session.render((edit provider) => with ui.View = edit provider { view.show(edit app) })
-  frame.text().words().list().join(" ")
+fn open(sample: Sample, size: (Size, Size) = (80, 24)) -> Screen {
+  Screen(font_file.parse(sample.file), sample.headline, size, off: sample.off.map(it => "f{it}"))
 }
 
 // As in "a.x(2-3,5)".
@@ -46,8 +38,7 @@ fn blocker_at(pieces: [Piece], position: Int) -> Text {
 }
 
 // Returns the blockers that an explanation names, in order, from both of its sentences about them.
-fn named_blockers(screen: Str) -> List<Text> {
-  why = screen.split_text("││")[1..].map(it => it.split_text("│")[0].trim()).join(" ")
+fn named_blockers(why: Str) -> List<Text> {
   ["Blocked by ", "Elsewhere, blocked by "]
     .filter_map(it => why.cut_text(it).1)
     .flat_map(it => it.cut_text(". ").0.split_text(", ").map(name => copy name))
@@ -82,16 +73,17 @@ fn wording(sample: Sample, index: Int, so_far: [Snapshot]) -> (Str, Text) {
 }
 
 // Selects each rule in turn, and then the first again.
-fn compare_rules(edit session: ui.Session, edit app: App, sample: Sample, so_far: [Snapshot]) {
+fn compare_rules(edit screen: Screen, sample: Sample, so_far: [Snapshot]) {
   rules = sample.rules
   now = so_far[so_far.size - 1]
   for index in 0..rules.size {
-    screen = press(edit session, edit app, if index == 0 { "" } else { down })
+    shot = screen.select("r{index}")
+    text = shot.squeezed()
     (word, sentence) = wording(sample, index, so_far)
-    expect screen.contains("│r{index} {if sample.is_off(index) { "off" } else { word }} ")
-    expect screen.contains("││ {full_name(sample, index)}, line") and screen.contains(sentence)
-    expect screen.contains("f{rules[index].feature} is off.") == sample.is_off(index)
-    expect screen.contains("Blocked by") == sentence.starts_with("Blocked by")
+    expect text.contains("│r{index} {if sample.is_off(index) { "off" } else { word }} ")
+    expect text.contains("││ {full_name(sample, index)}, line") and text.contains(sentence)
+    expect text.contains("f{rules[index].feature} is off.") == sample.is_off(index)
+    expect text.contains("Blocked by") == sentence.starts_with("Blocked by")
 
     attempts = if has_match(now, index) {
       List<Attempt>()
@@ -101,13 +93,13 @@ fn compare_rules(edit session: ui.Session, edit app: App, sample: Sample, so_far
 
     // Every blocker is named just once, the nearest first.
     blockers = attempts.map(it => blocker_at(now.pieces, it.blamed.position))
-    expect named_blockers(screen) == Set.of(blockers).keys()
+    expect named_blockers(shot.details()) == Set.of(blockers).keys()
 
     // The comparison has a NO for each thing that's asked and fails, even two of one place.
-    expect screen.count("││ NO ") == (attempts.first()?.flaws.size else 0)
+    expect text.count("││ NO ") == (attempts.first()?.flaws.size else 0)
   }
 
-  _ = press(edit session, edit app, up.repeat(rules.size))
+  _ = screen.select("r0")
 }
 
 fn also_line(sample: Sample, now: Snapshot) -> Text {
@@ -124,26 +116,25 @@ fn also_line(sample: Sample, now: Snapshot) -> Text {
 // Returns how many steps it compared.
 fn walk_through(sample: Sample) -> Int {
   rules = sample.rules
-  var app = App.new(font_file.parse(sample.file), sample.headline, sample.off)
-  var session = ui.Session.new((120, 32)), steps = 0
+  var screen = open(sample, (120, 32)), steps = 0
   for typed in sample.clusters {
     history = sample.history(typed)
     for done, now in history {
       pieces = now.pieces
-      compare_rules(edit session, edit app, sample, history[..done + 1])
-      screen = press(edit session, edit app, "")
-      _ = press(edit session, edit app, "l")
-      has_also = screen.replace("│ │ ", "").contains(also_line(sample, now))
+      compare_rules(edit screen, sample, history[..done + 1])
+      text = screen.look().squeezed()
+      _ = screen.press("l")
+      has_also = text.replace("│ │ ", "").contains(also_line(sample, now))
       [winner, ..] = now.matching else {
-        expect screen.contains("rule no rule matches") == now.idle.is_empty()
+        expect text.contains("rule no rule matches") == now.idle.is_empty()
         expect has_also != now.idle.is_empty()
         break
       }
 
       at = model.leftmost_match(rules[winner], winner, pieces) else panic("it matched")
       target = "[{shown(pieces[at..at + rules[winner].target.size])}]"
-      expect screen.contains("rule {full_name(sample, winner)} ") and has_also
-      expect screen.cut_text(" after ").0.replace("│ │ ", "").contains(target)
+      expect text.contains("rule {full_name(sample, winner)} ") and has_also
+      expect text.cut_text(" after ").0.replace("│ │ ", "").contains(target)
 
       next = model.fire(rules[winner], winner, pieces, at) else panic("it matched")
       made = match rules[winner].effect {
@@ -152,7 +143,7 @@ fn walk_through(sample: Sample) -> Int {
         :drop => ""
       }
 
-      expect (screen.cut_text(" after ").1 else "").replace("│ │ ", "").contains("[{made}]")
+      expect (text.cut_text(" after ").1 else "").replace("│ │ ", "").contains("[{made}]")
       steps += 1
     }
   }
@@ -213,19 +204,18 @@ fn outcome(sample: Sample, index: Int, history: [Snapshot]) -> (Text, Int?) {
 
 test "the screen says what becomes of each rule, and Enter goes to the step that shows it" {
   sample = model.random_sample(each(0..200), has_features: each(false, true))
-  var app = App.new(font_file.parse(sample.file), sample.headline, sample.off)
-  var session = ui.Session.new((200, 36))
+  var screen = open(sample, (200, 36))
   for typed in sample.clusters {
     history = sample.history(typed)
     for index in 0..sample.rules.size {
       (sentence, goal) = outcome(sample, index, history)
-      from = app.steps_done
-      expect press(edit session, edit app, "\r").contains(sentence)
-      expect app.steps_done == (goal else from)
-      _ = press(edit session, edit app, down)
+      _ = screen.select("r{index}")
+      from = screen.app.steps_done
+      expect screen.press("\r").squeezed().contains(sentence)
+      expect screen.app.steps_done == (goal else from)
     }
 
-    _ = press(edit session, edit app, "{up.repeat(sample.rules.size)}n")
+    _ = screen.press("n")
   }
 }
 
@@ -236,9 +226,9 @@ fn drawn(sample: Sample, typed: [Piece]) -> List<Text> {
 
 test "f counts the clusters that the model draws differently" {
   var sample = model.random_sample(each(0..50), has_features: true)
-  var app = App.new(font_file.parse(sample.file), sample.headline, sample.off)
-  var session = ui.Session.new((80, 24))
-  for feature in sample.rules.map(it => it.feature) {
+  var screen = open(sample)
+  for index, feature in sample.rules.map(it => it.feature) {
+    _ = screen.select("r{index}")
     before = sample.clusters.map(it => drawn(sample, it))
     if sample.off.has(feature) {
       _ = sample.off.swap_remove(feature)
@@ -250,13 +240,9 @@ test "f counts the clusters that the model draws differently" {
       .filled_by(before.size, i => i)
       .filter(i => drawn(sample, sample.clusters[i]) != before[i])
 
-    screen = press(edit session, edit app, "f")
-    expect screen.contains("╯ {changed.size} cluster")
-    if changed.first() is some(first) {
-      expect screen.contains("cluster {first + 1}. f{feature} is")
-    }
-
-    _ = press(edit session, edit app, down)
+    text = screen.press("f").squeezed()
+    expect text.contains("╯ {changed.size} cluster")
+    if changed.first() is some(first) { expect text.contains("cluster {first + 1}. f{feature} is") }
   }
 }
 
@@ -274,24 +260,22 @@ fn hits(sample: Sample, text: Str) -> List<Int> {
 
 test "repeating a search goes round the model's hits, and keeps the selection and what's off" {
   sample = model.random_sample(each(0..100), has_features: true)
-  var app = App.new(font_file.parse(sample.file), sample.headline, sample.off)
-  var session = ui.Session.new((80, 24)), current = 1
-  _ = press(edit session, edit app, down)
-  selected = app.rule_index
+  var screen = open(sample), current = 1
+  if sample.rules.size > 1 { _ = screen.select("r1") }
+  selected = screen.app.rule_index
   for text in ["a", "b", "c", "ab", "aa", "cab", "a.x", "b.x", ".x", sample.headline] {
     numbers = hits(sample, text)
     in_turn = numbers.filter(it => it > current) + numbers + numbers
-    screen = press(edit session, edit app, "/{text}\r")
-    expect screen.ends_with("Not found: {text}") == numbers.is_empty()
+    expect screen.press("/{text}\r").squeezed().ends_with("Not found: {text}") == numbers.is_empty()
     for turn, number in in_turn {
-      shown = press(edit session, edit app, if turn == 0 { "" } else { "/\r" })
+      shown = screen.press(if turn == 0 { "" } else { "/\r" }).squeezed()
       place = numbers.count(it => it <= number)
-      expect shown.contains("Cluster {number} of") and app.steps_done == 0
+      expect shown.contains("Cluster {number} of") and screen.app.steps_done == 0
       expect shown.ends_with("Found {text}: {place} of {numbers.size}")
       current = number
     }
 
-    expect app.cluster_index + 1 == current
-    expect app.rule_index == selected and app.shaped.off == sample.off
+    expect screen.app.cluster_index + 1 == current
+    expect screen.app.rule_index == selected and screen.app.shaped.off == sample.off
   }
 }
