@@ -2,7 +2,7 @@
 import ./font { Font }
 import ./font_file
 import ./samples
-import ./screen { Screen, down, end_key, left, page_down, page_up, right, up }
+import ./screen { Screen, backspace, down, end_key, escape, left, page_down, page_up, right, up }
 
 fn hindi(headline: Str, size: (Size, Size) = (80, 24), rule: Str? = none) -> Screen {
   Screen(samples.devanagari(), headline, size, rule: rule)
@@ -376,7 +376,7 @@ test "any keys at any size show only ASCII and borders" (
   rows: u8,
 ) {
   letters = "कषरतिु\u{94d}\u{94d}\u{902}\u{93c}\u{200c}\u{200d}\u{200b} \n\x1bঅ😀".char_list()
-  all_keys = [
+  plain_keys = [
     "l",
     "l",
     "h",
@@ -393,6 +393,10 @@ test "any keys at any size show only ASCII and borders" (
     "f",
     page_down,
   ]
+
+  // An open prompt takes the other keys as text, so they're also tried without it.
+  prompt_keys = ["/", "/", "ि", backspace, escape]
+  all_keys = plain_keys[..] + prompt_keys[..each(0, prompt_keys.size)]
   var text = "र"
   for pick in picks.first_items(30) { text.push_char(letters[pick % letters.size]) }
 
