@@ -146,6 +146,24 @@ test "a rule that's off still says whether it would match, or what blocks it" {
   expect screen.look().details().contains("conjuncts is off. {reason}")
 }
 
+test "Enter stops at the first step of a later feature, though a rule that's off matches after it" {
+  font = font_file.parse("""
+    letters l: a=a
+    feature one:
+    remove w: [b]
+    feature two:
+    replace make: [a] -> b
+    """)
+  outcome = "In this cluster it would first match at the result."
+  var screen = Screen(font, "a", off: ["one"], rule: "w")
+  at_result = screen.press("l").details()
+  expect at_result.contains("The rule would match.") and at_result.ends_with(outcome)
+
+  entered = screen.press("\r")
+  expect entered.text().contains("Step 1 of 1")
+  expect entered.details().ends_with("Nothing that it changes is in the cluster now. {outcome}")
+}
+
 test "rules that are off and too late are one group, in the file's order" {
   font = font_file.parse("""
     feature one:

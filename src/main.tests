@@ -6,6 +6,7 @@ import unix { FakeTerminal }
 import extra/tui
 import ./samples
 import ./font_file
+import ./screen { down, right }
 
 fn disk_with_rules() -> FakeDisk {
   var disk = FakeDisk.new()
@@ -174,6 +175,26 @@ fn screen_rows() -> List<Text> {
   screen.frame(0).text().lines().map(it => copy it.trim())
 }
 
+test "a headline that starts with a hyphen looks like an option" {
+  Env.arguments = ["font.rules", "-ि"]
+  expect main() == 2
+}
+
+test "a headline that starts with a hyphen opens after --" {
+  run_as_written()
+  Env.arguments = ["font.rules", "--", "-ि"]
+  Stdin.after(2s, "q")
+  _ = tasks.all(
+    () => { expect main() == 0 },
+    () => {
+      _ = tasks.sleep(1s)
+      rows = screen_rows()
+      expect rows[0].contains("Cluster 1 of 2")
+      expect rows[2].contains("drawn   uni002D │ i_sign dotted_circle")
+    },
+  )
+}
+
 test "rules that run away are refused, and the screen doesn't open" {
   expect_refusal(samples.doubling_file(13), "baa", "Cluster 2 tops 1,000 steps: s10, line 11")
 }
@@ -194,7 +215,7 @@ test "a cluster may not take 1,001 steps" {
 }
 
 test "r keeps the old rules, the step and the selection if the new rules run away" {
-  Stdin.after(500ms, "n\x1b[C\x1b[B")
+  Stdin.after(500ms, "n{right}{down}")
   Stdin.after(2s, "r")
   _ = tasks.all(
     () => { expect run_with(samples.doubling_file(9), "baa") == 0 },
@@ -283,6 +304,18 @@ fn file_with_alt(target: Str) -> Text {
 test "an ending that gives a class's name is a mistake, whatever the headline" {
   message = "font.rules: line 4: 'a.alt' is a class, so it can't be a glyph"
   expect_refusal(file_with_alt("[a]"), each("ab", "b"), message)
+}
+
+test "an ending's rule is blamed unless a class that it negates has a mistake" {
+  clash = "line 2: 'a.alt' is a class, so it can't be a glyph"
+  (place, char, message) = each(
+    ("!late", "zz", "line 4: 'zz' isn't one character, or a code point such as U+0915"),
+    ("!late", "z", clash),
+    ("a", "zz", clash),
+  )
+
+  file = "letters l: a=a\nreplace r: [{place}] -> *.alt\nclass a.alt:\nletters late: z={char}"
+  expect_refusal(file, "a", "font.rules: {message}")
 }
 
 test "an ending that gives the name edge is a mistake" {

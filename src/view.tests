@@ -36,6 +36,11 @@ test "a removal leaves empty brackets, and the result names its rule" {
   expect shown.contains("Result after 2 steps") and shown.contains("gone    zwj(3) by joiners")
 }
 
+test "a cluster that's removed whole is drawn as nothing" {
+  result = hindi("\u{200d}").press("l").text()
+  expect result.contains("drawn   (nothing)") and result.contains("gone    zwj(1) by joiners")
+}
+
 test "stepping runs through the clusters, and stops at each end" {
   expect hindi("किला").press("  ").text().contains("Cluster 2 of 2")
   expect hindi("किला").press("     n").text() == hindi("किला").press("n").text()
@@ -87,6 +92,22 @@ test "a cluster's edge names the character beyond it" {
     .look()
     .details()
     .contains("No join ties this cluster to character 3, uni200B")
+}
+
+test "a move is blocked by the headline's start, and later by the glyph that it has moved" {
+  var screen = hindi("ि", rule: "i-first")
+  expect screen.look()
+    .details()
+    .contains(
+      "Blocked by the cluster's start. "
+        + "The rule only moves over base|half|dotted_circle. The headline starts here."
+    )
+
+  result = screen.press("ll")
+  expect result.text().contains("Result after 2 steps")
+  expect result.details().contains(
+    "Blocked by i_sign(1). This rule has already shaped that glyph, and never does so twice."
+  )
 }
 
 test "an outranked rule names the winner, and Enter goes back to where it lost" {
@@ -274,6 +295,13 @@ test "a character's trace lists each step that changes it" {
     .contains("i_sign moves left over sa.half tha")
 }
 
+test "a character that no rule changes says so" {
+  result = hindi("किला").press("n\t")
+  expect result.text().contains("gone    nothing was removed")
+  expect result.details()
+    == "This is character 3, la (U+0932). No rule changes it. It's drawn as la."
+}
+
 test "a removed character names the rule that removed it" {
   shot = hindi("क्\u{200d}ष").press("\t{down}{down}")
   expect shot.text().contains("(removed)")
@@ -311,6 +339,19 @@ test "a misspelled name is pointed out at the start" {
     .contains(
       "Line 1 uses zwjj, which isn't a class, a letter or a rule's result. The file has 1 more like it."
     )
+}
+
+test "the warning names the first word in the file, and wraps if it's too long for a row" {
+  font = font_file.parse("""
+    letters l: a=a
+    move m: zz[a]!yy|zz -> right over ww|l
+    join j: yy+vv
+    class k: zz
+    """)
+  expect Screen(font, "a").look().rows()[22..] == [
+    "Line 2 uses zz, which isn't a class, a letter or a rule's result. The file has 3",
+    "more like it.",
+  ]
 }
 
 test "any key but a page key closes the help, and does nothing else" {
