@@ -13,7 +13,7 @@ pub data Font {
 }
 
 // A letter in `next` stays in the cluster if the cluster so far ends with `before`.
-pub data Join { name: Text, before: List<GlyphSet>, next: GlyphSet }
+pub data Join { before: List<GlyphSet>, next: GlyphSet }
 
 pub data Feature { name: Text, line: Int }
 

@@ -1,32 +1,13 @@
-// Reads a rules file. README.md describes the format.
+// Makes a font of a rules file's statements. README.md describes the format.
 import ./font { Feature, Font, Join }
 import ./given { GivenNames }
 import ./glyph_set { GlyphSet, Members }
 import ./headline
-import ./rule { Action, Direction, Output, Outputs, Pattern, Rule }
-
-pub data Problem { line: Int, message: Text }
-
-pub Problem is Shown {
-  fn text(self) -> Text { "line {@line}: {headline.spelled_out(@message)}" }
+import ./rule { Action, Output, Outputs, Pattern, Rule }
+import ./statement {
+  Body, Mistake, Place, Problem, Statement, WrittenAction, WrittenLetter, WrittenRule, check_name,
+  ending_of, split_file,
 }
-
-// A problem whose line isn't known yet.
-type Mistake { message: Text }
-
-// A line can use what an earlier pass has read, wherever that is in the file.
-table Keyword | pass: Int {
-  letters     | 0
-  class       | 1
-  join        | 2
-  feature     | 2
-  replace     | 2
-  move        | 2
-  remove      | 2
-}
-
-// A line of the form `KEYWORD NAME: BODY`.
-type Statement { line: Int, keyword: Keyword, name: Str, body: Str }
 
 type Reader {
   // Whether any line of the file starts a feature, even one that's still to be read.
@@ -41,21 +22,19 @@ type Reader {
   endings: Set<Text> = Set(),
 }
 
-const name_chars = ascii_set_where(c => c is 'a'..='z' | 'A'..='Z' | '0'..='9' | '_' | '.' | '-')
-
 // Lines aren't read in the file's order, so this reads them all before it reports the first
 // mistake.
 pub fn parse(text: Str) -> Font {
   var problems = List<Problem>()
-  all = statements(text, edit problems)
-  var reader = Reader { has_features: all.any(it => it.keyword is :feature) }
-  in_order = all.sorted_by(it => it.keyword.pass)
-  for pass in in_order.chunks_by(it => it.keyword.pass) { reader.read_pass(pass, edit problems) }
+  all = split_file(text, edit problems)
+  var reader = Reader { has_features: all.any(it => it.body is :feature(_)) }
+  for pass in Pass.all { reader.read_pass(pass, all, edit problems) }
 
   // `!class` takes too many glyphs if a mistake has cut the class short, and that isn't the fault
   // of the rule. A file with no mistake keeps all of its rules.
-  unfinished = unfinished_classes(text, all, problems)
-  reader.font.rules.retain(it => not negates_any(it.first_place(), unfinished))
+  unfinished = unfinished_classes(all, problems)
+  in_doubt = Set.of(all.filter(it => negates_any(it, unfinished)).map(it => it.line))
+  reader.font.rules.retain(it => not in_doubt.has(it.line))
 
   given = GivenNames(reader.font, reader.glyphs)
   problems.append(reader.ending_problems(given))
@@ -64,48 +43,21 @@ pub fn parse(text: Str) -> Font {
   Font { ..reader.font, unknown_names }
 }
 
-fn statements(text: Str, edit problems: List<Problem>) -> List<Statement> {
-  var found = List<Statement>()
-  for index, line in text.trim_prefix("\u{feff}").lines() {
-    code = line.cut('#').0.trim()
-    if code.is_empty() { continue }
-    statement = parse_statement(index + 1, code) catch e {
-      problems.push(Problem { line: index + 1, message: e.message })
-      continue
-    }
+// A line can use what an earlier pass has read, wherever that is in the file.
+type Pass = letters | classes | the_rest
 
-    found.push(statement)
-  }
-
-  found
+table pass_for(body: Body) -> Pass {
+  :letters(_)                            => :letters
+  :class(_)                              => :classes
+  :join(_, _) or :feature(_) or :rule(_) => :the_rest
 }
 
-fn parse_statement(line: Int, code: Str) -> Statement {
-  (head, some(body)) = code.cut(':') else fail Mistake { message: "expected KEYWORD NAME: ..." }
-  [word, name] = head.words().list() else fail Mistake { message: "expected KEYWORD NAME: ..." }
-  keyword = Keyword.from_name(word) else fail Mistake {
-    message: "'{word}' isn't one of {Keyword.all.map(it => it.name).join(", ")}",
-  }
-
-  check_name(name)
-  Statement { line, keyword, name, body: body.trim() }
-}
-
-// Names are ASCII so that any terminal can show them.
-fn check_name(name: Str) {
-  if name.is_empty() or not name.bytes.all(byte => name_chars.has(byte)) {
-    fail Mistake { message: "'{name}' isn't a name: use ASCII letters, digits, _ . and -" }
-  }
-
-  if name == "edge" {
-    fail Mistake { message: "'edge' is reserved for the edge of a cluster" }
-  }
-}
-
-fn Reader.read_pass(edit self, pass: [Statement], edit problems: List<Problem>) {
-  for statement in pass {
+fn Reader.read_pass(edit self, pass: Pass, all: [Statement], edit problems: List<Problem>) {
+  for statement in all {
+    if pass_for(statement.body) != pass { continue }
     @read(statement) catch e {
-      problems.push(Problem { line: statement.line, message: e.message })
+      class: Text? = if pass is :letters | :classes { statement.name } else { none }
+      problems.push(Problem { line: statement.line, message: e.message, class })
     }
   }
 
@@ -114,33 +66,24 @@ fn Reader.read_pass(edit self, pass: [Statement], edit problems: List<Problem>) 
 }
 
 fn Reader.read(edit self, statement: Statement) {
-  match statement.keyword {
-    :letters => @read_letters(statement)
-    :class => @read_class(statement)
-    :join => @read_join(statement)
-    :feature => @read_feature(statement)
-    :replace => {
-      (pattern, outputs) = statement.body.cut_text("->")
-      action: Action = :replace(@read_outputs(outputs else ""))
-      @read_rule(statement, pattern, action)
+  match statement.body {
+    :letters(letters) => @read_letters(statement.name, letters)
+    :class(members) => @read_class(statement.name, members)
+    :join(before, next) => {
+      @font.joins.push(Join { before: @sets_for(before), next: @set_for(next) })
     }
-    :move => {
-      (pattern, path) = statement.body.cut_text("->")
-      @read_rule(statement, pattern, @parse_move(path else ""))
-    }
-    :remove => {
-      if statement.body.contains("->") { fail Mistake { message: "a remove rule has no ->" } }
-      @read_rule(statement, statement.body, :remove)
-    }
+    :feature(has_body) => @read_feature(statement.name, statement.line, has_body)
+    :rule(written) => @read_rule(statement.name, statement.line, written)
   }
 }
 
-fn Reader.read_letters(edit self, statement: Statement) {
-  @check_not_glyph(statement.name)
-  _ = @growing.get_or_insert(statement.name, Members {})
-  for word in statement.body.words() {
-    (name, some(code)) = word.cut('=')
-      else fail Mistake { message: "expected a letter such as ka=U+0915, but found '{word}'" }
+fn Reader.read_letters(edit self, class_name: Str, letters: [WrittenLetter]) {
+  @check_not_glyph(class_name)
+  _ = @growing.get_or_insert(class_name, Members {})
+  for letter in letters {
+    name = letter.name
+    code = letter.code
+      else fail Mistake { message: "expected a letter such as ka=U+0915, but found '{name}'" }
 
     char = parse_char(code)
       else fail Mistake { message: "'{code}' isn't one character, or a code point such as U+0915" }
@@ -153,7 +96,7 @@ fn Reader.read_letters(edit self, statement: Statement) {
 
     @add_glyph(name)
     @font.letter_names[char] = name
-    edit class = @growing.get(statement.name) else panic("the class was added above")
+    edit class = @growing.get(class_name) else panic("the class was added above")
     class.names.add(name)
   }
 }
@@ -188,8 +131,7 @@ fn Reader.check_not_glyph(self, class: Str) {
   }
 }
 
-fn Reader.read_class(edit self, statement: Statement) {
-  name = statement.name
+fn Reader.read_class(edit self, name: Str, members: [Str]) {
   @check_not_glyph(name)
   if @classes.has(name) {
     fail Mistake { message: "there's already a class named '{name}'" }
@@ -200,7 +142,7 @@ fn Reader.read_class(edit self, statement: Statement) {
   }
 
   var class = Members {}
-  for word in statement.body.words() { class.include(@parse_member(word).value) }
+  for word in members { class.include(@members_for(word).value) }
   if class.names.has(name) {
     fail Mistake { message: "the class '{name}' can't include itself" }
   }
@@ -208,32 +150,50 @@ fn Reader.read_class(edit self, statement: Statement) {
   @classes[name] = Frozen.of(class)
 }
 
-fn Reader.read_join(edit self, statement: Statement) {
-  (before, after) = statement.body.cut('+')
-  [next] = (after else "").words().list() else fail Mistake {
-    message: "expected one letter or class after a +, as in virama + consonant",
+fn Reader.read_feature(edit self, name: Str, line: Int, has_body: Bool) {
+  if @font.features.first_where(it => it.name == name) is some(other) {
+    fail Mistake { message: "line {other.line} already has a feature named '{name}'" }
   }
 
-  join = Join { name: statement.name, before: @parse_sets(before), next: @parse_set(next) }
-  @font.joins.push(join)
-}
-
-fn Reader.read_feature(edit self, statement: Statement) {
-  if @font.features.first_where(it => it.name == statement.name) is some(other) {
-    fail Mistake { message: "line {other.line} already has a feature named '{other.name}'" }
-  }
-
-  if not statement.body.is_empty() {
+  if has_body {
     fail Mistake { message: "only a comment may follow a feature's colon" }
   }
 
-  @font.features.push(Feature { name: statement.name, line: statement.line })
+  @font.features.push(Feature { name, line })
 }
 
-fn Reader.read_outputs(edit self, text: Str) -> Outputs {
+fn Reader.read_rule(edit self, name: Str, line: Int, written: WrittenRule) {
+  action = @read_action(written.action)
+  if @font.rules.first_where(it => it.name == name) is some(other) {
+    fail Mistake { message: "line {other.line} already has a rule named '{name}'" }
+  }
+
+  target = @sets_for(written.target)
+  if target.is_empty() or not written.has_brackets {
+    fail Mistake { message: "expected the glyphs to change in brackets, as in [ka virama] ssa" }
+  }
+
+  pattern = Pattern { before: @sets_for(written.before), target, after: @sets_for(written.after) }
+  if @has_features and @font.features.is_empty() {
+    fail Mistake { message: "the rule '{name}' is above the first feature" }
+  }
+
+  feature = if @has_features { @font.features.size - 1 } else { 0 }
+  @font.rules.push(Rule.new(name, line, feature, written.text, pattern, action))
+}
+
+fn Reader.read_action(edit self, action: WrittenAction) -> Action {
+  match action {
+    :replace(words) => :replace(@read_outputs(words))
+    :move(direction, over) => :move(direction, @set_for(over))
+    :remove => :remove
+  }
+}
+
+fn Reader.read_outputs(edit self, words: [Str]) -> Outputs {
   var outputs = List<Output>()
-  for word in text.words() {
-    if parse_ending(word) is some(ending) {
+  for word in words {
+    if checked_ending(word) is some(ending) {
       @endings.add(ending)
       outputs.push(:suffixed(ending))
     } else {
@@ -245,57 +205,27 @@ fn Reader.read_outputs(edit self, text: Str) -> Outputs {
   Outputs.of(outputs) else fail Mistake { message: "expected -> and the glyphs to put there" }
 }
 
-fn Reader.parse_move(self, text: Str) -> Action {
-  if text.words().list() is [way, "over", crossed] and Direction.from_name(way) is some(direction) {
-    return :move(direction, @parse_set(crossed))
-  }
+fn Reader.sets_for(self, places: [Place]) -> List<GlyphSet> { places.map(it => @set_for(it)) }
 
-  fail Mistake { message: "expected -> left over GLYPHS, or -> right over GLYPHS" }
-}
-
-fn Reader.read_rule(edit self, statement: Statement, pattern: Str, take action: Action) {
-  if @font.rules.first_where(it => it.name == statement.name) is some(other) {
-    fail Mistake { message: "line {other.line} already has a rule named '{other.name}'" }
-  }
-
-  (before, rest) = pattern.cut('[')
-  (inside, after) = (rest else "").cut(']')
-  target = @parse_sets(inside)
-  if target.is_empty() or after is none {
-    fail Mistake { message: "expected the glyphs to change in brackets, as in [ka virama] ssa" }
-  }
-
-  places = Pattern { before: @parse_sets(before), target, after: @parse_sets(after else "") }
-  if @has_features and @font.features.is_empty() {
-    fail Mistake { message: "the rule '{statement.name}' is above the first feature" }
-  }
-
-  text = statement.body.words().list().join(" ")
-  feature = if @has_features { @font.features.size - 1 } else { 0 }
-  @font.rules.push(Rule.new(statement.name, statement.line, feature, text, places, action))
-}
-
-fn Reader.parse_sets(self, text: Str) -> List<GlyphSet> { text.words().map(it => @parse_set(it)) }
-
-// Reads `a|b`, or `!a|b` for everything else.
-fn Reader.parse_set(self, word: Str) -> GlyphSet {
-  choices = word.trim_prefix("!").split('|').map(it => @parse_member(it))
-  GlyphSet { text: word, choices, is_negated: word.starts_with("!") }
+fn Reader.set_for(self, place: Place) -> GlyphSet {
+  choices = place.words.map(it => @members_for(it))
+  GlyphSet { text: place.text, choices, is_negated: place.is_negated }
 }
 
 // Reads `edge`, `*`, `*ENDING`, a class or a glyph's name.
-fn Reader.parse_member(self, word: Str) -> Frozen<Members> {
+fn Reader.members_for(self, word: Str) -> Frozen<Members> {
   if word == "edge" { return Frozen.of(Members { has_edge: true }) }
   if @classes.get(word) is some(class) { return class }
-  if parse_ending(word) is some(ending) { return Frozen.of(Members { endings: Set.of([ending]) }) }
+  if checked_ending(word) is some(ending) {
+    return Frozen.of(Members { endings: Set.of([ending]) })
+  }
 
   check_name(word)
   Frozen.of(Members { names: Set.of([word]) })
 }
 
-// Returns what follows the star in `*ENDING`, or none if the word has no star.
-fn parse_ending(word: Str) -> Text? {
-  ending = try word.strip_prefix("*")
+fn checked_ending(word: Str) -> Text? {
+  ending = try ending_of(word)
   if not ending.is_empty() { check_name(ending) }
   ending
 }
@@ -313,16 +243,10 @@ fn Reader.ending_problems(self, given: GivenNames) -> List<Problem> {
 }
 
 // Returns the classes that may lack members, for a mistake in their line or in a class they list.
-fn unfinished_classes(text: Str, all: [Statement], problems: [Problem]) -> Set<Text> {
-  var names = Set<Text>()
-  lines = text.lines()
-  for problem in problems {
-    [word, name, ..] = lines[problem.line - 1].cut(':').0.words().list() else continue
-    if Keyword.from_name(word) is none | some(:letters | :class) { names.add(name) }
-  }
-
+fn unfinished_classes(all: [Statement], problems: [Problem]) -> Set<Text> {
+  var names = Set.of(problems.filter_map(it => it.class))
   for statement in all {
-    if statement.keyword is :class and statement.body.words().any(it => names.has(it)) {
+    if statement.body is :class(members) and members.any(it => names.has(it)) {
       names.add(statement.name)
     }
   }
@@ -330,38 +254,26 @@ fn unfinished_classes(text: Str, all: [Statement], problems: [Problem]) -> Set<T
   names
 }
 
-fn negates_any(place: GlyphSet, classes: Set<Text>) -> Bool {
-  place.text.strip_prefix("!") is some(words) and words.split('|').any(it => classes.has(it))
+fn negates_any(statement: Statement, classes: Set<Text>) -> Bool {
+  statement.body is :rule(rule)
+    and rule.target.first() is some(place)
+    and place.is_negated
+    and place.words.any(it => classes.has(it))
 }
-
-const separators = ascii_set(" \t\r\x0c[]|!+")
 
 fn Reader.unknown_names(self, all: [Statement], given: GivenNames) -> List<(Int, Text)> {
   var first_lines = Map<Text, Int>()
   for statement in all {
-    for word in wanted_words(statement) { _ = first_lines.get_or_insert(word, statement.line) }
+    for word in statement.wanted_words() { _ = first_lines.get_or_insert(word, statement.line) }
   }
 
   first_lines.retain((word, _) => not @is_possible(word, given))
   first_lines.map((name, line) => (line, name))
 }
 
-// Returns the words of a line that stand for glyphs to look for.
-fn wanted_words(statement: Statement) -> List<Str> {
-  (pattern, action) = statement.body.cut_text("->")
-  words = pattern.split_in(separators)
-  wanted = match statement.keyword {
-    :letters | :feature => List<Str>()
-    :class | :join | :replace | :remove => words
-    :move => words + (action else "").words().list()[2..].flat_map(it => it.split_in(separators))
-  }
-
-  wanted.filter(it => not it.is_empty())
-}
-
 fn Reader.is_possible(self, word: Str, given: GivenNames) -> Bool {
   if word == "edge" or @classes.has(word) { return true }
-  ending = word.strip_prefix("*") else return given.has(word)
+  ending = ending_of(word) else return given.has(word)
 
   // An ending may begin partway through a name, or through another ending. Unlike a whole name, it
   // isn't held to the glyphs that each rule takes.

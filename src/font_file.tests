@@ -1,5 +1,6 @@
 import tasks
 import ./samples
+import ./statement { Keyword }
 
 const letters = "letters consonant: ka=U+0915 ssa=U+0937\nletters sign: virama=U+094D\n"
 

@@ -3,6 +3,7 @@
 import random { Rng }
 import ./font_file
 import ./shaping
+import ./statement { Problem }
 
 type Place { words: List<Text>, is_negated: Bool }
 type Maker { before: List<Place>, target: List<Place>, outputs: List<Text> }
@@ -142,7 +143,7 @@ fn compare_clashes(seed: Int) -> Bool {
   reserved = classes.keys() + ["edge"]
 
   expected = clashes(makers, reserved)
-  produced = produced_names(file) catch font_file.Problem(problem) {
+  produced = produced_names(file) catch Problem(problem) {
     expect expected.has(problem.text())
     return true
   }
