@@ -7,7 +7,7 @@ pub data Font {
   joins: List<Join> = [],
   rules: List<Rule> = [],
   features: List<Feature> = [],
-  // Names in classes and patterns that no glyph can have, each with the line of its first use.
+  // Names in classes and patterns that aren't given, each with the line of its first use.
   // They're allowed, so that a rule can be commented out without editing the classes.
   unknown_names: List<(Int, Text)> = [],
 }

@@ -3,6 +3,7 @@ import ./font { Feature, Font, Join }
 import ./given { GivenNames }
 import ./glyph_set { GlyphSet, Members }
 import ./headline
+import ./name_checks { Classes, check_glyph_name }
 import ./rule { Action, Output, Outputs, Pattern, Rule }
 import ./statement {
   Body, Mistake, Place, Problem, Statement, WrittenAction, WrittenLetter, WrittenRule, check_name,
@@ -13,13 +14,13 @@ type Reader {
   // Whether any line of the file starts a feature, even one that's still to be read.
   has_features: Bool,
   font: Font = Font {},
-  // The classes of letters, while more lines may still add to them. Then they move to `classes`.
+  classes: Classes = Map(),
+  // Later lines may add to a class of letters, so it stays here until its pass is over. It can't
+  // grow in `classes`, because editing a Frozen while a key is handled copies all of it. A reload
+  // would then copy the class once for each letter.
   growing: Map<Text, Members> = Map(),
-  classes: Map<Text, Frozen<Members>> = Map(),
   // The names of the letters, and of the glyphs that rules make.
   glyphs: Set<Text> = Set(),
-  // The endings that rules add to names.
-  endings: Set<Text> = Set(),
 }
 
 // Lines aren't read in the file's order, so this reads them all before it reports the first
@@ -30,16 +31,10 @@ pub fn parse(text: Str) -> Font {
   var reader = Reader { has_features: all.any(it => it.body is :feature(_)) }
   for pass in Pass.all { reader.read_pass(pass, all, edit problems) }
 
-  // `!class` takes too many glyphs if a mistake has cut the class short, and that isn't the fault
-  // of the rule. A file with no mistake keeps all of its rules.
-  unfinished = unfinished_classes(all, problems)
-  in_doubt = Set.of(all.filter(it => negates_any(it, unfinished)).map(it => it.line))
-  reader.font.rules.retain(it => not in_doubt.has(it.line))
-
-  given = GivenNames(reader.font, reader.glyphs)
-  problems.append(reader.ending_problems(given))
+  given = GivenNames(reader.font, reader.glyphs, name_checks.rules_in_doubt(all, problems))
+  problems.append(name_checks.ending_problems(reader.classes, given))
   if problems.min_by(it => it.line) is some(first) { fail first }
-  unknown_names = reader.unknown_names(all, given)
+  unknown_names = name_checks.unknown_names(all, reader.classes, given)
   Font { ..reader.font, unknown_names }
 }
 
@@ -108,15 +103,8 @@ fn parse_char(code: Str) -> Char? {
 }
 
 fn Reader.add_glyph(edit self, name: Str) {
-  @check_glyph_name(name)
+  check_glyph_name(name, is_class: @classes.has(name) or @growing.has(name))
   @glyphs.add(name)
-}
-
-fn Reader.check_glyph_name(self, name: Str) {
-  check_name(name)
-  if @classes.has(name) or @growing.has(name) {
-    fail Mistake { message: "'{name}' is a class, so it can't be a glyph" }
-  }
 }
 
 fn check_not_default(name: Str) {
@@ -194,7 +182,6 @@ fn Reader.read_outputs(edit self, words: [Str]) -> Outputs {
   var outputs = List<Output>()
   for word in words {
     if checked_ending(word) is some(ending) {
-      @endings.add(ending)
       outputs.push(:suffixed(ending))
     } else {
       @add_glyph(word)
@@ -228,68 +215,4 @@ fn checked_ending(word: Str) -> Text? {
   ending = try ending_of(word)
   if not ending.is_empty() { check_name(ending) }
   ending
-}
-
-// Finds the rules whose endings give a name that no glyph may have. That takes the whole file,
-// since any rule may make the name that an ending is added to.
-fn Reader.ending_problems(self, given: GivenNames) -> List<Problem> {
-  var problems = List<Problem>()
-  for name in @classes.keys() + ["edge"] {
-    line = given.line_adding_ending(name) else continue
-    @check_glyph_name(name) catch e { problems.push(Problem { line, message: e.message }) }
-  }
-
-  problems
-}
-
-// Returns the classes that may lack members, for a mistake in their line or in a class they list.
-fn unfinished_classes(all: [Statement], problems: [Problem]) -> Set<Text> {
-  var names = Set.of(problems.filter_map(it => it.class))
-  for statement in all {
-    if statement.body is :class(members) and members.any(it => names.has(it)) {
-      names.add(statement.name)
-    }
-  }
-
-  names
-}
-
-fn negates_any(statement: Statement, classes: Set<Text>) -> Bool {
-  statement.body is :rule(rule)
-    and rule.target.first() is some(place)
-    and place.is_negated
-    and place.words.any(it => classes.has(it))
-}
-
-fn Reader.unknown_names(self, all: [Statement], given: GivenNames) -> List<(Int, Text)> {
-  var first_lines = Map<Text, Int>()
-  for statement in all {
-    for word in statement.wanted_words() { _ = first_lines.get_or_insert(word, statement.line) }
-  }
-
-  first_lines.retain((word, _) => not @is_possible(word, given))
-  first_lines.map((name, line) => (line, name))
-}
-
-fn Reader.is_possible(self, word: Str, given: GivenNames) -> Bool {
-  if word == "edge" or @classes.has(word) { return true }
-  ending = ending_of(word) else return given.has(word)
-
-  // An ending may begin partway through a name, or through another ending. Unlike a whole name, it
-  // isn't held to the glyphs that each rule takes.
-  @stems_of(ending).any(stem => {
-    @glyphs.any(it => it.ends_with(stem))
-      or @endings.any(it => it.ends_with(stem))
-      or headline.default_names_ending(stem).any(it => headline.is_unlisted(@font, it))
-  })
-}
-
-// Returns the name, and each start of it from which rules could make it by adding their endings.
-fn Reader.stems_of(self, name: Str) -> List<Str> {
-  var stems: List<Str> = [name]
-  for size in reverse 0..name.size {
-    if stems.any(stem => @endings.has(stem[size..])) { stems.push(name[..size]) }
-  }
-
-  stems
 }

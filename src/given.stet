@@ -20,9 +20,11 @@ type Adder { line: Int, first_place: GlyphSet }
 // One way to make a name: a start of it, given or not, and the earliest rule that adds the rest.
 type Source { stem: Str, line: Int }
 
-pub fn GivenNames.new(font: Font, written: Set<Text>) -> GivenNames {
+// The rules on `ignored_lines` are taken to add no endings.
+pub fn GivenNames.new(font: Font, written: Set<Text>, ignored_lines: Set<Int>) -> GivenNames {
   var given = GivenNames { font, written }
   for rule in font.rules {
+    if ignored_lines.has(rule.line) { continue }
     :replace(outputs) = rule.action else continue
     for output in outputs {
       // A bare `*` makes no new name.
@@ -37,6 +39,7 @@ pub fn GivenNames.new(font: Font, written: Set<Text>) -> GivenNames {
   given
 }
 
+// Judges a whole name. A rule adds its ending only to the names that fit its first place.
 pub fn GivenNames.has(self, name: Str) -> Bool {
   // Each of these is the size of a start of the name, from which rules can make all of it.
   var sizes = Set.of([name.size]), done = 0
@@ -48,6 +51,26 @@ pub fn GivenNames.has(self, name: Str) -> Bool {
   }
 
   false
+}
+
+// Judges a `*ENDING`, more loosely than a whole name: as if any rule could add its ending to any
+// name. It may begin partway through a name, or through another ending.
+pub fn GivenNames.may_have_ending(self, ending: Str) -> Bool {
+  @loose_stems(ending).any(stem => {
+    @written.any(it => it.ends_with(stem))
+      or @adders.any((added, _) => added.ends_with(stem))
+      or headline.default_names_ending(stem).any(it => headline.is_unlisted(@font, it))
+  })
+}
+
+// Returns the text, and each start of it from which rules could make it by adding their endings.
+fn GivenNames.loose_stems(self, text: Str) -> List<Str> {
+  var stems: List<Str> = [text]
+  for size in reverse 0..text.size {
+    if stems.any(stem => @adders.has(stem[size..])) { stems.push(text[..size]) }
+  }
+
+  stems
 }
 
 // Returns the line of the earliest rule that makes the name by adding an ending to a given one.
