@@ -19,12 +19,13 @@ pub type Keyword = letters | class | join | feature | replace | move | remove
 // A line of the form `KEYWORD NAME: BODY`.
 pub data Statement { line: Int, name: Str, body: Body }
 
+// The large parts are boxed, since a file may have tens of thousands of short lines.
 pub type Body =
   | letters(List<WrittenLetter>)
   | class(members: List<Str>)
-  | join(before: List<Place>, next: Place)
+  | join(before: List<Place>, next: Box<Place>)
   | feature(has_body: Bool)
-  | rule(WrittenRule)
+  | rule(Box<WrittenRule>)
 
 // As in `ka=U+0915`. `code` is none if there's no `=`.
 pub data WrittenLetter { name: Str, code: Str? }
@@ -111,7 +112,7 @@ fn split_join(body: Str) -> Body {
     message: "expected one letter or class after a +, as in virama + consonant",
   }
 
-  :join(split_places(before), split_place(next))
+  :join(split_places(before), Box.of(split_place(next)))
 }
 
 fn split_move(text: Str) -> WrittenAction {
@@ -126,14 +127,14 @@ fn split_move(text: Str) -> WrittenAction {
 fn split_rule(body: Str, pattern: Str, take action: WrittenAction) -> Body {
   (before, rest) = pattern.cut('[')
   (inside, after) = (rest else "").cut(']')
-  :rule(WrittenRule {
+  :rule(Box.of(WrittenRule {
     text: body.words().list().join(" "),
     before: split_places(before),
     target: split_places(inside),
     after: split_places(after else ""),
     has_brackets: after is not none,
     action,
-  })
+  }))
 }
 
 fn split_places(text: Str) -> List<Place> { text.words().map(it => split_place(it)) }
