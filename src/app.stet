@@ -3,6 +3,7 @@ import ./blame
 import ./diagnosis { Verdict }
 import ./font { Font }
 import ./matching { matches }
+import ./message { Changes, Message }
 import ./search { is_hit }
 import ./shaping { Cluster, Shaping, records_match }
 import ./stage { Stage }
@@ -13,9 +14,6 @@ pub type Headline = Text where not it.is_empty(), "can't be empty"
 pub type Pane = rules | characters
 
 pub type Dialog = help | matches
-
-// What came of a search. `number` says which of the hits was opened, counting from 1.
-pub type Finding = found(number: Size, total: Size) | not_found
 
 pub type App {
   // The App is copied for each key, so this is shared.
@@ -29,27 +27,23 @@ pub type App {
   pub readonly character_index: Size = 0,
   pub readonly pane: Pane = :rules,
   pub dialog: Dialog? = none,
-  // A message that stays until the next key.
-  pub notice: Text = "",
+  // This stays until the next key.
+  pub message: Message? = none,
   // What's been typed so far, while the prompt is open.
   pub prompt: Text? = none,
   // This is empty until there's been a search.
   pub readonly last_search: Text = "",
-  // Like a notice, this stays until the next key.
-  pub finding: Finding? = none,
 }
 
 pub fn App.new(take font: Font, headline: Headline, off: Set<Size> = Set()) -> App {
-  notice = warning(font) else ""
-  App { shaped: Frozen.of(shaping.shape(font, headline, off)), notice }
+  message = warning(font)
+  App { shaped: Frozen.of(shaping.shape(font, headline, off)), message }
 }
 
 // A misspelled name would otherwise look like a rule that's blocked for no reason.
-fn warning(font: Font) -> Text? {
+fn warning(font: Font) -> Message? {
   (line, name) = try font.unknown_names.first()
-  others = font.unknown_names.size - 1
-  more = if others > 0 { " The file has {others} more like it." } else { "" }
-  "Line {line} uses {name}, which isn't a class, a letter or a rule's result.{more}"
+  :unknown_name(line, name, font.unknown_names.size - 1)
 }
 
 // Shapes the headline again with an edited font, staying on the same character and rule. Features
@@ -74,18 +68,18 @@ pub fn App.replace_font(edit self, take font: Font) {
   @open_cluster(index else panic("the clusters cover the headline"))
   @character_index = character - @stage().span.start
   @rule_index = @shaped.font.rules.find_where(it => it.name == rule_name) else 0
-  @notice = warning(@shaped.font) else "Reloaded the rules."
+  @message = warning(@shaped.font) else :reloaded
 }
 
 // Switches the selected rule's feature off, or on again, and says what came of it.
 pub fn App.switch_selected_feature(edit self) {
   if @shaped.font.features.is_empty() {
-    @notice = "The rules file has no features."
+    @message = :no_features
     return
   }
 
   rule = @shaped.font.rules.get(@rule_index) else return
-  @switch_feature(rule.feature) catch e { @notice = "Refused the switch. {e.text()}" }
+  @switch_feature(rule.feature) catch e { @message = :switch_refused(e) }
 }
 
 fn App.switch_feature(edit self, feature: Size) {
@@ -98,32 +92,26 @@ fn App.switch_feature(edit self, feature: Size) {
 
   claim identical(@shaped.font, (old @shaped).font)
   claim if succeeds {
-    identical(self, App { ..old self, shaped: @shaped, steps_done: 0, notice: @notice })
+    identical(self, App { ..old self, shaped: @shaped, steps_done: 0, message: @message })
   }
 
   var off = copy @shaped.off
   if off.has(feature) { _ = off.swap_remove(feature) } else { off.add(feature) }
   next = shaping.shape(@shaped.font, @headline(), off)
 
-  state = if off.has(feature) { "off" } else { "on" }
-  @notice =
-    "{changes(@shaped.clusters, next.clusters)} {next.font.features[feature].name} is {state}."
+  @message = :switched(feature, changes(@shaped.clusters, next.clusters))
   @shaped = Frozen.of(next)
   @steps_done = 0
 }
 
 // Joins belong to no feature, so a switch leaves the clusters where they were.
-fn changes(before: [Cluster], after: [Cluster]) -> Text {
-  var changed = List<Int>()
+fn changes(before: [Cluster], after: [Cluster]) -> Changes? {
+  var changed = List<Size>()
   for index, cluster in before {
-    if cluster.result.names() != after[index].result.names() { changed.push(index + 1) }
+    if cluster.result.names() != after[index].result.names() { changed.push(index) }
   }
 
-  match changed {
-    [] => "0 clusters changed."
-    [only] => "1 cluster changed, cluster {only}."
-    [first, ..] => "{changed.size} clusters changed, the first being cluster {first}."
-  }
+  Changes { count: changed.size, first: try changed.first() }
 }
 
 fn App.headline(self) -> Text {
@@ -173,11 +161,11 @@ pub fn App.submit_prompt(edit self) {
 fn App.open_next_hit(edit self) {
   spec all = search.hits((old @shaped).value, old @last_search)
   spec from = old @cluster_index
-  claim if all.size == 0 { identical(self, App { ..old self, finding: :not_found }) }
+  claim if all.size == 0 { identical(self, App { ..old self, message: :not_found }) }
   claim if all.size > 0 {
     @steps_done == 0
       and @character_index == 0
-      and @finding is some(:found(number, total))
+      and @message is some(:found(number, total))
       and total == all.size
       and all.get(number - 1) == @cluster_index
       and is_hit(@cluster(), @shaped.letters, @last_search)
@@ -203,13 +191,13 @@ fn App.open_next_hit(edit self) {
 
   hits = search.hits(@shaped.value, @last_search)
   if hits.is_empty() {
-    @finding = :not_found
+    @message = :not_found
     return
   }
 
   next = hits.find_where(it => it > @cluster_index) else 0
   @open_cluster(hits[next])
-  @finding = :found(next + 1, hits.size)
+  @message = :found(next + 1, hits.size)
 }
 
 fn App.open_cluster(edit self, index: Size) {

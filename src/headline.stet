@@ -8,7 +8,12 @@ pub fn code_point(char: Char) -> Text { "U+{hex_digits(char)}" }
 
 // Writes all but printable ASCII as code points, as in "ka<U+200C>", so that any terminal shows it.
 pub fn spelled_out(text: Str) -> Text {
-  text.char_list().map(it => if it is ' '..='~' { "{it}" } else { "<{code_point(it)}>" }).join("")
+  var spelled = ""
+  for char in text.chars {
+    if char is ' '..='~' { spelled.push_char(char) } else { spelled.add("<{code_point(char)}>") }
+  }
+
+  spelled
 }
 
 fn hex_digits(char: Char) -> Text { Int(char).hex(4).upper_ascii() }

@@ -29,11 +29,11 @@ const time_to_stop = 5s
 
 fn reload(edit app: App, rules_path: Path) {
   font = loading.reload_font(rules_path) catch e {
-    app.notice = "Kept the old rules. {headline.spelled_out(e.message)}"
+    app.message = :reload_failed(e)
     return
   }
 
-  app.replace_font(font) catch e { app.notice = "Kept the old rules. {e.text()}" }
+  app.replace_font(font) catch e { app.message = :reload_refused(e) }
 }
 
 // Returns a complaint about the first name that isn't one of the font's features.

@@ -6,7 +6,7 @@ import unix { FakeTerminal }
 import extra/tui
 import ./samples
 import ./font_file
-import ./screen { down, right }
+import ./screen { Screen, down, right }
 
 fn disk_with_rules() -> FakeDisk {
   var disk = FakeDisk.new()
@@ -101,19 +101,19 @@ test "a mistake in an edited file doesn't end the program" {
 }
 
 test "a mistake in an edited file leaves the rules and the step as they were" {
-  var app = App.new(samples.devanagari(), "कि")
-  app.step_forward()
+  var screen = Screen(samples.devanagari(), "कि")
+  _ = screen.press("l")
   io.save("font.rules", "letters l: renamed=क\noops")
-  reload(edit app, "font.rules")
-  expect app.steps_done == 1 and app.stage().names() == "i_sign ka"
-  expect app.shaped.font.rules.size == samples.devanagari().rules.size
+  reload(edit screen.app, "font.rules")
+  expect screen.app.steps_done == 1 and screen.app.stage().names() == "i_sign ka"
+  expect screen.app.shaped.font.rules.size == samples.devanagari().rules.size
 }
 
 test "a name that's misspelled in an edited file is pointed out" {
-  var app = App.new(samples.devanagari(), "कि")
+  var screen = Screen(samples.devanagari(), "कि")
   io.save("font.rules", "remove x: [zwjj]")
-  reload(edit app, "font.rules")
-  expect app.notice == "Line 1 uses zwjj, which isn't a class, a letter or a rule's result."
+  reload(edit screen.app, "font.rules")
+  expect screen.message() == "Line 1 uses zwjj, which isn't a class, a letter or a rule's result."
 }
 
 test "a headline that's empty, or has a byte that isn't UTF-8, is refused" {
@@ -140,17 +140,18 @@ test "whatever gets into the rules file, a reload's message is plain ASCII" (str
   path: Path = each("font.rules", "फ़ॉन्ट.rules")
   io.save(path, "{file[..place]}{stray}{file[place..]}")
 
-  var app = App.new(samples.devanagari(), "कि")
-  reload(edit app, path)
-  expect app.notice.char_list().all(it => it is ' '..='~')
+  var screen = Screen(samples.devanagari(), "कि")
+  reload(edit screen.app, path)
+  expect screen.message().char_list().all(it => it is ' '..='~')
 }
 
 test "rules that came from a stream aren't replaced by nothing" {
   Fs.files["/dev/fd/63"] = []  // A shell's <(...) is empty once it has been read.
-  var app = App.new(samples.devanagari(), "कि")
-  reload(edit app, "/dev/fd/63")
-  expect app.shaped.font.rules.size == samples.devanagari().rules.size
-  expect app.notice == "Kept the old rules. /dev/fd/63: only an ordinary file can be read again"
+  var screen = Screen(samples.devanagari(), "कि")
+  reload(edit screen.app, "/dev/fd/63")
+  expect screen.app.shaped.font.rules.size == samples.devanagari().rules.size
+  expect screen.message()
+    == "Kept the old rules. /dev/fd/63: only an ordinary file can be read again"
 }
 
 // Starts the program, and quits if it opens. Returns the exit code.
@@ -248,14 +249,12 @@ test "a mistake in the file or the headline is reported before rules that run aw
 }
 
 test "a refusal fits the bottom line, with a name of 16 letters, a late cluster and a late line" {
-  var app = App.new(samples.devanagari(), "{"b".repeat(10_000)}a")
-  var session = ui.Session.new((80, 24))
+  var screen = Screen(samples.devanagari(), "{"b".repeat(10_000)}a")
   file = samples.doubling_file(13).replace("s10", "akhand-ligatures")
   io.save("font.rules", "\n".repeat(10_000) + file)
-  reload(edit app, "font.rules")
+  reload(edit screen.app, "font.rules")
 
-  frame = session.render((edit provider) => with ui.View = edit provider { view.show(edit app) })
-  expect frame.text().lines()[23]
+  expect screen.look().bottom_line()
     == "Kept the old rules. Cluster 10001 tops 1,000 steps: akhand-ligatures, line 10011"
 }
 
@@ -284,11 +283,11 @@ test "--off is refused if there are no features, before rules that run away" {
 }
 
 test "a reload that fails forgets no feature that's off" {
-  var app = App.new(font_file.parse(samples.guarded_file()), "a", off: Set.of([0, 1]))
+  var screen = Screen(font_file.parse(samples.guarded_file()), "a", off: ["guard", "split"])
   io.save("font.rules", each("oops", samples.guarded_file().replace("split", "renamed")))
-  reload(edit app, "font.rules")
-  expect app.notice.starts_with("Kept the old rules.")
-  expect app.shaped.off_names() == ["guard", "split"]
+  reload(edit screen.app, "font.rules")
+  expect screen.message().starts_with("Kept the old rules.")
+  expect screen.app.shaped.off_names() == ["guard", "split"]
 }
 
 fn file_with_alt(target: Str) -> Text {
@@ -324,12 +323,12 @@ test "an ending that gives the name edge is a mistake" {
 }
 
 test "r keeps the old rules if an ending now gives a class's name" {
-  var app = App.new(font_file.parse(file_with_alt("[b]")), "ab")
-  expect app.notice == ""
+  var screen = Screen(font_file.parse(file_with_alt("[b]")), "ab")
+  expect screen.message() == ""
 
   io.save("font.rules", file_with_alt("[a]"))
-  reload(edit app, "font.rules")
-  expect app.notice
+  reload(edit screen.app, "font.rules")
+  expect screen.message()
     == "Kept the old rules. font.rules: line 4: 'a.alt' is a class, so it can't be a glyph"
-  expect app.cluster().result.names() == "a b.alt"
+  expect screen.app.cluster().result.names() == "a b.alt"
 }

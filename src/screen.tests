@@ -2,6 +2,7 @@
 import extra/term_ui as ui
 import extra/tui { Frame }
 import ./app { App }
+import ./bottom_line
 import ./font { Font }
 import ./view
 
@@ -50,6 +51,11 @@ pub fn Screen.select(edit self, name: Str) -> Shot {
   shot = @press(if distance < 0 { up.repeat(-distance) } else { down.repeat(distance) })
   expect @app.rule_index == goal
   shot
+}
+
+// Returns the words of the message, before they're wrapped or drawn. It's empty if there's none.
+pub fn Screen.message(self) -> Text {
+  bottom_line.wording(@app, @app.message else return "", columns: 80)
 }
 
 pub fn Shot.text(self) -> Text { @frame.text() }

@@ -1,7 +1,7 @@
 // Compares the warnings about names with the names that glyphs can really have.
-import ./app { App }
 import ./font_file
 import ./samples
+import ./screen { Screen }
 import ./shaping
 
 // With just two letters, names and endings often overlap.
@@ -53,7 +53,7 @@ test "a character's default name is noted just when a rule for it doesn't fire" 
   expect font.unknown_names.is_empty() == is_removed
 }
 
-fn notice_for(file: Str) -> Text { App.new(font_file.parse(file), "a").notice }
+fn notice_for(file: Str) -> Text { Screen(font_file.parse(file), "a").message() }
 
 fn warning(line: Int, name: Str) -> Text {
   "Line {line} uses {name}, which isn't a class, a letter or a rule's result."
@@ -71,7 +71,7 @@ test "a name is warned of if its endings are in an order that no rules give" {
 }
 
 test "both examples open with no warning" {
-  expect App.new(each(samples.devanagari(), samples.tamil()), "a").notice == ""
+  expect Screen(each(samples.devanagari(), samples.tamil()), "a").message() == ""
 }
 
 test "an ending is added only to what fits the first place in its rule's brackets" {

@@ -41,8 +41,7 @@ const help = """
 
 pub fn show(edit app: App) {
   ui.intercept_keys(event => {
-    app.notice.clear()
-    app.finding = none
+    app.message = none
     if app.prompt is not none { return press_in_prompt(edit app, event) }
     :key(key, :plain) = event else return false
     if key is :page_up | :page_down { return false }
