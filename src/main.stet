@@ -27,15 +27,6 @@ Options is cli.Cli {
 // How long the program has to finish after a signal such as SIGTERM.
 const time_to_stop = 5s
 
-fn reload(edit app: App, rules_path: Path) {
-  font = loading.reload_font(rules_path) catch e {
-    app.message = :reload_failed(e)
-    return
-  }
-
-  app.replace_font(font) catch e { app.message = :reload_refused(e) }
-}
-
 // Returns a complaint about the first name that isn't one of the font's features.
 fn unknown_feature(font: Font, names: [Text]) -> Text? {
   known = font.features.map(it => it.name)
@@ -48,8 +39,7 @@ fn unknown_feature(font: Font, names: [Text]) -> Text? {
 fn run_on_screen(edit app: App, rules_path: Path) -> ui.Ending {
   (ending, received) = terminal.full_screen(time_to_stop, screen => with ScreenIo = screen.io() {
     ui.run(edit app, (edit draft, edit provider) => with ui.View = edit provider {
-      view.show(edit draft)
-      if ui.is_pressed(:char('r')) { reload(edit draft, rules_path) }
+      view.show(edit draft, rules_path)
     })
   })
 

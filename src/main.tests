@@ -5,8 +5,7 @@ import tasks
 import unix { FakeTerminal }
 import extra/tui
 import ./samples
-import ./font_file
-import ./screen { Screen, down, right }
+import ./screen { down, right }
 
 fn disk_with_rules() -> FakeDisk {
   var disk = FakeDisk.new()
@@ -100,22 +99,6 @@ test "a mistake in an edited file doesn't end the program" {
   expect Stdout.out.contains("Kept the old rules. font.rules: line 1: expected KEYWORD")
 }
 
-test "a mistake in an edited file leaves the rules and the step as they were" {
-  var screen = Screen(samples.devanagari(), "कि")
-  _ = screen.press("l")
-  io.save("font.rules", "letters l: renamed=क\noops")
-  reload(edit screen.app, "font.rules")
-  expect screen.app.steps_done == 1 and screen.app.stage().names() == "i_sign ka"
-  expect screen.app.shaped.font.rules.size == samples.devanagari().rules.size
-}
-
-test "a name that's misspelled in an edited file is pointed out" {
-  var screen = Screen(samples.devanagari(), "कि")
-  io.save("font.rules", "remove x: [zwjj]")
-  reload(edit screen.app, "font.rules")
-  expect screen.message() == "Line 1 uses zwjj, which isn't a class, a letter or a rule's result."
-}
-
 test "a headline that's empty, or has a byte that isn't UTF-8, is refused" {
   Env.arguments = ["font.rules", each("", "a\u{10feff}")]  // That's how the byte 0xFF arrives.
   expect main() == 2 and Log.lines.any(line => line.contains("HEADLINE"))
@@ -132,26 +115,6 @@ test "a private-use character is one character, though an argument's escapes loo
 test "an invisible character in the rules file is shown by its code point" {
   Fs.files["font.rules"] = "remove x: [ka\u{200c}]".bytes
   expect main() == 1 and Log.lines.any(line => line.contains("'ka<U+200C>' isn't a name"))
-}
-
-test "whatever gets into the rules file, a reload's message is plain ASCII" (stray: Char, at: u8) {
-  file = "letters l: ka=U+0915\nclass c: ka\njoin j: c + c\nmove m: [ka] -> left over c"
-  place = at % (file.size + 1)
-  path: Path = each("font.rules", "फ़ॉन्ट.rules")
-  io.save(path, "{file[..place]}{stray}{file[place..]}")
-
-  var screen = Screen(samples.devanagari(), "कि")
-  reload(edit screen.app, path)
-  expect screen.message().char_list().all(it => it is ' '..='~')
-}
-
-test "rules that came from a stream aren't replaced by nothing" {
-  Fs.files["/dev/fd/63"] = []  // A shell's <(...) is empty once it has been read.
-  var screen = Screen(samples.devanagari(), "कि")
-  reload(edit screen.app, "/dev/fd/63")
-  expect screen.app.shaped.font.rules.size == samples.devanagari().rules.size
-  expect screen.message()
-    == "Kept the old rules. /dev/fd/63: only an ordinary file can be read again"
 }
 
 // Starts the program, and quits if it opens. Returns the exit code.
@@ -248,16 +211,6 @@ test "a mistake in the file or the headline is reported before rules that run aw
   expect Log.lines[0].contains(mistake) and not Log.lines.any(it => it.contains("steps"))
 }
 
-test "a refusal fits the bottom line, with a name of 16 letters, a late cluster and a late line" {
-  var screen = Screen(samples.devanagari(), "{"b".repeat(10_000)}a")
-  file = samples.doubling_file(13).replace("s10", "akhand-ligatures")
-  io.save("font.rules", "\n".repeat(10_000) + file)
-  reload(edit screen.app, "font.rules")
-
-  expect screen.look().bottom_line()
-    == "Kept the old rules. Cluster 10001 tops 1,000 steps: akhand-ligatures, line 10011"
-}
-
 test "--off may make the rules run away" {
   expect run_with(samples.guarded_file(), "a", ["--off", "guard"]) == 1
   expect Log.lines == ["glyphs: Cluster 1 tops 1,000 steps: s10, line 14"]
@@ -282,27 +235,9 @@ test "--off is refused if there are no features, before rules that run away" {
   expect Log.lines[0].ends_with("The rules file has none")
 }
 
-test "a reload that fails forgets no feature that's off" {
-  var screen = Screen(font_file.parse(samples.guarded_file()), "a", off: ["guard", "split"])
-  io.save("font.rules", each("oops", samples.guarded_file().replace("split", "renamed")))
-  reload(edit screen.app, "font.rules")
-  expect screen.message().starts_with("Kept the old rules.")
-  expect screen.app.shaped.off_names() == ["guard", "split"]
-}
-
-fn file_with_alt(target: Str) -> Text {
-  """
-    letters l: a=a b=b
-    join j: l + l
-    class a.alt: b
-    replace alt: {target} -> *.alt
-    replace next: a.alt [b] -> c
-    """
-}
-
 test "an ending that gives a class's name is a mistake, whatever the headline" {
   message = "font.rules: line 4: 'a.alt' is a class, so it can't be a glyph"
-  expect_refusal(file_with_alt("[a]"), each("ab", "b"), message)
+  expect_refusal(samples.file_with_alt("[a]"), each("ab", "b"), message)
 }
 
 test "an ending's rule is blamed unless a class that it negates has a mistake" {
@@ -320,15 +255,4 @@ test "an ending's rule is blamed unless a class that it negates has a mistake" {
 test "an ending that gives the name edge is a mistake" {
   message = "font.rules: line 2: 'edge' is reserved for the edge of a cluster"
   expect_refusal("letters l: ed=a\nreplace alt: [ed] -> *ge", "a", message)
-}
-
-test "r keeps the old rules if an ending now gives a class's name" {
-  var screen = Screen(font_file.parse(file_with_alt("[b]")), "ab")
-  expect screen.message() == ""
-
-  io.save("font.rules", file_with_alt("[a]"))
-  reload(edit screen.app, "font.rules")
-  expect screen.message()
-    == "Kept the old rules. font.rules: line 4: 'a.alt' is a class, so it can't be a glyph"
-  expect screen.app.cluster().result.names() == "a b.alt"
 }

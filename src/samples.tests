@@ -32,3 +32,14 @@ pub fn guarded_file() -> Text {
   "letters l: a=a\nfeature guard:\nremove drop: [a]\nfeature split:\n"
     + List.filled_by(13, i => "replace s{i + 1}: [a] -> * *\n").join("")
 }
+
+// The rule on line 4 adds .alt to its target, and a.alt is a class.
+pub fn file_with_alt(target: Str) -> Text {
+  """
+    letters l: a=a b=b
+    join j: l + l
+    class a.alt: b
+    replace alt: {target} -> *.alt
+    replace next: a.alt [b] -> c
+    """
+}

@@ -16,7 +16,8 @@ pub const page_down = "\x1b[6~"
 pub const escape = "\x1b"
 pub const backspace = "\x7f"
 
-pub data Screen { app: App, session: ui.Session }
+// A test that presses r needs a fake disk, with the rules at `rules_path`.
+pub data Screen { app: App, session: ui.Session, rules_path: Path = "./font.rules" }
 
 // What was on the screen at one moment.
 pub data Shot { frame: Frame }
@@ -37,7 +38,10 @@ pub fn Screen.new(
 
 pub fn Screen.press(edit self, keys: Str) -> Shot {
   @session.send_keys(keys)
-  frame = @session.render((edit provider) => with ui.View = edit provider { view.show(edit @app) })
+  frame = @session.render((edit provider) => with ui.View = edit provider {
+    view.show(edit @app, @rules_path)
+  })
+
   Shot { frame }
 }
 

@@ -5,6 +5,7 @@ import ./app { App }
 import ./bottom_line
 import ./characters_panel
 import ./headline_panel
+import ./loading
 import ./look
 import ./rules_panel
 import ./step_panel
@@ -39,14 +40,16 @@ const help = """
   PgUp PgDn scroll. Press any other key to go back.
   """
 
-pub fn show(edit app: App) {
+// `rules_path` is the file that r reads again.
+pub fn show(edit app: App, rules_path: Path) {
+  // An open prompt or dialog comes first, so `press` never gets a key that was meant for one.
   ui.intercept_keys(event => {
     app.message = none
     if app.prompt is not none { return press_in_prompt(edit app, event) }
     :key(key, :plain) = event else return false
     if key is :page_up | :page_down { return false }
     if app.dialog is some(:matches) and key is :up | :down { return false }
-    app.dialog.take() is not none or press(edit app, key)
+    app.dialog.take() is not none or press(edit app, key, rules_path)
   })
 
   ui.with_size((columns, rows) => show_panels(edit app, columns, rows))
@@ -105,7 +108,7 @@ fn scroll_by_pages(name: Str, rows: Size) {
 }
 
 // Returns false for a key that's left to the widgets.
-fn press(edit app: App, key: Key) -> Bool {
+fn press(edit app: App, key: Key, rules_path: Path) -> Bool {
   match key {
     :right | :char('l' | ' ') => app.step_forward()
     :left | :char('h') => app.step_back()
@@ -114,6 +117,7 @@ fn press(edit app: App, key: Key) -> Bool {
     :tab => app.switch_pane()
     :enter if app.pane is :rules => app.go_to_nearest_step()
     :char('f') if app.pane is :rules => app.switch_selected_feature()
+    :char('r') => reload(edit app, rules_path)
     :char('/') => app.prompt = ""
     :char('a') => app.dialog = :matches
     :char('?') => app.dialog = :help
@@ -122,6 +126,15 @@ fn press(edit app: App, key: Key) -> Bool {
   }
 
   true
+}
+
+fn reload(edit app: App, rules_path: Path) {
+  font = loading.reload_font(rules_path) catch e {
+    app.message = :reload_failed(e)
+    return
+  }
+
+  app.replace_font(font) catch e { app.message = :reload_refused(e) }
 }
 
 // Takes every key but those that quit, suspend and redraw, so that none reaches a list.

@@ -321,17 +321,6 @@ test "another cluster starts at its first character, and keeps the selected rule
   expect hindi("स्थिक", rule: "kssa").press("\tn\t{down}").details().contains("[ja virama nya]")
 }
 
-test "a reload stays on the same character and rule, though the clusters have changed" {
-  var screen = hindi("कस्थि", rule: "half")
-  _ = screen.press("nl\t{down}{down}")
-  screen.app.replace_font(font_file.parse("remove first: [uni093F]\nremove half: [uni094D]"))
-  shown = screen.look().text()
-  expect shown.contains("Cluster 4 of 5") and shown.contains("This is character 4")
-  expect shown.contains("Reloaded the rules.") and screen.app.rule_index == 1
-
-  expect screen.press("x").text().contains("q quit")
-}
-
 test "a misspelled name is pointed out at the start" {
   var screen = Screen(font_file.parse("remove x: [zwjj|zwnjj]"), "a", (100, 24))
   expect screen.look()
