@@ -2,10 +2,13 @@
 import ./blame
 import ./diagnosis { Verdict }
 import ./font { Font }
+import ./history { Cluster }
 import ./matching { matches }
 import ./message { Changes, Message }
 import ./search { is_hit }
-import ./shaping { Cluster, Shaping, records_match }
+import ./shaping { Shaping }
+import ./shaping_proofs
+import ./shaping_spec { records_match }
 import ./stage { Stage }
 
 pub type Headline = Text where not it.is_empty(), "can't be empty"
@@ -276,18 +279,18 @@ pub fn App.cause_of_match(self, rule: Size) -> Size? {
       == matches(@shaped.font.rules[rule], rule, @cluster().stage(done).glyphs)
   } by {
     // Shaping records just the rules that match.
-    shaping.records_are_true(@shaped.value, @cluster_index, rule, done)
+    shaping_proofs.records_are_true(@shaped.value, @cluster_index, rule, done)
   }
 
   // It didn't match at the first step of a later feature.
   spec rules = @shaped.font.rules
   spec ending =
-    @cluster().steps.find_where(it => shaping.feature_fired(it, rules) > rules[rule].feature)
+    @cluster().steps.find_where(it => shaping_spec.feature_fired(it, rules) > rules[rule].feature)
   prove every step in 0..@cluster().steps.size {
     if ending == step and not @shaped.is_off(rule) { not records_match(@cluster(), rule, step) }
   } by {
-    shaping.no_feature_ends_early(@shaped.value, @cluster_index, rule, step)
-    shaping.records_are_true(@shaped.value, @cluster_index, rule, step)
+    shaping_proofs.no_feature_ends_early(@shaped.value, @cluster_index, rule, step)
+    shaping_proofs.records_are_true(@shaped.value, @cluster_index, rule, step)
   }
 
   for step in reverse 0..@steps_done {
@@ -308,7 +311,7 @@ spec fn App.makes_match(self, rule: Size, step: Size) -> Bool {
 
 pub spec fn App.has_passed(self, rule: Size) -> Bool {
   rules = @shaped.font.rules
-  rule < rules.size and shaping.has_passed(@cluster(), @steps_done, rules[rule], rules)
+  rule < rules.size and shaping_spec.has_passed(@cluster(), @steps_done, rules[rule], rules)
 }
 
 // Goes to the step that says most about the selected rule, if there is one.
@@ -325,5 +328,5 @@ pub fn App.go_to_nearest_step(edit self) {
 
   if @shaped.font.rules.is_empty() { return }
   @steps_done = diagnosis.nearest_step(@shaped.font.rules, @rule_index, @cluster()) else return
-  proof shaping.listed_is_in_time(@shaped.value, @cluster_index, @rule_index, @steps_done)
+  proof shaping_proofs.listed_is_in_time(@shaped.value, @cluster_index, @rule_index, @steps_done)
 }

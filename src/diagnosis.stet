@@ -1,11 +1,12 @@
 // Works out why a rule does or doesn't fire. A rule is known by `index`, its position in the font.
 import ./blame
+import ./history { Cluster }
 import ./matching {
   Fault, Match, fault, first_matches_at, fits, lists_matches, matches, matches_at,
 }
 import ./play { Play, is_in_play }
 import ./rule { Rule, Slot }
-import ./shaping { Cluster, has_passed, lists_rule }
+import ./shaping_spec { has_passed, lists_rule }
 import ./stage { Glyph }
 
 // A place where some of a rule's target is present, but the pattern doesn't match. `at` is negative

@@ -1,9 +1,10 @@
 // Puts a diagnosis into words.
 import ./diagnosis { NearMiss }
 import ./headline
+import ./history { Cluster, Step }
 import ./look
 import ./rule { Rule }
-import ./shaping { Cluster, Shaping, Step }
+import ./shaping { Shaping }
 import ./stage { Glyph, Stage, names_of }
 
 // Says in a few words what's in the way.

@@ -1,6 +1,6 @@
 // What the program has to tell the user. bottom_line.stet has the words.
 import ./loading { LoadError }
-import ./shaping { Runaway }
+import ./refusal { Runaway }
 
 pub type Message =
   | unknown_name(line: Int, name: Text, others: Size)

@@ -4,7 +4,8 @@
 import random { Rng }
 import ./diagnosis
 import ./font_file
-import ./shaping { Cluster, Shaping }
+import ./history { Cluster }
+import ./shaping { Shaping }
 import ./stage { Stage }
 import ./tracing
 

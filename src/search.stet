@@ -1,6 +1,7 @@
 // Finds clusters by a name, or by a piece of the headline.
 import ./headline { Letter }
-import ./shaping { Cluster, Shaping }
+import ./history { Cluster }
+import ./shaping { Shaping }
 
 // Returns the positions of the clusters that are hits for the text, in order.
 pub fn hits(shaped: Shaping, text: Str) -> List<Size> {

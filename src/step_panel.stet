@@ -2,10 +2,10 @@
 import extra/term_ui as ui
 import extra/tui { Run, Style }
 import ./app { App }
+import ./history { Step }
 import ./look { run }
 import ./matching { Match }
 import ./rule { Rule }
-import ./shaping { Step }
 import ./stage { Glyph, Removal, Stage }
 
 // In a very long cluster, only this many glyphs are shown on each side of a change.

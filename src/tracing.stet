@@ -1,7 +1,7 @@
 // Follows one character of the headline through its cluster's steps.
 import ./effects { is_effect, is_move }
+import ./history { Cluster, Step }
 import ./rule { Rule }
-import ./shaping { Cluster, Step }
 import ./stage { Glyph, Stage, holds, was_removed }
 
 // A character that was split can be in several glyphs, and have lost some of its parts.
