@@ -210,8 +210,8 @@ fn App.open_cluster(edit self, index: Size) {
 }
 
 // A click still reaches a list while the prompt is open, but mustn't change the selection.
-pub fn App.select_rule(edit self, index: Size) {
-  if @prompt is none { @rule_index = index }
+pub fn App.select_rule(edit self, rule_index: Size) {
+  if @prompt is none { @rule_index = rule_index }
 }
 
 pub fn App.select_character(edit self, index: Size) {
@@ -226,92 +226,109 @@ pub fn App.switch_pane(edit self) {
 }
 
 // Judges a rule at the step that's on the screen.
-pub fn App.verdict(self, rule: Size) -> Verdict {
+pub fn App.verdict(self, rule_index: Size) -> Verdict {
   // The verdict agrees with the step: on which rule fires and where, and on which ones lose.
   claim match @shaped.clusters[@cluster_index].steps.get(@steps_done) {
-    some(step) => diagnosis.agrees(result, rule, step.matches, step.idle)
-    none => diagnosis.agrees(result, rule, [], @shaped.clusters[@cluster_index].idle)
+    some(step) => diagnosis.agrees(result, rule_index, step.in_play, step.idle)
+    none => diagnosis.agrees(result, rule_index, [], @shaped.clusters[@cluster_index].idle)
   }
 
   // Any blame is for this rule, and for the glyphs that are on the screen.
   claim if result is :blocked(misses) {
-    blame.explains(misses, @shaped.font.rules[rule], rule, @stage().glyphs)
+    blame.explains(misses, @shaped.font.rules[rule_index], rule_index, @stage().glyphs)
   }
 
-  claim (result is :absent) != blame.has_target(@shaped.font.rules[rule], @stage().glyphs)
+  claim (result is :absent) != blame.has_target(@shaped.font.rules[rule_index], @stage().glyphs)
 
   rules = @shaped.font.rules
   play = @shaped.play(@cluster(), @steps_done)
-  judged = diagnosis.verdict(rules, rule, @stage().glyphs, play)
+  judged = diagnosis.verdict(rules, rule_index, @stage().glyphs, play)
   if @cluster().steps.get(@steps_done) is some(step) {
     proof diagnosis.verdict_agrees(
       judged,
-      rule,
-      step.matches,
+      rule_index,
+      step.in_play,
       step.idle,
       rules,
       @stage().glyphs,
       play,
     )
   } else {
-    proof diagnosis.verdict_agrees(judged, rule, [], @cluster().idle, rules, @stage().glyphs, play)
+    proof diagnosis.verdict_agrees(
+      judged,
+      rule_index,
+      [],
+      @cluster().idle,
+      rules,
+      @stage().glyphs,
+      play,
+    )
   }
 
   judged
 }
 
 // Returns the latest step so far that made a rule go from not matching to matching.
-pub fn App.cause_of_match(self, rule: Size) -> Size? {
-  require rule < @shaped.font.rules.size, @steps_done <= @cluster().steps.size
-  claim if result is some(step) { step < @steps_done and @makes_match(rule, step) }
-  claim every step in 0..@steps_done {
-    if @makes_match(rule, step) { result is some(latest) and step <= latest }
+pub fn App.cause_of_match(self, rule_index: Size) -> Size? {
+  require rule_index < @shaped.font.rules.size, @steps_done <= @cluster().steps.size
+  claim if result is some(step_index) {
+    step_index < @steps_done and @makes_match(rule_index, step_index)
+  }
+
+  claim every step_index in 0..@steps_done {
+    if @makes_match(rule_index, step_index) { result is some(latest) and step_index <= latest }
   }
 
   // A rule that's too late always has a cause.
-  claim if @has_passed(rule) and not @shaped.is_off(rule) {
-    result is not none or not matches(@shaped.font.rules[rule], rule, @stage().glyphs)
+  claim if @has_passed(rule_index) and not @shaped.is_off(rule_index) {
+    result is not none or not matches(@shaped.font.rules[rule_index], rule_index, @stage().glyphs)
   }
 
   // The loop reads what the cluster recorded, and the claims are about the glyphs themselves.
-  prove every done in 0..@steps_done + 1 {
-    records_match(@cluster(), rule, done)
-      == matches(@shaped.font.rules[rule], rule, @cluster().stage(done).glyphs)
+  prove every steps_done in 0..@steps_done + 1 {
+    records_match(@cluster(), rule_index, steps_done)
+      == matches(@shaped.font.rules[rule_index], rule_index, @cluster().stage(steps_done).glyphs)
   } by {
     // Shaping records just the rules that match.
-    shaping_proofs.records_are_true(@shaped.value, @cluster_index, rule, done)
+    shaping_proofs.records_are_true(@shaped.value, @cluster_index, rule_index, steps_done)
   }
 
   // It didn't match at the first step of a later feature.
   spec rules = @shaped.font.rules
-  spec ending =
-    @cluster().steps.find_where(it => shaping_spec.feature_fired(it, rules) > rules[rule].feature)
-  prove every step in 0..@cluster().steps.size {
-    if ending == step and not @shaped.is_off(rule) { not records_match(@cluster(), rule, step) }
+  spec ending = @cluster().steps
+    .find_where(it => shaping_spec.feature_fired(it, rules) > rules[rule_index].feature)
+  prove every step_index in 0..@cluster().steps.size {
+    if ending == step_index and not @shaped.is_off(rule_index) {
+      not records_match(@cluster(), rule_index, step_index)
+    }
   } by {
-    shaping_proofs.no_feature_ends_early(@shaped.value, @cluster_index, rule, step)
-    shaping_proofs.records_are_true(@shaped.value, @cluster_index, rule, step)
+    shaping_proofs.no_feature_ends_early(@shaped.value, @cluster_index, rule_index, step_index)
+    shaping_proofs.records_are_true(@shaped.value, @cluster_index, rule_index, step_index)
   }
 
-  for step in reverse 0..@steps_done {
-    invariant if records_match(@cluster(), rule, @steps_done) {
-      every later in step..@steps_done { records_match(@cluster(), rule, later) }
+  for step_index in reverse 0..@steps_done {
+    invariant if records_match(@cluster(), rule_index, @steps_done) {
+      every later in step_index..@steps_done { records_match(@cluster(), rule_index, later) }
     }
 
-    if not @cluster().has_match(rule, step) and @cluster().has_match(rule, step + 1) { return step }
+    if not @cluster().has_match(rule_index, step_index)
+        and @cluster().has_match(rule_index, step_index + 1) {
+      return step_index
+    }
   }
 
   none
 }
 
-spec fn App.makes_match(self, rule: Size, step: Size) -> Bool {
-  not matches(@shaped.font.rules[rule], rule, @cluster().stage(step).glyphs)
-    and matches(@shaped.font.rules[rule], rule, @cluster().stage(step + 1).glyphs)
+spec fn App.makes_match(self, rule_index: Size, step_index: Size) -> Bool {
+  not matches(@shaped.font.rules[rule_index], rule_index, @cluster().stage(step_index).glyphs)
+    and matches(@shaped.font.rules[rule_index], rule_index, @cluster().stage(step_index + 1).glyphs)
 }
 
-pub spec fn App.has_passed(self, rule: Size) -> Bool {
+pub spec fn App.has_passed(self, rule_index: Size) -> Bool {
   rules = @shaped.font.rules
-  rule < rules.size and shaping_spec.has_passed(@cluster(), @steps_done, rules[rule], rules)
+  rule_index < rules.size
+    and shaping_spec.has_passed(@cluster(), @steps_done, rules[rule_index], rules)
 }
 
 // Goes to the step that says most about the selected rule, if there is one.
@@ -321,7 +338,7 @@ pub fn App.go_to_nearest_step(edit self) {
 
   // For a rule that matches in play but never fires, it's the step that the explanation blames.
   claim if @rule_index < @shaped.font.rules.size
-      and (every step in @cluster().steps { step.matches[0].rule != @rule_index })
+      and (every step in @cluster().steps { step.in_play[0].rule_index != @rule_index })
       and @cluster().last_step_matching(@rule_index) is some(blamed) {
     @steps_done == blamed
   }

@@ -41,7 +41,7 @@ pub fn show_details(app: App) {
     step = cluster.steps[at]
     ui.styled_text([
       run(
-        "Step {at + 1}, {rules[step.winner().rule].name}: ",
+        "Step {at + 1}, {rules[step.winner().rule_index].name}: ",
         if at == app.steps_done { look.good } else { look.muted },
       ),
       run(explanation.change(rules, step, cluster.stage(at + 1))),

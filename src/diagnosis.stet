@@ -1,4 +1,4 @@
-// Works out why a rule does or doesn't fire. A rule is known by `index`, its position in the font.
+// Works out why a rule does or doesn't fire. `rule_index` is a rule's position in the font.
 import ./blame
 import ./history { Cluster }
 import ./matching {
@@ -6,7 +6,7 @@ import ./matching {
 }
 import ./play { Play, is_in_play }
 import ./rule { Rule, Slot }
-import ./shaping_spec { has_passed, lists_rule }
+import ./shaping_spec { has_passed, lists_in_play }
 import ./stage { Glyph }
 
 // A place where some of a rule's target is present, but the pattern doesn't match. `at` is negative
@@ -25,22 +25,25 @@ pub type NearMisses = List<NearMiss> where it.size > 0
 pub fn NearMiss.blocker_position(self) -> Int { @at + @blocker.offset }
 
 // Judges a rule at the step that's about to be taken on `glyphs`.
-pub fn verdict(rules: [Rule], index: Size, glyphs: [Frozen<Glyph>], play: Play) -> Verdict {
-  require index < rules.size
+pub fn verdict(rules: [Rule], rule_index: Size, glyphs: [Frozen<Glyph>], play: Play) -> Verdict {
+  require rule_index < rules.size
 
-  claim ranks_rightly(result, rules, index, glyphs, play)
-  claim if result is :blocked(misses) { blame.explains(misses, rules[index], index, glyphs) }
-  claim (result is :absent) != blame.has_target(rules[index], glyphs)
+  claim ranks_rightly(result, rules, rule_index, glyphs, play)
+  claim if result is :blocked(misses) {
+    blame.explains(misses, rules[rule_index], rule_index, glyphs)
+  }
 
-  rule = rules[index]
-  proof blame.target_has_a_place(rule, index, glyphs)
-  at = matching.first_place(rule, index, glyphs) else {
-    misses = NearMisses.of(near_misses(rule, index, glyphs)) else return :absent
+  claim (result is :absent) != blame.has_target(rules[rule_index], glyphs)
+
+  rule = rules[rule_index]
+  proof blame.target_has_a_place(rule, rule_index, glyphs)
+  at = matching.first_place(rule, rule_index, glyphs) else {
+    misses = NearMisses.of(near_misses(rule, rule_index, glyphs)) else return :absent
     return :blocked(misses)
   }
 
   if not play.has(rule) { return :idle(at) }
-  for earlier in 0..index {
+  for earlier in 0..rule_index {
     if play.has(rules[earlier])
         and matching.first_place(rules[earlier], earlier, glyphs) is not none {
       return :outranked(at, earlier)
@@ -56,62 +59,62 @@ pub fn verdict(rules: [Rule], index: Size, glyphs: [Frozen<Glyph>], play: Play) 
 pub spec fn ranks_rightly(
   verdict: Verdict,
   rules: [Rule],
-  index: Size,
+  rule_index: Size,
   glyphs: [Frozen<Glyph>],
   play: Play,
 ) -> Bool {
-  index < rules.size and match verdict {
-    :fires(at) =>
-      first_matches_at(rules[index], index, glyphs, at) and wins(rules, index, glyphs, play)
-    :outranked(at, winner) => first_matches_at(rules[index], index, glyphs, at)
-      and is_in_play(rules[index], play)
-      and winner < index
+  rule_index < rules.size and match verdict {
+    :fires(at) => first_matches_at(rules[rule_index], rule_index, glyphs, at)
+      and wins(rules, rule_index, glyphs, play)
+    :outranked(at, winner) => first_matches_at(rules[rule_index], rule_index, glyphs, at)
+      and is_in_play(rules[rule_index], play)
+      and winner < rule_index
       and wins(rules, winner, glyphs, play)
-    :idle(at) =>
-      first_matches_at(rules[index], index, glyphs, at) and not is_in_play(rules[index], play)
-    :blocked(_) | :absent => not matches(rules[index], index, glyphs)
+    :idle(at) => first_matches_at(rules[rule_index], rule_index, glyphs, at)
+      and not is_in_play(rules[rule_index], play)
+    :blocked(_) | :absent => not matches(rules[rule_index], rule_index, glyphs)
   }
 }
 
-spec fn wins(rules: [Rule], index: Size, glyphs: [Frozen<Glyph>], play: Play) -> Bool {
-  index < rules.size
-    and is_in_play(rules[index], play)
-    and matches(rules[index], index, glyphs)
-    and every earlier in 0..index {
+spec fn wins(rules: [Rule], rule_index: Size, glyphs: [Frozen<Glyph>], play: Play) -> Bool {
+  rule_index < rules.size
+    and is_in_play(rules[rule_index], play)
+    and matches(rules[rule_index], rule_index, glyphs)
+    and every earlier in 0..rule_index {
       not (is_in_play(rules[earlier], play) and matches(rules[earlier], earlier, glyphs))
     }
 }
 
 // Says that a verdict tells the same story as a step's matches: those in play, of which the first
 // fires, and the idle ones.
-pub spec fn agrees(verdict: Verdict, index: Size, found: [Match], idle: [Match]) -> Bool {
+pub spec fn agrees(verdict: Verdict, rule_index: Size, found: [Match], idle: [Match]) -> Bool {
   match verdict {
-    :fires(at) => found.size > 0 and found[0].rule == index and found[0].at == at
+    :fires(at) => found.size > 0 and found[0].rule_index == rule_index and found[0].at == at
     :outranked(at, winner) => found.size > 0
-      and found[0].rule == winner
-      and any i in 1..found.size { found[i].rule == index and found[i].at == at }
-    :idle(at) => any one in idle { one.rule == index and one.at == at }
-    :blocked(_) | :absent => (every one in found { one.rule != index })
-      and every one in idle { one.rule != index }
+      and found[0].rule_index == winner
+      and any i in 1..found.size { found[i].rule_index == rule_index and found[i].at == at }
+    :idle(at) => any one in idle { one.rule_index == rule_index and one.at == at }
+    :blocked(_) | :absent => (every one in found { one.rule_index != rule_index })
+      and every one in idle { one.rule_index != rule_index }
   }
 }
 
 pub proof fn verdict_agrees(
   verdict: Verdict,
-  index: Size,
+  rule_index: Size,
   found: [Match],
   idle: [Match],
   rules: [Rule],
   glyphs: [Frozen<Glyph>],
   play: Play,
 ) {
-  require ranks_rightly(verdict, rules, index, glyphs, play)
+  require ranks_rightly(verdict, rules, rule_index, glyphs, play)
   require lists_matches(found, idle, rules, glyphs, play)
-  claim agrees(verdict, index, found, idle)
+  claim agrees(verdict, rule_index, found, idle)
 }
 
-fn near_misses(rule: Rule, index: Size, glyphs: [Frozen<Glyph>]) -> List<NearMiss> {
-  claim blame.explains(result, rule, index, glyphs)
+fn near_misses(rule: Rule, rule_index: Size, glyphs: [Frozen<Glyph>]) -> List<NearMiss> {
+  claim blame.explains(result, rule, rule_index, glyphs)
 
   var misses = List<NearMiss>()
   for at in 1 - rule.target_size..glyphs.size {
@@ -119,18 +122,20 @@ fn near_misses(rule: Rule, index: Size, glyphs: [Frozen<Glyph>]) -> List<NearMis
       every j in i + 1..misses.size { misses[i].at < misses[j].at }
     }
 
-    if near_miss(rule, index, glyphs, at) is some(miss) { misses.push(miss) }
+    if near_miss(rule, rule_index, glyphs, at) is some(miss) { misses.push(miss) }
   }
 
-  sorted = misses.sorted_by(miss => distance(rule, index, glyphs, miss.at))
+  sorted = misses.sorted_by(miss => distance(rule, rule_index, glyphs, miss.at))
 
   // The sort is stable, so of two places that are as near, the left one comes first.
   prove every i in 1..sorted.size {
-    distance(rule, index, glyphs, sorted[0].at) <= distance(rule, index, glyphs, sorted[i].at)
+    distance(rule, rule_index, glyphs, sorted[0].at)
+      <= distance(rule, rule_index, glyphs, sorted[i].at)
   }
 
   prove every i in 1..sorted.size {
-    if distance(rule, index, glyphs, sorted[0].at) == distance(rule, index, glyphs, sorted[i].at) {
+    if distance(rule, rule_index, glyphs, sorted[0].at)
+        == distance(rule, rule_index, glyphs, sorted[i].at) {
       sorted[0].at < sorted[i].at
     }
   }
@@ -139,52 +144,60 @@ fn near_misses(rule: Rule, index: Size, glyphs: [Frozen<Glyph>]) -> List<NearMis
 }
 
 // Blames the failing place that's closest to the part of the target that's present.
-fn near_miss(rule: Rule, index: Size, glyphs: [Frozen<Glyph>], at: Int) -> NearMiss? {
+fn near_miss(rule: Rule, rule_index: Size, glyphs: [Frozen<Glyph>], at: Int) -> NearMiss? {
   claim if result is some(miss) {
-    miss.at == at and blame.really_blocks(miss, rule, index, glyphs)
+    miss.at == at and blame.really_blocks(miss, rule, rule_index, glyphs)
   }
 
   claim (result is not none)
-    == (blame.has_target_at(rule, glyphs, at) and not matches_at(rule, index, glyphs, at))
+    == (blame.has_target_at(rule, glyphs, at) and not matches_at(rule, rule_index, glyphs, at))
 
   present = try rule.slots.first_where(slot => {
-    slot.role is :target and fault(slot, index, glyphs, at) is none | some(:already_shaped)
+    slot.role is :target and fault(slot, rule_index, glyphs, at) is none | some(:already_shaped)
   })
 
   rule.slots
-    .filter_map(slot => NearMiss { at, blocker: slot, fault: try fault(slot, index, glyphs, at) })
+    .filter_map(slot => NearMiss {
+      at,
+      blocker: slot,
+      fault: try fault(slot, rule_index, glyphs, at),
+    })
     .min_by(miss => (miss.blocker.offset - present.offset).abs())
 }
 
 // How far a place is from matching: its faults in the target, and then its faults in all.
-fn distance(rule: Rule, index: Size, glyphs: [Frozen<Glyph>], at: Int) -> (Int, Int) {
-  claim result.0 == blame.target_faults(rule, index, glyphs, at)
-  claim result.1 == blame.faults(rule, index, glyphs, at)
+fn distance(rule: Rule, rule_index: Size, glyphs: [Frozen<Glyph>], at: Int) -> (Int, Int) {
+  claim result.0 == blame.target_faults(rule, rule_index, glyphs, at)
+  claim result.1 == blame.faults(rule, rule_index, glyphs, at)
 
   (
-    rule.slots.count(slot => slot.role is :target and fault(slot, index, glyphs, at) is not none),
-    fault_count(rule, index, glyphs, at),
+    rule.slots.count(
+      slot => slot.role is :target and fault(slot, rule_index, glyphs, at) is not none
+    ),
+    fault_count(rule, rule_index, glyphs, at),
   )
 }
 
 // Counts the places that fail. A move may ask two things of one place, and their slots are
 // adjacent.
-pub fn fault_count(rule: Rule, index: Size, glyphs: [Frozen<Glyph>], at: Int) -> Int {
-  claim result == blame.faults(rule, index, glyphs, at)
+pub fn fault_count(rule: Rule, rule_index: Size, glyphs: [Frozen<Glyph>], at: Int) -> Int {
+  claim result == blame.faults(rule, rule_index, glyphs, at)
 
   var count = 0, last_failed: Int? = none
   for i, slot in rule.slots {
     // The count is right so far, and `last_failed` is the rightmost place that has failed.
-    invariant count == blame.failing_places(rule.slots[..i], index, glyphs, at)
+    invariant count == blame.failing_places(rule.slots[..i], rule_index, glyphs, at)
     invariant every done in rule.slots[..i] {
-      fits(done, index, glyphs, at) or (last_failed is some(offset) and done.offset <= offset)
+      fits(done, rule_index, glyphs, at) or (last_failed is some(offset) and done.offset <= offset)
     }
 
     invariant if last_failed is some(offset) {
-      any done in rule.slots[..i] { done.offset == offset and not fits(done, index, glyphs, at) }
+      any done in rule.slots[..i] {
+        done.offset == offset and not fits(done, rule_index, glyphs, at)
+      }
     }
 
-    if slot.offset != last_failed and fault(slot, index, glyphs, at) is not none {
+    if slot.offset != last_failed and fault(slot, rule_index, glyphs, at) is not none {
       count += 1
       last_failed = slot.offset
     }
@@ -196,54 +209,54 @@ pub fn fault_count(rule: Rule, index: Size, glyphs: [Frozen<Glyph>], at: Int) ->
 // Returns how many steps are done when a rule first fires, or else last matches in play, or else
 // first comes nearest to matching, up to its last chance. It's none if no part of the rule's target
 // is ever in the cluster.
-pub fn nearest_step(rules: [Rule], index: Size, cluster: Cluster) -> Size? {
-  require index < rules.size
-  claim if result is some(done) {
-    not has_passed(cluster, done, rules[index], rules)
-      or (done < cluster.steps.size and lists_rule(cluster.steps[done], index))
+pub fn nearest_step(rules: [Rule], rule_index: Size, cluster: Cluster) -> Size? {
+  require rule_index < rules.size
+  claim if result is some(steps_done) {
+    not has_passed(cluster, steps_done, rules[rule_index], rules)
+      or (steps_done < cluster.steps.size and lists_in_play(cluster.steps[steps_done], rule_index))
   }
 
-  claim if (every step in cluster.steps { step.matches[0].rule != index })
-      and cluster.last_step_matching(index) is some(blamed) {
+  claim if (every step in cluster.steps { step.in_play[0].rule_index != rule_index })
+      and cluster.last_step_matching(rule_index) is some(blamed) {
     result == blamed
   }
 
-  if cluster.steps_won_by(index).first() is some(step) { return step }
-  if cluster.last_step_matching(index) is some(step) { return step }
+  if cluster.steps_won_by(rule_index).first() is some(step) { return step }
+  if cluster.last_step_matching(rule_index) is some(step) { return step }
 
-  rule = rules[index]
-  last = last_chance(rules, index, cluster)
-  for done in 0..=last {
-    if cluster.has_match(index, done) { return done }
+  rule = rules[rule_index]
+  last = last_chance(rules, rule_index, cluster)
+  for steps_done in 0..=last {
+    if cluster.has_match(rule_index, steps_done) { return steps_done }
   }
 
   var nearest: (Size, (Int, Int))? = none
-  for done in 0..=last {
-    glyphs = cluster.stage(done).glyphs
-    [miss, ..] = near_misses(rule, index, glyphs) else continue
-    gap = distance(rule, index, glyphs, miss.at)
-    if nearest is not some((_, best)) or gap < best { nearest = (done, gap) }
+  for steps_done in 0..=last {
+    glyphs = cluster.stage(steps_done).glyphs
+    [miss, ..] = near_misses(rule, rule_index, glyphs) else continue
+    gap = distance(rule, rule_index, glyphs, miss.at)
+    if nearest is not some((_, best)) or gap < best { nearest = (steps_done, gap) }
   }
 
-  if nearest is some((done, _)) { return done }
+  if nearest is some((steps_done, _)) { return steps_done }
 
   // If the target appears only later, then what stopped the rule is that it wasn't there in time.
-  for done in last + 1..cluster.steps.size + 1 {
-    misses = near_misses(rule, index, cluster.stage(done).glyphs)
-    if not misses.is_empty() or cluster.has_match(index, done) { return last }
+  for steps_done in last + 1..cluster.steps.size + 1 {
+    misses = near_misses(rule, rule_index, cluster.stage(steps_done).glyphs)
+    if not misses.is_empty() or cluster.has_match(rule_index, steps_done) { return last }
   }
 
   none
 }
 
 // Returns how many steps are done at the first step of a later feature, or else at the result.
-fn last_chance(rules: [Rule], index: Size, cluster: Cluster) -> Size {
-  require index < rules.size
+fn last_chance(rules: [Rule], rule_index: Size, cluster: Cluster) -> Size {
+  require rule_index < rules.size
   claim result <= cluster.steps.size
-  claim every done in 0..cluster.steps.size + 1 {
-    has_passed(cluster, done, rules[index], rules) == (done > result)
+  claim every steps_done in 0..cluster.steps.size + 1 {
+    has_passed(cluster, steps_done, rules[rule_index], rules) == (steps_done > result)
   }
 
-  cluster.steps.find_where(it => rules[it.winner().rule].feature > rules[index].feature)
+  cluster.steps.find_where(it => rules[it.winner().rule_index].feature > rules[rule_index].feature)
     else cluster.steps.size
 }

@@ -119,6 +119,6 @@ pub spec fn records_removal(
   after.size == before.size + target.size
     and identical(after[..before.size], before)
     and every i, glyph in target {
-      identical(after[before.size + i].glyph, glyph) and after[before.size + i].rule == index
+      identical(after[before.size + i].glyph, glyph) and after[before.size + i].rule_index == index
     }
 }

@@ -58,22 +58,23 @@ pub fn character(shaped: Shaping, at: Size) -> Text {
 }
 
 // Says what becomes of a rule over all of a cluster's steps.
-pub fn rule_outcome(shaped: Shaping, cluster: Cluster, rule: Size) -> Text {
-  won = cluster.steps_won_by(rule)
+pub fn rule_outcome(shaped: Shaping, cluster: Cluster, rule_index: Size) -> Text {
+  won = cluster.steps_won_by(rule_index)
   if not won.is_empty() {
     return "In this cluster it fires at {if won.size == 1 { "step" } else { "steps" }} {step_numbers(won)}."
   }
 
-  step = cluster.last_step_matching(rule) else return outcome_out_of_play(shaped, cluster, rule)
-  winner = shaped.font.rules[cluster.steps[step].winner().rule]
+  step = cluster.last_step_matching(rule_index)
+    else return outcome_out_of_play(shaped, cluster, rule_index)
+  winner = shaped.font.rules[cluster.steps[step].winner().rule_index]
   "It never fires in this cluster: it last matches at step {step + 1}, where {winner.name} wins."
 }
 
-fn outcome_out_of_play(shaped: Shaping, cluster: Cluster, rule: Size) -> Text {
-  for done in 0..=cluster.steps.size {
-    if not cluster.has_match(rule, done) { continue }
-    if not shaped.is_off(rule) { return "In this cluster it never matches in time." }
-    when = if done < cluster.steps.size { "step {done + 1}" } else { "the result" }
+fn outcome_out_of_play(shaped: Shaping, cluster: Cluster, rule_index: Size) -> Text {
+  for steps_done in 0..=cluster.steps.size {
+    if not cluster.has_match(rule_index, steps_done) { continue }
+    if not shaped.is_off(rule_index) { return "In this cluster it never matches in time." }
+    when = if steps_done < cluster.steps.size { "step {steps_done + 1}" } else { "the result" }
     return "In this cluster it would first match at {when}."
   }
 
@@ -85,7 +86,7 @@ pub fn step_numbers(steps: [Size]) -> Text { steps.map(it => "{it + 1}").join(",
 // Says what a step does to its target, as in "ka virama becomes ka.half".
 pub fn change(rules: [Rule], step: Step, after: Stage) -> Text {
   at = step.winner().at
-  fired = rules[step.winner().rule]
+  fired = rules[step.winner().rule_index]
   target = names_of(step.target(rules))
   match fired.action {
     :replace(outputs) => "{target} becomes {names_of(after.glyphs[at..at + outputs.size])}"

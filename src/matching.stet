@@ -9,7 +9,7 @@ pub type Fault =
   | cluster_ends    // it needs a glyph, but is beyond the cluster's edge
   | already_shaped  // the rule has changed this glyph before, and may not again
 
-pub data Match { rule: Size, at: Size }
+pub data Match { rule_index: Size, at: Size }
 
 pub spec fn fits(slot: Slot, index: Size, glyphs: [Frozen<Glyph>], at: Int) -> Bool {
   position = at + slot.offset
@@ -100,16 +100,16 @@ spec fn lists_group(
   play: Play,
 ) -> Bool {
   (every one in group {
-    one.rule < rules.size
-      and is_in_play(rules[one.rule], play) == in_play
-      and first_matches_at(rules[one.rule], one.rule, glyphs, one.at)
+    one.rule_index < rules.size
+      and is_in_play(rules[one.rule_index], play) == in_play
+      and first_matches_at(rules[one.rule_index], one.rule_index, glyphs, one.at)
   })
     and (every index in 0..rules.size {
       if is_in_play(rules[index], play) == in_play and matches(rules[index], index, glyphs) {
-        any one in group { one.rule == index }
+        any one in group { one.rule_index == index }
       }
     })
-    and every i in 1..group.size { group[i - 1].rule < group[i].rule }
+    and every i in 1..group.size { group[i - 1].rule_index < group[i].rule_index }
 }
 
 // Returns the matches of the rules in play, and those of the others.
@@ -123,14 +123,14 @@ pub fn all_matches(
   // No rule in play is passed over for a later one.
   claim every index in 0..rules.size {
     if is_in_play(rules[index], play) and matches(rules[index], index, glyphs) {
-      result.0.size > 0 and result.0[0].rule <= index
+      result.0.size > 0 and result.0[0].rule_index <= index
     }
   }
 
   var found = List<Match>(), idle = List<Match>()
   for index, rule in rules {
     at = first_place(rule, index, glyphs) else continue
-    one = Match { rule: index, at }
+    one = Match { rule_index: index, at }
     if play.has(rule) { found.push(one) } else { idle.push(one) }
   }
 

@@ -8,7 +8,8 @@ fn found(lines: Str, text: Str) -> List<(Int, Int)> {
   font = font_file.parse("letters l: a=a b=b c=c\n{lines}")
   typed = Stage.typed(headline.letters_of(font, text), Span { start: 0, end: text.size })
   off = Set<Size>()
-  all_matches(font.rules, typed.glyphs, Play { reached: 0, off }).0.map(it => (it.rule, it.at))
+  all_matches(font.rules, typed.glyphs, Play { reached: 0, off }).0
+    .map(it => (it.rule_index, it.at))
 }
 
 test "the supplied order counts, and not the place or the length of a match" {

@@ -284,10 +284,10 @@ fn compare(sample: Sample, shaped: Shaping, typed: [Piece], cluster: Cluster) ->
     }
 
     recorded = if done < cluster.steps.size { cluster.steps[done].idle } else { cluster.idle }
-    expect recorded.map(it => (Int(it.rule), Int(it.at))) == idle
+    expect recorded.map(it => (Int(it.rule_index), Int(it.at))) == idle
     expect matching.is_empty() == (done == cluster.steps.size)
     (winner, place) = matching.first() else break
-    expect cluster.steps[done].matches.map(it => (Int(it.rule), Int(it.at))) == matching
+    expect cluster.steps[done].in_play.map(it => (Int(it.rule_index), Int(it.at))) == matching
     fired = rules[winner]
     target = copy pieces[place..place + fired.target.size]
     changes.push(Change { rule: winner, target, is_removal: fired.effect is :drop })

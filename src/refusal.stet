@@ -22,6 +22,9 @@ pub Runaway is Shown {
 pub fn busiest_rule(rules: [Rule], steps: [Step]) -> Size {
   claim is_busiest(result, rules, steps)
 
-  counts = List.filled_by(rules.size, rule => steps.count(it => it.winner().rule == rule))
+  counts = List.filled_by(
+    rules.size,
+    rule_index => steps.count(it => it.winner().rule_index == rule_index),
+  )
   counts.find_max_by(it => it) else panic("a rule has fired")
 }

@@ -16,28 +16,33 @@ const columns = [
 
 // Most rules share a virama with most clusters, so "blocked" is kept for those that fail in just
 // one place.
-fn status(app: App, index: Size) -> (Str, Style) {
+fn status(app: App, rule_index: Size) -> (Str, Style) {
   // Nobody passes over a rule that one stray glyph has stopped.
-  claim if blame.has_one_wrong_neighbor(app.shaped.font.rules[index], index, app.stage().glyphs) {
+  claim if blame.has_one_wrong_neighbor(
+    app.shaped.font.rules[rule_index],
+    rule_index,
+    app.stage().glyphs,
+  ) {
     result.0 != "no match"
   }
 
-  spec is_off = app.shaped.off.has(app.shaped.font.rules[index].feature)
-  spec is_match = matching.matches(app.shaped.font.rules[index], index, app.stage().glyphs)
+  spec is_off = app.shaped.off.has(app.shaped.font.rules[rule_index].feature)
+  spec is_match =
+    matching.matches(app.shaped.font.rules[rule_index], rule_index, app.stage().glyphs)
   claim (result.0 == "off") == is_off
-  claim (result.0 == "too late") == (is_match and not is_off and app.has_passed(index))
+  claim (result.0 == "too late") == (is_match and not is_off and app.has_passed(rule_index))
   claim if is_match { result.0 != "blocked" and result.0 != "no match" }
 
-  if app.shaped.is_off(index) { return ("off", look.muted) }
-  match app.verdict(index) {
+  if app.shaped.is_off(rule_index) { return ("off", look.muted) }
+  match app.verdict(rule_index) {
     :fires(_) => ("fires", look.good)
     :outranked(_, _) => ("outranked", look.caution)
     :idle(_) => ("too late", look.caution)
     :blocked(misses) => {
       if misses[0].fault is :already_shaped { return ("done", look.muted) }
-      rule = app.shaped.font.rules[index]
-      proof blame.one_neighbor_is_one_fault(misses, rule, index, app.stage().glyphs)
-      faults = diagnosis.fault_count(rule, index, app.stage().glyphs, misses[0].at)
+      rule = app.shaped.font.rules[rule_index]
+      proof blame.one_neighbor_is_one_fault(misses, rule, rule_index, app.stage().glyphs)
+      faults = diagnosis.fault_count(rule, rule_index, app.stage().glyphs, misses[0].at)
       if faults == 1 { ("blocked", look.bad) } else { ("no match", look.muted) }
     }
     :absent => ("no match", look.muted)
@@ -76,7 +81,8 @@ pub fn show_details(app: App) {
 
   match app.verdict(app.rule_index) {
     :fires(at) => {
-      has_earlier = app.cluster().idle_after(app.steps_done).any(it => it.rule < app.rule_index)
+      has_earlier =
+        app.cluster().idle_after(app.steps_done).any(it => it.rule_index < app.rule_index)
       ui.text(
         "Fires: no earlier rule {if has_earlier { "in play " } else { "" }}matches.",
         style: look.good,
@@ -107,7 +113,7 @@ fn show_too_late(app: App) {
   ui.text("Matches too late: {feature} is over.", style: look.caution)
 
   step = app.cause_of_match(app.rule_index) else panic("it didn't match when its feature ended")
-  cause = font.rules[app.cluster().steps[step].winner().rule]
+  cause = font.rules[app.cluster().steps[step].winner().rule_index]
   ui.text("It was made to match by step {step + 1}, {font.full_name(cause)}.")
 }
 

@@ -51,8 +51,8 @@ pub fn shape(take font: Font, text: Str, off: Set<Size> = Set()) -> Shaping {
   letters = headline.letters_of(font, text)
   spans = clusters.split(font.joins, letters)
   var shaped = List<Cluster>()
-  for index, span in spans {
-    shaped.push(shape_cluster(font.rules, off, letters, span, index))
+  for cluster_index, span in spans {
+    shaped.push(shape_cluster(font.rules, off, letters, span, cluster_index))
   }
 
   Shaping { font, off, letters, clusters: shaped }
@@ -63,7 +63,7 @@ fn shape_cluster(
   off: Set<Size>,
   letters: [Letter],
   span: Span,
-  index: Size,
+  cluster_index: Size,
 ) -> Cluster {
   claim if succeeds {
     result.result.span == span
@@ -73,7 +73,7 @@ fn shape_cluster(
 
   claim if succeeds { keeps_to_features(result.steps, rules, off) }
   claim if fails Runaway(refusal) {
-    refusal.cluster_index == index and runs_away(refusal, span, letters, rules, off)
+    refusal.cluster_index == cluster_index and runs_away(refusal, span, letters, rules, off)
   }
 
   var steps = List<Step>(), current = Stage.typed(letters, span)
@@ -84,34 +84,34 @@ fn shape_cluster(
     decreases budget.budget(rules, current.glyphs)
 
     play = Play { reached: feature_reached(steps, steps.size, rules), off }
-    (found, idle) = matching.all_matches(rules, current.glyphs, play)
-    winner = found.first() else return Cluster { steps, result: current, idle }
+    (in_play, idle) = matching.all_matches(rules, current.glyphs, play)
+    winner = in_play.first() else return Cluster { steps, result: current, idle }
     if steps.size == max_steps {
       busiest = rules[busiest_rule(rules, steps)]
       spec so_far = Cluster { steps, result: current, idle }
       prove follows_rules(so_far, letters, rules, off) and not is_finished(so_far, rules, off)
-      fail Runaway { cluster_index: index, rule_name: busiest.name, line: busiest.line }
+      fail Runaway { cluster_index, rule_name: busiest.name, line: busiest.line }
     }
 
-    next = current.after(rules[winner.rule], winner.rule, winner.at)
-    proof budget.step_spends(rules, winner.rule, winner.at, current, next)
-    steps.push(Step { before: replace(edit current, next), matches: found, idle })
+    next = current.after(rules[winner.rule_index], winner.rule_index, winner.at)
+    proof budget.step_spends(rules, winner.rule_index, winner.at, current, next)
+    steps.push(Step { before: replace(edit current, next), in_play, idle })
   }
 }
 
-pub fn Shaping.is_off(self, rule: Size) -> Bool { @off.has(@font.rules[rule].feature) }
+pub fn Shaping.is_off(self, rule_index: Size) -> Bool { @off.has(@font.rules[rule_index].feature) }
 
 // Returns the names of the features that are off, in the file's order.
 pub fn Shaping.off_names(self) -> List<Text> {
   @off.keys().sorted().map(it => @font.features[it].name)
 }
 
-// Returns what's in play after `count` of a cluster's steps.
-pub fn Shaping.play(self, cluster: Cluster, count: Size) -> Play {
-  Play { reached: feature_reached(cluster.steps, count, @font.rules), off: @off }
+// Returns what's in play after `steps_done` of a cluster's steps.
+pub fn Shaping.play(self, cluster: Cluster, steps_done: Size) -> Play {
+  Play { reached: feature_reached(cluster.steps, steps_done, @font.rules), off: @off }
 }
 
-// Returns the feature that a cluster has reached after `count` of its steps.
-fn feature_reached(steps: [Step], count: Size, rules: [Rule]) -> Size {
-  if count == 0 { 0 } else { rules[steps[count - 1].winner().rule].feature }
+// Returns the feature that a cluster has reached after `steps_done` of its steps.
+fn feature_reached(steps: [Step], steps_done: Size, rules: [Rule]) -> Size {
+  if steps_done == 0 { 0 } else { rules[steps[steps_done - 1].winner().rule_index].feature }
 }

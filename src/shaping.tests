@@ -5,7 +5,7 @@ fn Shaping.drawn(self) -> Text { @clusters.map(it => it.result.names()).join(" |
 
 // Returns the rules that matched at each step of the first cluster.
 fn Shaping.contests(self) -> List<Text> {
-  @clusters[0].steps.map(step => step.matches.map(it => @font.rules[it.rule].name).join(" "))
+  @clusters[0].steps.map(step => step.in_play.map(it => @font.rules[it.rule_index].name).join(" "))
 }
 
 fn hindi(text: Str) -> Text { shape(samples.devanagari(), text).drawn() }

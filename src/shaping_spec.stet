@@ -34,7 +34,7 @@ pub spec fn follows_rules(
   // Each step lists the rules that matched, and fires the earliest in play at its leftmost match.
   lists_all = every i, step in cluster.steps {
     play = Play { reached: reached(cluster.steps, i, rules), off }
-    lists_matches(step.matches, step.idle, rules, step.before.glyphs, play)
+    lists_matches(step.in_play, step.idle, rules, step.before.glyphs, play)
   }
 
   fires_first = every i, step in cluster.steps { follows(cluster.stage(i + 1), step, rules) }
@@ -44,8 +44,8 @@ pub spec fn follows_rules(
 
 pub spec fn is_finished(cluster: Cluster, rules: [Rule], off: Set<Size>) -> Bool {
   play = Play { reached: reached(cluster.steps, cluster.steps.size, rules), off }
-  every index, rule in rules {
-    not (is_in_play(rule, play) and matches(rule, index, cluster.result.glyphs))
+  every rule_index, rule in rules {
+    not (is_in_play(rule, play) and matches(rule, rule_index, cluster.result.glyphs))
   }
 }
 
@@ -54,13 +54,13 @@ spec fn lists_idle(cluster: Cluster, rules: [Rule], off: Set<Size>) -> Bool {
   lists_matches([], cluster.idle, rules, cluster.result.glyphs, play)
 }
 
-pub spec fn reached(steps: [Step], count: Int, rules: [Rule]) -> Size {
-  last = steps.get(count - 1) else return 0
+pub spec fn reached(steps: [Step], steps_done: Int, rules: [Rule]) -> Size {
+  last = steps.get(steps_done - 1) else return 0
   feature_fired(last, rules)
 }
 
 pub spec fn feature_fired(step: Step, rules: [Rule]) -> Size {
-  rules.get(step.matches[0].rule)?.feature else 0
+  rules.get(step.in_play[0].rule_index)?.feature else 0
 }
 
 pub spec fn is_in_feature_order(rules: [Rule]) -> Bool {
@@ -80,22 +80,25 @@ pub spec fn keeps_to_features(steps: [Step], rules: [Rule], off: Set<Size>) -> B
 }
 
 spec fn follows(next: Stage, step: Step, rules: [Rule]) -> Bool {
-  first = step.matches[0]
-  first.rule < rules.size and is_effect(step.before, next, rules[first.rule], first.rule, first.at)
+  first = step.in_play[0]
+  first.rule_index < rules.size
+    and is_effect(step.before, next, rules[first.rule_index], first.rule_index, first.at)
 }
 
-pub spec fn lists_rule(step: Step, rule: Size) -> Bool {
-  any one in step.matches { one.rule == rule }
+pub spec fn lists_in_play(step: Step, rule_index: Size) -> Bool {
+  any one in step.in_play { one.rule_index == rule_index }
 }
 
-pub spec fn records_match(cluster: Cluster, rule: Size, count: Int) -> Bool {
-  step = cluster.steps.get(count) else return any one in cluster.idle { one.rule == rule }
-  lists_rule(step, rule) or any one in step.idle { one.rule == rule }
+pub spec fn records_match(cluster: Cluster, rule_index: Size, steps_done: Int) -> Bool {
+  step = cluster.steps.get(steps_done)
+    else return any one in cluster.idle { one.rule_index == rule_index }
+  lists_in_play(step, rule_index) or any one in step.idle { one.rule_index == rule_index }
 }
 
-// Says that a rule of a later feature than `rule`'s fires in the cluster's first `count` steps.
-pub spec fn has_passed(cluster: Cluster, count: Int, rule: Rule, rules: [Rule]) -> Bool {
-  any i, step in cluster.steps { i < count and feature_fired(step, rules) > rule.feature }
+// Says that a rule of a later feature than `rule`'s fires in the cluster's first `steps_done`
+// steps.
+pub spec fn has_passed(cluster: Cluster, steps_done: Int, rule: Rule, rules: [Rule]) -> Bool {
+  any i, step in cluster.steps { i < steps_done and feature_fired(step, rules) > rule.feature }
 }
 
 // Says that the refusal's cluster runs away, and that each one before it ends within the limit.
@@ -133,18 +136,22 @@ pub spec fn runs_away(
       and so_far.steps.size == 1000
       and follows_rules(so_far, letters, rules, off)
       and not is_finished(so_far, rules, off)
-      and any index, rule in rules {
-        is_busiest(index, rules, so_far.steps)
+      and any rule_index, rule in rules {
+        is_busiest(rule_index, rules, so_far.steps)
           and rule.name == refusal.rule_name
           and rule.line == refusal.line
       }
   }
 }
 
-pub spec fn is_busiest(index: Int, rules: [Rule], steps: [Step]) -> Bool {
-  0 <= index < rules.size
-    and (every earlier in 0..index { firings(earlier, steps) < firings(index, steps) })
-    and every later in index..rules.size { firings(later, steps) <= firings(index, steps) }
+pub spec fn is_busiest(rule_index: Int, rules: [Rule], steps: [Step]) -> Bool {
+  0 <= rule_index < rules.size
+    and (every earlier in 0..rule_index { firings(earlier, steps) < firings(rule_index, steps) })
+    and every later in rule_index..rules.size {
+      firings(later, steps) <= firings(rule_index, steps)
+    }
 }
 
-spec fn firings(index: Int, steps: [Step]) -> Int { steps.count(it => it.matches[0].rule == index) }
+spec fn firings(rule_index: Int, steps: [Step]) -> Int {
+  steps.count(it => it.in_play[0].rule_index == rule_index)
+}

@@ -15,7 +15,7 @@ pub data Glyph {
   shaped_by: Set<Size> = Set(),
 }
 
-pub data Removal { glyph: Frozen<Glyph>, rule: Size }
+pub data Removal { glyph: Frozen<Glyph>, rule_index: Size }
 
 // Every step keeps its own Stage, so the glyphs that a step leaves alone are shared.
 pub type Stage {
@@ -98,20 +98,20 @@ fn crossable(path: [Frozen<Glyph>], crossed: GlyphSet) -> Size {
   path.find_where(glyph => not crossed.accepts(glyph.name)) else path.size
 }
 
-fn Stage.replaced(self, at: Size, end: Size, outputs: Outputs, rule: Size) -> Stage {
+fn Stage.replaced(self, at: Size, end: Size, outputs: Outputs, index: Size) -> Stage {
   require at < end <= @glyphs.size
-  claim effects.is_replacement(@glyphs, result.glyphs, at, end, outputs, rule)
+  claim effects.is_replacement(@glyphs, result.glyphs, at, end, outputs, index)
 
-  merged = merge(@glyphs[at..end], rule)
+  merged = merge(@glyphs[at..end], index)
   made = outputs.map(output => Frozen.of(Glyph { ..merged, name: output.name_for(merged.name) }))
   Stage { ..self, glyphs: @glyphs[..at] + made + @glyphs[end..] }
 }
 
 // Returns one glyph that stands for all of `target`, and has the name of its first.
-fn merge(target: [Frozen<Glyph>], rule: Size) -> Glyph {
-  claim result.name == target[0].name and effects.stands_for(result, target, rule)
+fn merge(target: [Frozen<Glyph>], index: Size) -> Glyph {
+  claim result.name == target[0].name and effects.stands_for(result, target, index)
 
-  var merged = Glyph { name: target[0].name, characters: Set(), shaped_by: Set.of([rule]) }
+  var merged = Glyph { name: target[0].name, characters: Set(), shaped_by: Set.of([index]) }
   for glyph in target {
     merged.characters.add_all(glyph.characters)
     merged.shaped_by.add_all(glyph.shaped_by)
@@ -120,30 +120,30 @@ fn merge(target: [Frozen<Glyph>], rule: Size) -> Glyph {
   merged
 }
 
-fn Stage.moved(self, at: Size, end: Size, landing: Size, rule: Size) -> Stage {
+fn Stage.moved(self, at: Size, end: Size, landing: Size, index: Size) -> Stage {
   require at < end <= @glyphs.size
-  claim effects.is_move(@glyphs, result.glyphs, at, end, landing, rule)
+  claim effects.is_move(@glyphs, result.glyphs, at, end, landing, index)
 
-  target = @glyphs[at..end].map(glyph => marked(glyph, rule))
+  target = @glyphs[at..end].map(glyph => marked(glyph, index))
   others = @glyphs[..at] + @glyphs[end..]
   Stage { ..self, glyphs: others[..landing] + target + others[landing..] }
 }
 
-fn marked(glyph: Frozen<Glyph>, rule: Size) -> Frozen<Glyph> {
-  claim effects.is_marked(result.value, glyph.value, rule)
+fn marked(glyph: Frozen<Glyph>, index: Size) -> Frozen<Glyph> {
+  claim effects.is_marked(result.value, glyph.value, index)
 
   var changed = glyph.value
-  changed.shaped_by.add(rule)
+  changed.shaped_by.add(index)
   Frozen.of(changed)
 }
 
-fn Stage.removed(self, at: Size, end: Size, rule: Size) -> Stage {
+fn Stage.removed(self, at: Size, end: Size, index: Size) -> Stage {
   require at < end <= @glyphs.size
 
   Stage {
     span: @span,
     glyphs: @glyphs[..at] + @glyphs[end..],
-    removals: @removals + @glyphs[at..end].map(glyph => Removal { glyph, rule }),
+    removals: @removals + @glyphs[at..end].map(glyph => Removal { glyph, rule_index: index }),
   }
 }
 

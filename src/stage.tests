@@ -23,7 +23,7 @@ test "each part of a split glyph stands for it" {
 test "a removed glyph is kept with the rule that removed it" {
   stage = fired("remove x: [b c]", "abc", 1)
   expect stage.traces() == "a=1"
-  expect stage.removals.map(it => "{it.glyph.name} {it.rule}") == ["b 7", "c 7"]
+  expect stage.removals.map(it => "{it.glyph.name} {it.rule_index}") == ["b 7", "c 7"]
 }
 
 test "a move stops at the first glyph that it may not pass" {

@@ -41,13 +41,13 @@ pub fn show(app: App, columns: Size, rows: Int) {
 fn show_step(app: App, step: Step, room: Room) {
   rules = app.shaped.font.rules
   winner = step.winner()
-  fired = rules[winner.rule]
+  fired = rules[winner.rule_index]
   after = app.cluster().stage(app.steps_done + 1)
   landing = step.before.landing(fired, winner.at)
 
   rule_room = Room { ..room, rows: min(room.rows / 4, rows_for_rules) }
   rule = [run(app.shaped.font.full_name(fired), look.good), run("  {fired.text}")]
-  also = loser_runs(app, step.matches[1..], step.idle, rule_room)
+  also = loser_runs(app, step.in_play[1..], step.idle, rule_room)
   rows_left = room.rows - rule_room.rows_taken_by(rule) - rule_room.rows_taken_by(also)
   glyph_room = Room { ..room, rows: rows_left / 2 }
 
@@ -73,7 +73,7 @@ fn loser_runs(app: App, outranked: [Match], idle: [Match], room: Room) -> List<R
 // Names `count` rules, beginning with those in play.
 fn first_losers(app: App, outranked: [Match], idle: [Match], count: Size) -> List<Run> {
   rules = app.shaped.font.rules
-  names = outranked.first_items(count).map(it => rules[it.rule].name)
+  names = outranked.first_items(count).map(it => rules[it.rule_index].name)
   var runs: List<Run> = [run(names.join(", "), look.caution)]
   if not names.is_empty() and count == outranked.size + idle.size {
     runs.push(run("  (later in the file)", look.muted))
@@ -81,15 +81,15 @@ fn first_losers(app: App, outranked: [Match], idle: [Match], count: Size) -> Lis
 
   for i, one in idle[..count - names.size] {
     gap = if i > 0 { ", " } else if names.is_empty() { "" } else { "; " }
-    runs.push(run("{gap}{rules[one.rule].name}", look.caution))
-    runs.push(run(" ({idle_word(app, one.rule)})", look.muted))
+    runs.push(run("{gap}{rules[one.rule_index].name}", look.caution))
+    runs.push(run(" ({idle_word(app, one.rule_index)})", look.muted))
   }
 
   runs
 }
 
-fn idle_word(app: App, rule: Size) -> Str {
-  if app.shaped.is_off(rule) { "off" } else { "too late" }
+fn idle_word(app: App, rule_index: Size) -> Str {
+  if app.shaped.is_off(rule_index) { "off" } else { "too late" }
 }
 
 // Lists every rule that matches at this step, however many there are.
@@ -98,9 +98,9 @@ pub fn show_matches(app: App) {
   all = in_play + app.cluster().idle_after(app.steps_done)
   if all.is_empty() { return ui.text("No rule matches.") }
   ui.scroll_list("matches", all.size, i => {
-    rule = app.shaped.font.rules[all[i].rule]
+    rule = app.shaped.font.rules[all[i].rule_index]
     (outcome, style) = if i >= in_play.size {
-      (idle_word(app, all[i].rule), look.caution)
+      (idle_word(app, all[i].rule_index), look.caution)
     } else if i == 0 {
       ("fires", look.good)
     } else {
@@ -143,7 +143,7 @@ fn removal_runs(removals: [Removal], rules: [Rule], room: Room) -> List<Run> {
   if removals.is_empty() { return [run("nothing was removed", look.muted)] }
   room.longest_fit(min(removals.size, glyphs_in_view), count => {
     shown = removals[..count].map(it => {
-      "{look.numbered_name(it.glyph.value)} by {rules[it.rule].name}"
+      "{look.numbered_name(it.glyph.value)} by {rules[it.rule_index].name}"
     })
 
     [run(shown.join(", ")), left_out(removals.size - count)]

@@ -17,9 +17,9 @@ pub fn fate(stage: Stage, character: Size) -> Fate {
       == any glyph in stage.glyphs { glyph.name == name and glyph.characters.has(character) }
   }
 
-  claim every rule: Size {
-    result.removed_by.has(rule) == any removal in stage.removals {
-      removal.rule == rule and removal.glyph.characters.has(character)
+  claim every rule_index: Size {
+    result.removed_by.has(rule_index) == any removal in stage.removals {
+      removal.rule_index == rule_index and removal.glyph.characters.has(character)
     }
   }
 
@@ -29,7 +29,9 @@ pub fn fate(stage: Stage, character: Size) -> Fate {
 
   Fate {
     glyphs: stage.glyphs.filter(it => it.characters.has(character)).map(it => it.name),
-    removed_by: stage.removals.filter(it => it.glyph.characters.has(character)).map(it => it.rule),
+    removed_by: stage.removals
+      .filter(it => it.glyph.characters.has(character))
+      .map(it => it.rule_index),
   }
 }
 
@@ -48,8 +50,8 @@ pub fn steps_changing(cluster: Cluster, rules: [Rule], character: Size) -> List<
 }
 
 spec fn targets(step: Step, rules: [Rule], character: Size) -> Bool {
-  first = step.matches[0]
-  holds(step.before.glyphs[first.at..first.at + rules[first.rule].target_size], character)
+  first = step.in_play[0]
+  holds(step.before.glyphs[first.at..first.at + rules[first.rule_index].target_size], character)
 }
 
 // A trace has no gaps: a step that it leaves out does nothing to the glyphs that hold the
