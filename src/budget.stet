@@ -63,8 +63,8 @@ spec fn parts_left(rules: [Rule], shaped_by: Set<Size>) -> Int {
     * if has_shaped(shaped_by, last) { 1 } else { parts(rules[last]) }
 }
 
-spec fn has_shaped(shaped_by: Set<Size>, index: Int) -> Bool {
-  Size.of(index) is some(rule) and shaped_by.has(rule)
+spec fn has_shaped(shaped_by: Set<Size>, rule_index: Int) -> Bool {
+  Size.of(rule_index) is some(position) and shaped_by.has(position)
 }
 
 pub proof fn typed_budget(rules: [Rule], glyphs: [Frozen<Glyph>]) {
@@ -86,35 +86,35 @@ proof fn nothing_spent(rules: [Rule], shaped_by: Set<Size>) {
   if rules.size > 0 { nothing_spent(rules[..rules.size - 1], shaped_by) }
 }
 
-pub proof fn step_spends(rules: [Rule], index: Size, at: Size, before: Stage, after: Stage) {
-  require index < rules.size, matches_at(rules[index], index, before.glyphs, at)
-  require is_effect(before, after, rules[index], index, at)
+pub proof fn step_spends(rules: [Rule], rule_index: Size, at: Size, before: Stage, after: Stage) {
+  require rule_index < rules.size, matches_at(rules[rule_index], rule_index, before.glyphs, at)
+  require is_effect(before, after, rules[rule_index], rule_index, at)
   claim budget(rules, after.glyphs) < budget(rules, before.glyphs)
 
-  rule = rules[index]
+  rule = rules[rule_index]
   end = at + rule.target_size
-  prove every i in 0..rule.target_size { not before.glyphs[at + i].shaped_by.has(index) }
+  prove every i in 0..rule.target_size { not before.glyphs[at + i].shaped_by.has(rule_index) }
   cut_out(rules, before.glyphs, at, end)
   first = before.glyphs[at].shaped_by
   match rule.action {
     :replace(outputs) => {
       made = after.glyphs[at..at + outputs.size]
-      parts_cost_less(rules, index, first, made)
+      parts_cost_less(rules, rule_index, first, made)
     }
     :move(_, _) => prove every landing in 0..before.glyphs.size {
-      if is_move(before.glyphs, after.glyphs, at, end, landing, index) {
+      if is_move(before.glyphs, after.glyphs, at, end, landing, rule_index) {
         budget(rules, after.glyphs) < budget(rules, before.glyphs)
       }
     } by {
       cut_out(rules, after.glyphs, landing, landing + rule.target_size)
       marked_cost_less(
         rules,
-        index,
+        rule_index,
         before.glyphs[at..end],
         after.glyphs[landing..landing + rule.target_size],
       )
     }
-    :remove => has_budget(rules, index, first)
+    :remove => has_budget(rules, rule_index, first)
   }
 }
 
@@ -125,23 +125,23 @@ proof fn cut_out(rules: [Rule], glyphs: [Frozen<Glyph>], at: Int, end: Int) {
   claim budget(rules, glyphs[at..end]) >= glyph_budget(rules, glyphs[at].shaped_by)
 }
 
-// Says that `later` has the rule at `index`, and all that `earlier` has, which lacks that one.
-spec fn adds(later: Set<Size>, earlier: Set<Size>, index: Size) -> Bool {
-  later.has(index)
-    and not earlier.has(index)
+// Says that `later` has the rule at `rule_index`, and all that `earlier` has, which lacks that one.
+spec fn adds(later: Set<Size>, earlier: Set<Size>, rule_index: Size) -> Bool {
+  later.has(rule_index)
+    and not earlier.has(rule_index)
     and every other: Size { later.has(other) or not earlier.has(other) }
 }
 
 // All the glyphs that a rule makes have less between them than its target's first glyph had.
-proof fn parts_cost_less(rules: [Rule], index: Size, first: Set<Size>, made: [Frozen<Glyph>]) {
-  require index < rules.size, made.size == parts(rules[index])
-  require every glyph in made { adds(glyph.shaped_by, first, index) }
+proof fn parts_cost_less(rules: [Rule], rule_index: Size, first: Set<Size>, made: [Frozen<Glyph>]) {
+  require rule_index < rules.size, made.size == parts(rules[rule_index])
+  require every glyph in made { adds(glyph.shaped_by, first, rule_index) }
   claim budget(rules, made) < glyph_budget(rules, first)
 
   prove every glyph in made {
     made.size * glyph_budget(rules, glyph.shaped_by) <= glyph_budget(rules, first) - 1
   } by {
-    shaping_costs(rules, index, first, glyph.shaped_by)
+    shaping_costs(rules, rule_index, first, glyph.shaped_by)
   }
 
   shares_add_up(rules, made, made.size, glyph_budget(rules, first) - 1)
@@ -156,45 +156,48 @@ proof fn shares_add_up(rules: [Rule], made: [Frozen<Glyph>], count: Int, whole: 
 
 proof fn marked_cost_less(
   rules: [Rule],
-  index: Size,
+  rule_index: Size,
   target: [Frozen<Glyph>],
   moved: [Frozen<Glyph>],
 ) {
-  require index < rules.size, moved.size == target.size
-  require every i in 0..target.size { adds(moved[i].shaped_by, target[i].shaped_by, index) }
+  require rule_index < rules.size, moved.size == target.size
+  require every i in 0..target.size { adds(moved[i].shaped_by, target[i].shaped_by, rule_index) }
   claim budget(rules, moved) + target.size <= budget(rules, target)
 
   if target.size > 0 {
     last = target.size - 1
-    marked_cost_less(rules, index, target[..last], moved[..last])
-    shaping_costs(rules, index, target[last].shaped_by, moved[last].shaped_by)
+    marked_cost_less(rules, rule_index, target[..last], moved[..last])
+    shaping_costs(rules, rule_index, target[last].shaped_by, moved[last].shaped_by)
   }
 }
 
-proof fn shaping_costs(rules: [Rule], index: Size, earlier: Set<Size>, later: Set<Size>) {
-  require index < rules.size, adds(later, earlier, index)
-  claim parts(rules[index]) * glyph_budget(rules, later) < glyph_budget(rules, earlier)
+proof fn shaping_costs(rules: [Rule], rule_index: Size, earlier: Set<Size>, later: Set<Size>) {
+  require rule_index < rules.size, adds(later, earlier, rule_index)
+  claim parts(rules[rule_index]) * glyph_budget(rules, later) < glyph_budget(rules, earlier)
   claim glyph_budget(rules, later) < glyph_budget(rules, earlier)
 
-  less_is_left(rules, index, earlier, later)
-  prove rules_left(rules, later) * (parts(rules[index]) * parts_left(rules, later))
+  less_is_left(rules, rule_index, earlier, later)
+  prove rules_left(rules, later) * (parts(rules[rule_index]) * parts_left(rules, later))
     <= rules_left(rules, later) * parts_left(rules, earlier)
 }
 
-proof fn less_is_left(rules: [Rule], index: Size, earlier: Set<Size>, later: Set<Size>) {
-  require adds(later, earlier, index)
-  claim rules_left(rules, later) + (if index < rules.size { 1 } else { 0 })
+proof fn less_is_left(rules: [Rule], rule_index: Size, earlier: Set<Size>, later: Set<Size>) {
+  require adds(later, earlier, rule_index)
+  claim rules_left(rules, later) + (if rule_index < rules.size { 1 } else { 0 })
     <= rules_left(rules, earlier)
-  claim parts_left(rules, later) * (if index < rules.size { parts(rules[index]) } else { 1 })
+  claim parts_left(rules, later)
+      * (if rule_index < rules.size { parts(rules[rule_index]) } else { 1 })
     <= parts_left(rules, earlier)
 
-  if rules.size > 0 { less_is_left(rules[..rules.size - 1], index, earlier, later) }
+  if rules.size > 0 {
+    less_is_left(rules[..rules.size - 1], rule_index, earlier, later)
+  }
 }
 
-proof fn has_budget(rules: [Rule], index: Size, shaped_by: Set<Size>) {
-  require index < rules.size, not shaped_by.has(index)
+proof fn has_budget(rules: [Rule], rule_index: Size, shaped_by: Set<Size>) {
+  require rule_index < rules.size, not shaped_by.has(rule_index)
   claim rules_left(rules, shaped_by) >= 1
   claim glyph_budget(rules, shaped_by) >= 1
 
-  if index < rules.size - 1 { has_budget(rules[..rules.size - 1], index, shaped_by) }
+  if rule_index < rules.size - 1 { has_budget(rules[..rules.size - 1], rule_index, shaped_by) }
 }

@@ -1,24 +1,25 @@
 // Says, for claims, exactly what firing a rule does to a cluster. It's written from README.md, and
 // uses none of the code that fires one.
 //
-// The rule's target is the glyphs in `at..end`, and `index` is the rule's position in the font.
+// The rule's target is the glyphs in `at..end`, and `rule_index` is the rule's position in the
+// font.
 import ./glyph_set { GlyphSet }
 import ./rule { Direction, Output, Rule }
 import ./stage { Glyph, Removal, Stage, holds }
 
-pub spec fn is_effect(before: Stage, after: Stage, rule: Rule, index: Size, at: Int) -> Bool {
+pub spec fn is_effect(before: Stage, after: Stage, rule: Rule, rule_index: Size, at: Int) -> Bool {
   end = at + rule.target_size
   if at < 0 or end > before.glyphs.size { return false }
   match rule.action {
     :replace(outputs) => identical(after.removals, before.removals)
-      and is_replacement(before.glyphs, after.glyphs, at, end, outputs, index)
+      and is_replacement(before.glyphs, after.glyphs, at, end, outputs, rule_index)
     :move(direction, crossed) => identical(after.removals, before.removals)
       and any landing in 0..before.glyphs.size {
         lands_at(before.glyphs, at, end, direction, crossed, landing)
-          and is_move(before.glyphs, after.glyphs, at, end, landing, index)
+          and is_move(before.glyphs, after.glyphs, at, end, landing, rule_index)
       }
     :remove => identical(after.glyphs, before.glyphs[..at] + before.glyphs[end..])
-      and records_removal(before.removals, after.removals, before.glyphs[at..end], index)
+      and records_removal(before.removals, after.removals, before.glyphs[at..end], rule_index)
   }
 }
 
@@ -29,7 +30,7 @@ pub spec fn is_replacement(
   at: Int,
   end: Int,
   outputs: [Output],
-  index: Size,
+  rule_index: Size,
 ) -> Bool {
   0 <= at < end <= before.size
     and after.size == at + outputs.size + before.size - end
@@ -37,7 +38,7 @@ pub spec fn is_replacement(
     and identical(after[at + outputs.size..], before[end..])
     and every i, output in outputs {
       is_named(after[at + i].name, output, before[at].name)
-        and stands_for(after[at + i].value, before[at..end], index)
+        and stands_for(after[at + i].value, before[at..end], rule_index)
     }
 }
 
@@ -50,15 +51,15 @@ spec fn is_named(name: Str, output: Output, first_target: Str) -> Bool {
 
 // The glyph has all of the target's characters and no others, and remembers the rules that shaped
 // them.
-pub spec fn stands_for(glyph: Glyph, target: [Frozen<Glyph>], index: Size) -> Bool {
+pub spec fn stands_for(glyph: Glyph, target: [Frozen<Glyph>], rule_index: Size) -> Bool {
   (every character: Size { glyph.characters.has(character) == holds(target, character) })
     and every other: Size {
-      glyph.shaped_by.has(other) == (other == index or was_shaped_by(target, other))
+      glyph.shaped_by.has(other) == (other == rule_index or was_shaped_by(target, other))
     }
 }
 
-pub spec fn was_shaped_by(glyphs: [Frozen<Glyph>], index: Size) -> Bool {
-  any glyph in glyphs { glyph.shaped_by.has(index) }
+pub spec fn was_shaped_by(glyphs: [Frozen<Glyph>], rule_index: Size) -> Bool {
+  any glyph in glyphs { glyph.shaped_by.has(rule_index) }
 }
 
 // A move passes every glyph of the given kind that's in its way, and stops at the first other one
@@ -89,7 +90,7 @@ pub spec fn is_move(
   at: Int,
   end: Int,
   landing: Int,
-  index: Size,
+  rule_index: Size,
 ) -> Bool {
   landing_end = landing + end - at
   0 <= at < end <= before.size
@@ -97,15 +98,15 @@ pub spec fn is_move(
     and landing_end <= after.size == before.size
     and identical(after[..landing] + after[landing_end..], before[..at] + before[end..])
     and every i in 0..end - at {
-      is_marked(after[landing + i].value, before[at + i].value, index)
+      is_marked(after[landing + i].value, before[at + i].value, rule_index)
     }
 }
 
-pub spec fn is_marked(after: Glyph, before: Glyph, index: Size) -> Bool {
+pub spec fn is_marked(after: Glyph, before: Glyph, rule_index: Size) -> Bool {
   after.name == before.name
     and identical(after.characters, before.characters)
     and every other: Size {
-      after.shaped_by.has(other) == (other == index or before.shaped_by.has(other))
+      after.shaped_by.has(other) == (other == rule_index or before.shaped_by.has(other))
     }
 }
 
@@ -114,11 +115,12 @@ pub spec fn records_removal(
   before: [Removal],
   after: [Removal],
   target: [Frozen<Glyph>],
-  index: Size,
+  rule_index: Size,
 ) -> Bool {
   after.size == before.size + target.size
     and identical(after[..before.size], before)
     and every i, glyph in target {
-      identical(after[before.size + i].glyph, glyph) and after[before.size + i].rule_index == index
+      identical(after[before.size + i].glyph, glyph)
+        and after[before.size + i].rule_index == rule_index
     }
 }

@@ -1,4 +1,4 @@
-// Finds where rules match in a cluster. A rule is known by `index`, its position in the font.
+// Finds where rules match in a cluster. `rule_index` is a rule's position in the font.
 import ./play { Play, is_in_play }
 import ./rule { Rule, Slot }
 import ./stage { Glyph }
@@ -11,70 +11,75 @@ pub type Fault =
 
 pub data Match { rule_index: Size, at: Size }
 
-pub spec fn fits(slot: Slot, index: Size, glyphs: [Frozen<Glyph>], at: Int) -> Bool {
+pub spec fn fits(slot: Slot, rule_index: Size, glyphs: [Frozen<Glyph>], at: Int) -> Bool {
   position = at + slot.offset
   if 0 <= position < glyphs.size {
     slot.wanted.accepts(glyphs[position].name)
-      and not (slot.role is :target and glyphs[position].shaped_by.has(index))
+      and not (slot.role is :target and glyphs[position].shaped_by.has(rule_index))
   } else {
     slot.role is :neighbor and slot.wanted.accepts(none)
   }
 }
 
-pub spec fn matches_at(rule: Rule, index: Size, glyphs: [Frozen<Glyph>], at: Int) -> Bool {
+pub spec fn matches_at(rule: Rule, rule_index: Size, glyphs: [Frozen<Glyph>], at: Int) -> Bool {
   0 <= at <= glyphs.size - rule.target_size
-    and every slot in rule.slots { fits(slot, index, glyphs, at) }
+    and every slot in rule.slots { fits(slot, rule_index, glyphs, at) }
 }
 
-pub spec fn matches(rule: Rule, index: Size, glyphs: [Frozen<Glyph>]) -> Bool {
-  any at in 0..glyphs.size { matches_at(rule, index, glyphs, at) }
+pub spec fn matches(rule: Rule, rule_index: Size, glyphs: [Frozen<Glyph>]) -> Bool {
+  any at in 0..glyphs.size { matches_at(rule, rule_index, glyphs, at) }
 }
 
-pub spec fn first_matches_at(rule: Rule, index: Size, glyphs: [Frozen<Glyph>], at: Int) -> Bool {
-  matches_at(rule, index, glyphs, at)
-    and every earlier in 0..at { not matches_at(rule, index, glyphs, earlier) }
+pub spec fn first_matches_at(
+  rule: Rule,
+  rule_index: Size,
+  glyphs: [Frozen<Glyph>],
+  at: Int,
+) -> Bool {
+  matches_at(rule, rule_index, glyphs, at)
+    and every earlier in 0..at { not matches_at(rule, rule_index, glyphs, earlier) }
 }
 
 // Says that `reason` is really why the slot doesn't fit.
 pub spec fn is_fault(
   reason: Fault,
   slot: Slot,
-  index: Size,
+  rule_index: Size,
   glyphs: [Frozen<Glyph>],
   at: Int,
 ) -> Bool {
   position = at + slot.offset
   is_inside = 0 <= position < glyphs.size
-  not fits(slot, index, glyphs, at) and match reason {
+  not fits(slot, rule_index, glyphs, at) and match reason {
     :cluster_ends => not is_inside
     :wrong_glyph => is_inside and not slot.wanted.accepts(glyphs[position].name)
     :already_shaped => is_inside
       and slot.wanted.accepts(glyphs[position].name)
-      and glyphs[position].shaped_by.has(index)
+      and glyphs[position].shaped_by.has(rule_index)
   }
 }
 
 // Returns what's wrong with one place in a pattern, if the rule's target begins at `at`.
-pub fn fault(slot: Slot, index: Size, glyphs: [Frozen<Glyph>], at: Int) -> Fault? {
-  claim (result is none) == fits(slot, index, glyphs, at)
-  claim if result is some(reason) { is_fault(reason, slot, index, glyphs, at) }
+pub fn fault(slot: Slot, rule_index: Size, glyphs: [Frozen<Glyph>], at: Int) -> Fault? {
+  claim (result is none) == fits(slot, rule_index, glyphs, at)
+  claim if result is some(reason) { is_fault(reason, slot, rule_index, glyphs, at) }
 
   glyph = glyphs.get(at + slot.offset) else {
     return if slot.role is :neighbor and slot.wanted.accepts(none) { none } else { :cluster_ends }
   }
 
   if not slot.wanted.accepts(glyph.name) { return :wrong_glyph }
-  if slot.role is :target and glyph.shaped_by.has(index) { return :already_shaped }
+  if slot.role is :target and glyph.shaped_by.has(rule_index) { return :already_shaped }
   none
 }
 
 // Returns the leftmost place where the rule matches.
-pub fn first_place(rule: Rule, index: Size, glyphs: [Frozen<Glyph>]) -> Size? {
-  claim (result is not none) == matches(rule, index, glyphs)
-  claim if result is some(at) { first_matches_at(rule, index, glyphs, at) }
+pub fn first_place(rule: Rule, rule_index: Size, glyphs: [Frozen<Glyph>]) -> Size? {
+  claim (result is not none) == matches(rule, rule_index, glyphs)
+  claim if result is some(at) { first_matches_at(rule, rule_index, glyphs, at) }
 
   for at in 0..glyphs.size - rule.target_size + 1 {
-    if rule.slots.all(slot => fault(slot, index, glyphs, at) is none) { return at }
+    if rule.slots.all(slot => fault(slot, rule_index, glyphs, at) is none) { return at }
   }
 
   none
@@ -104,9 +109,10 @@ spec fn lists_group(
       and is_in_play(rules[one.rule_index], play) == in_play
       and first_matches_at(rules[one.rule_index], one.rule_index, glyphs, one.at)
   })
-    and (every index in 0..rules.size {
-      if is_in_play(rules[index], play) == in_play and matches(rules[index], index, glyphs) {
-        any one in group { one.rule_index == index }
+    and (every rule_index in 0..rules.size {
+      if is_in_play(rules[rule_index], play) == in_play
+          and matches(rules[rule_index], rule_index, glyphs) {
+        any one in group { one.rule_index == rule_index }
       }
     })
     and every i in 1..group.size { group[i - 1].rule_index < group[i].rule_index }
@@ -121,16 +127,16 @@ pub fn all_matches(
   claim lists_matches(result.0, result.1, rules, glyphs, play)
 
   // No rule in play is passed over for a later one.
-  claim every index in 0..rules.size {
-    if is_in_play(rules[index], play) and matches(rules[index], index, glyphs) {
-      result.0.size > 0 and result.0[0].rule_index <= index
+  claim every rule_index in 0..rules.size {
+    if is_in_play(rules[rule_index], play) and matches(rules[rule_index], rule_index, glyphs) {
+      result.0.size > 0 and result.0[0].rule_index <= rule_index
     }
   }
 
   var found = List<Match>(), idle = List<Match>()
-  for index, rule in rules {
-    at = first_place(rule, index, glyphs) else continue
-    one = Match { rule_index: index, at }
+  for rule_index, rule in rules {
+    at = first_place(rule, rule_index, glyphs) else continue
+    one = Match { rule_index, at }
     if play.has(rule) { found.push(one) } else { idle.push(one) }
   }
 

@@ -61,17 +61,17 @@ pub fn Stage.typed(letters: [Letter], span: Span) -> Stage {
   Stage { span, glyphs }
 }
 
-// Returns the cluster after the rule at position `index` has changed the target that begins at
+// Returns the cluster after the rule at position `rule_index` has changed the target that begins at
 // `at`.
-pub fn Stage.after(self, rule: Rule, index: Size, at: Size) -> Stage {
+pub fn Stage.after(self, rule: Rule, rule_index: Size, at: Size) -> Stage {
   require at + rule.target_size <= @glyphs.size
-  claim result.span == @span and effects.is_effect(self, result, rule, index, at)
+  claim result.span == @span and effects.is_effect(self, result, rule, rule_index, at)
 
   end = at + rule.target_size
   match rule.action {
-    :replace(outputs) => @replaced(at, end, outputs, index)
-    :move(_, _) => @moved(at, end, @landing(rule, at), index)
-    :remove => @removed(at, end, index)
+    :replace(outputs) => @replaced(at, end, outputs, rule_index)
+    :move(_, _) => @moved(at, end, @landing(rule, at), rule_index)
+    :remove => @removed(at, end, rule_index)
   }
 }
 
@@ -98,20 +98,20 @@ fn crossable(path: [Frozen<Glyph>], crossed: GlyphSet) -> Size {
   path.find_where(glyph => not crossed.accepts(glyph.name)) else path.size
 }
 
-fn Stage.replaced(self, at: Size, end: Size, outputs: Outputs, index: Size) -> Stage {
+fn Stage.replaced(self, at: Size, end: Size, outputs: Outputs, rule_index: Size) -> Stage {
   require at < end <= @glyphs.size
-  claim effects.is_replacement(@glyphs, result.glyphs, at, end, outputs, index)
+  claim effects.is_replacement(@glyphs, result.glyphs, at, end, outputs, rule_index)
 
-  merged = merge(@glyphs[at..end], index)
+  merged = merge(@glyphs[at..end], rule_index)
   made = outputs.map(output => Frozen.of(Glyph { ..merged, name: output.name_for(merged.name) }))
   Stage { ..self, glyphs: @glyphs[..at] + made + @glyphs[end..] }
 }
 
 // Returns one glyph that stands for all of `target`, and has the name of its first.
-fn merge(target: [Frozen<Glyph>], index: Size) -> Glyph {
-  claim result.name == target[0].name and effects.stands_for(result, target, index)
+fn merge(target: [Frozen<Glyph>], rule_index: Size) -> Glyph {
+  claim result.name == target[0].name and effects.stands_for(result, target, rule_index)
 
-  var merged = Glyph { name: target[0].name, characters: Set(), shaped_by: Set.of([index]) }
+  var merged = Glyph { name: target[0].name, characters: Set(), shaped_by: Set.of([rule_index]) }
   for glyph in target {
     merged.characters.add_all(glyph.characters)
     merged.shaped_by.add_all(glyph.shaped_by)
@@ -120,30 +120,30 @@ fn merge(target: [Frozen<Glyph>], index: Size) -> Glyph {
   merged
 }
 
-fn Stage.moved(self, at: Size, end: Size, landing: Size, index: Size) -> Stage {
+fn Stage.moved(self, at: Size, end: Size, landing: Size, rule_index: Size) -> Stage {
   require at < end <= @glyphs.size
-  claim effects.is_move(@glyphs, result.glyphs, at, end, landing, index)
+  claim effects.is_move(@glyphs, result.glyphs, at, end, landing, rule_index)
 
-  target = @glyphs[at..end].map(glyph => marked(glyph, index))
+  target = @glyphs[at..end].map(glyph => marked(glyph, rule_index))
   others = @glyphs[..at] + @glyphs[end..]
   Stage { ..self, glyphs: others[..landing] + target + others[landing..] }
 }
 
-fn marked(glyph: Frozen<Glyph>, index: Size) -> Frozen<Glyph> {
-  claim effects.is_marked(result.value, glyph.value, index)
+fn marked(glyph: Frozen<Glyph>, rule_index: Size) -> Frozen<Glyph> {
+  claim effects.is_marked(result.value, glyph.value, rule_index)
 
   var changed = glyph.value
-  changed.shaped_by.add(index)
+  changed.shaped_by.add(rule_index)
   Frozen.of(changed)
 }
 
-fn Stage.removed(self, at: Size, end: Size, index: Size) -> Stage {
+fn Stage.removed(self, at: Size, end: Size, rule_index: Size) -> Stage {
   require at < end <= @glyphs.size
 
   Stage {
     span: @span,
     glyphs: @glyphs[..at] + @glyphs[end..],
-    removals: @removals + @glyphs[at..end].map(glyph => Removal { glyph, rule_index: index }),
+    removals: @removals + @glyphs[at..end].map(glyph => Removal { glyph, rule_index }),
   }
 }
 

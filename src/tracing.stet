@@ -60,11 +60,11 @@ pub proof fn other_steps_leave_it_alone(
   before: Stage,
   after: Stage,
   rule: Rule,
-  index: Size,
+  rule_index: Size,
   at: Size,
   character: Size,
 ) {
-  require is_effect(before, after, rule, index, at)
+  require is_effect(before, after, rule, rule_index, at)
   require not holds(before.glyphs[at..at + rule.target_size], character)
 
   claim identical(holders(after.glyphs, character), holders(before.glyphs, character))
@@ -78,7 +78,7 @@ pub proof fn other_steps_leave_it_alone(
   match rule.action {
     :replace(outputs) => cut_out(after.glyphs, at, at + outputs.size, character)
     :move(_, _) => prove every landing in 0..before.glyphs.size {
-      if is_move(before.glyphs, after.glyphs, at, at + rule.target_size, landing, index) {
+      if is_move(before.glyphs, after.glyphs, at, at + rule.target_size, landing, rule_index) {
         identical(holders(after.glyphs, character), holders(before.glyphs, character))
       }
     } by {
