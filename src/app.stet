@@ -5,6 +5,7 @@ import ./font { Font }
 import ./history { Cluster }
 import ./matching { matches }
 import ./message { Changes, Message }
+import ./outcome
 import ./search { is_hit }
 import ./shaping { Shaping }
 import ./shaping_proofs
@@ -332,7 +333,7 @@ pub spec fn App.has_passed(self, rule_index: Size) -> Bool {
 }
 
 // Goes to the step that says most about the selected rule, if there is one.
-pub fn App.go_to_nearest_step(edit self) {
+pub fn App.go_to_rule_step(edit self) {
   // It never goes to a step at which the rule has lost its chance.
   claim @steps_done == old @steps_done or not @has_passed(@rule_index)
 
@@ -344,6 +345,6 @@ pub fn App.go_to_nearest_step(edit self) {
   }
 
   if @shaped.font.rules.is_empty() { return }
-  @steps_done = diagnosis.nearest_step(@shaped.font.rules, @rule_index, @cluster()) else return
+  @steps_done = outcome.step_to_show(@shaped.font.rules, @rule_index, @cluster()) else return
   proof shaping_proofs.listed_is_in_time(@shaped.value, @cluster_index, @rule_index, @steps_done)
 }

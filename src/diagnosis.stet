@@ -1,12 +1,10 @@
 // Works out why a rule does or doesn't fire. `rule_index` is a rule's position in the font.
 import ./blame
-import ./history { Cluster }
 import ./matching {
   Fault, Match, fault, first_matches_at, fits, lists_matches, matches, matches_at,
 }
 import ./play { Play, is_in_play }
 import ./rule { Rule, Slot }
-import ./shaping_spec { has_passed, lists_in_play }
 import ./stage { Glyph }
 
 // A place where some of a rule's target is present, but the pattern doesn't match. `at` is negative
@@ -206,57 +204,8 @@ pub fn fault_count(rule: Rule, rule_index: Size, glyphs: [Frozen<Glyph>], at: In
   count
 }
 
-// Returns how many steps are done when a rule first fires, or else last matches in play, or else
-// first comes nearest to matching, up to its last chance. It's none if no part of the rule's target
-// is ever in the cluster.
-pub fn nearest_step(rules: [Rule], rule_index: Size, cluster: Cluster) -> Size? {
-  require rule_index < rules.size
-  claim if result is some(steps_done) {
-    not has_passed(cluster, steps_done, rules[rule_index], rules)
-      or (steps_done < cluster.steps.size and lists_in_play(cluster.steps[steps_done], rule_index))
-  }
-
-  claim if (every step in cluster.steps { step.in_play[0].rule_index != rule_index })
-      and cluster.last_step_matching(rule_index) is some(blamed) {
-    result == blamed
-  }
-
-  if cluster.steps_won_by(rule_index).first() is some(step) { return step }
-  if cluster.last_step_matching(rule_index) is some(step) { return step }
-
-  rule = rules[rule_index]
-  last = last_chance(rules, rule_index, cluster)
-  for steps_done in 0..=last {
-    if cluster.has_match(rule_index, steps_done) { return steps_done }
-  }
-
-  var nearest: (Size, (Int, Int))? = none
-  for steps_done in 0..=last {
-    glyphs = cluster.stage(steps_done).glyphs
-    [miss, ..] = near_misses(rule, rule_index, glyphs) else continue
-    gap = distance(rule, rule_index, glyphs, miss.at)
-    if nearest is not some((_, best)) or gap < best { nearest = (steps_done, gap) }
-  }
-
-  if nearest is some((steps_done, _)) { return steps_done }
-
-  // If the target appears only later, then what stopped the rule is that it wasn't there in time.
-  for steps_done in last + 1..cluster.steps.size + 1 {
-    misses = near_misses(rule, rule_index, cluster.stage(steps_done).glyphs)
-    if not misses.is_empty() or cluster.has_match(rule_index, steps_done) { return last }
-  }
-
-  none
-}
-
-// Returns how many steps are done at the first step of a later feature, or else at the result.
-fn last_chance(rules: [Rule], rule_index: Size, cluster: Cluster) -> Size {
-  require rule_index < rules.size
-  claim result <= cluster.steps.size
-  claim every steps_done in 0..cluster.steps.size + 1 {
-    has_passed(cluster, steps_done, rules[rule_index], rules) == (steps_done > result)
-  }
-
-  cluster.steps.find_where(it => rules[it.winner().rule_index].feature > rules[rule_index].feature)
-    else cluster.steps.size
+// Returns how far a rule's nearest miss is from matching, or none if it has no miss.
+pub fn least_distance(rule: Rule, rule_index: Size, glyphs: [Frozen<Glyph>]) -> (Int, Int)? {
+  [nearest, ..] = near_misses(rule, rule_index, glyphs) else return none
+  distance(rule, rule_index, glyphs, nearest.at)
 }

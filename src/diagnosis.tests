@@ -1,5 +1,4 @@
 import ./font { Font }
-import ./font_file
 import ./samples
 import ./shaping
 
@@ -57,18 +56,3 @@ test "a rule that has had its turn says so" {
 }
 
 test "a rule whose target isn't there blames nothing" { expect judged("कि", "jnya") == "absent" }
-
-test "the nearest step is where a rule fires, loses or comes closest" {
-  font = font_file.parse("""
-    letters l: a=a b=b c=c
-    join all: l + l
-    replace one:    [a] -> x
-    replace two:    [b] -> y
-    remove  loses:  [x b]
-    remove  close:  [x y a]
-    remove  absent: [z]
-    """)
-  cluster = shaping.shape(font, "abc").clusters[0]
-  steps = [0, 1, 2, 3, 4].map(index => nearest_step(font.rules, index, cluster))
-  expect steps == [0, 1, 1, 2, none]
-}

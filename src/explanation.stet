@@ -3,6 +3,7 @@ import ./diagnosis { NearMiss }
 import ./headline
 import ./history { Cluster, Step }
 import ./look
+import ./outcome { outcome_of }
 import ./rule { Rule }
 import ./shaping { Shaping }
 import ./stage { Glyph, Stage, names_of }
@@ -59,26 +60,22 @@ pub fn character(shaped: Shaping, at: Size) -> Text {
 
 // Says what becomes of a rule over all of a cluster's steps.
 pub fn rule_outcome(shaped: Shaping, cluster: Cluster, rule_index: Size) -> Text {
-  won = cluster.steps_won_by(rule_index)
-  if not won.is_empty() {
-    return "In this cluster it fires at {if won.size == 1 { "step" } else { "steps" }} {step_numbers(won)}."
+  match outcome_of(cluster, rule_index) {
+    :fires(steps) => {
+      noun = if steps.size == 1 { "step" } else { "steps" }
+      "In this cluster it fires at {noun} {step_numbers(steps)}."
+    }
+    :loses(last) => {
+      winner = shaped.font.rules[cluster.steps[last].winner().rule_index].name
+      "It never fires in this cluster: it last matches at step {last + 1}, where {winner} wins."
+    }
+    :out_of_play(first) if shaped.is_off(rule_index) => {
+      when = if first < cluster.steps.size { "step {first + 1}" } else { "the result" }
+      "In this cluster it would first match at {when}."
+    }
+    :out_of_play(_) => "In this cluster it never matches in time."
+    :never_matches => "It never matches in this cluster."
   }
-
-  step = cluster.last_step_matching(rule_index)
-    else return outcome_out_of_play(shaped, cluster, rule_index)
-  winner = shaped.font.rules[cluster.steps[step].winner().rule_index]
-  "It never fires in this cluster: it last matches at step {step + 1}, where {winner.name} wins."
-}
-
-fn outcome_out_of_play(shaped: Shaping, cluster: Cluster, rule_index: Size) -> Text {
-  for steps_done in 0..=cluster.steps.size {
-    if not cluster.has_match(rule_index, steps_done) { continue }
-    if not shaped.is_off(rule_index) { return "In this cluster it never matches in time." }
-    when = if steps_done < cluster.steps.size { "step {steps_done + 1}" } else { "the result" }
-    return "In this cluster it would first match at {when}."
-  }
-
-  "It never matches in this cluster."
 }
 
 pub fn step_numbers(steps: [Size]) -> Text { steps.map(it => "{it + 1}").join(",") }

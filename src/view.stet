@@ -115,7 +115,7 @@ fn press(edit app: App, key: Key, rules_path: Path) -> Bool {
     :char('n') => app.next_cluster()
     :char('p') => app.previous_cluster()
     :tab => app.switch_pane()
-    :enter if app.pane is :rules => app.go_to_nearest_step()
+    :enter if app.pane is :rules => app.go_to_rule_step()
     :char('f') if app.pane is :rules => app.switch_selected_feature()
     :char('r') => reload(edit app, rules_path)
     :char('/') => app.prompt = ""
