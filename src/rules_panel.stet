@@ -1,12 +1,11 @@
 // The font's rules, and why the selected one does or doesn't fire at the current step.
 import extra/term_ui as ui
-import extra/tui { Style }
 import ./app { App }
-import ./blame
 import ./diagnosis { NearMisses }
 import ./explanation
 import ./look
 import ./matching
+import ./rule_state { state_of }
 
 const columns = [
   ui.TableColumn { title: "Rule" },
@@ -14,48 +13,13 @@ const columns = [
   ui.TableColumn { title: "Fires", width: :fixed(5) },
 ]
 
-// Most rules share a virama with most clusters, so "blocked" is kept for those that fail in just
-// one place.
-fn status(app: App, rule_index: Size) -> (Str, Style) {
-  // Nobody passes over a rule that one stray glyph has stopped.
-  claim if blame.has_one_wrong_neighbor(
-    app.shaped.font.rules[rule_index],
-    rule_index,
-    app.stage().glyphs,
-  ) {
-    result.0 != "no match"
-  }
-
-  spec is_off = app.shaped.off.has(app.shaped.font.rules[rule_index].feature)
-  spec is_match =
-    matching.matches(app.shaped.font.rules[rule_index], rule_index, app.stage().glyphs)
-  claim (result.0 == "off") == is_off
-  claim (result.0 == "too late") == (is_match and not is_off and app.has_passed(rule_index))
-  claim if is_match { result.0 != "blocked" and result.0 != "no match" }
-
-  if app.shaped.is_off(rule_index) { return ("off", look.muted) }
-  match app.verdict(rule_index) {
-    :fires(_) => ("fires", look.good)
-    :outranked(_, _) => ("outranked", look.caution)
-    :idle(_) => ("too late", look.caution)
-    :blocked(misses) => {
-      if misses[0].fault is :already_shaped { return ("done", look.muted) }
-      rule = app.shaped.font.rules[rule_index]
-      proof blame.one_neighbor_is_one_fault(misses, rule, rule_index, app.stage().glyphs)
-      faults = diagnosis.fault_count(rule, rule_index, app.stage().glyphs, misses[0].at)
-      if faults == 1 { ("blocked", look.bad) } else { ("no match", look.muted) }
-    }
-    :absent => ("no match", look.muted)
-  }
-}
-
 pub fn show_list(edit app: App) {
   count = app.shaped.font.rules.size
   chosen = ui.table_list("rules", columns, count, app.rule_index, (row, column) => match column {
     0 => ui.label(app.shaped.font.rules[row].name)
     1 => {
-      (word, style) = status(app, row)
-      ui.label(word, style: style)
+      state = state_of(app, row)
+      ui.label(state.word, style: state.style)
     }
     else => ui.label(explanation.step_numbers(app.cluster().steps_won_by(row)))
   })

@@ -6,6 +6,7 @@ import ./history { Step }
 import ./look { run }
 import ./matching { Match }
 import ./rule { Rule }
+import ./rule_state { state_of_match }
 import ./stage { Glyph, Removal, Stage }
 
 // In a very long cluster, only this many glyphs are shown on each side of a change.
@@ -82,32 +83,22 @@ fn first_losers(app: App, outranked: [Match], idle: [Match], count: Size) -> Lis
   for i, one in idle[..count - names.size] {
     gap = if i > 0 { ", " } else if names.is_empty() { "" } else { "; " }
     runs.push(run("{gap}{rules[one.rule_index].name}", look.caution))
-    runs.push(run(" ({idle_word(app, one.rule_index)})", look.muted))
+    runs.push(run(" ({state_of_match(app, one.rule_index).word})", look.muted))
   }
 
   runs
 }
 
-fn idle_word(app: App, rule_index: Size) -> Str {
-  if app.shaped.is_off(rule_index) { "off" } else { "too late" }
-}
-
 // Lists every rule that matches at this step, however many there are.
 pub fn show_matches(app: App) {
-  in_play = app.cluster().in_play_after(app.steps_done)
-  all = in_play + app.cluster().idle_after(app.steps_done)
+  cluster = app.cluster()
+  all = cluster.in_play_after(app.steps_done) + cluster.idle_after(app.steps_done)
   if all.is_empty() { return ui.text("No rule matches.") }
   ui.scroll_list("matches", all.size, i => {
     rule = app.shaped.font.rules[all[i].rule_index]
-    (outcome, style) = if i >= in_play.size {
-      (idle_word(app, all[i].rule_index), look.caution)
-    } else if i == 0 {
-      ("fires", look.good)
-    } else {
-      ("outranked", look.caution)
-    }
-
-    ui.styled_text([run(rule.name, style), run(" on line {rule.line}, {outcome}", look.muted)])
+    state = state_of_match(app, all[i].rule_index)
+    style = if state is :fires { look.good } else { look.caution }
+    ui.styled_text([run(rule.name, style), run(" on line {rule.line}, {state.word}", look.muted)])
   })
 }
 
