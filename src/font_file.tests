@@ -202,53 +202,6 @@ test "any line is read or refused" (keyword: Keyword, picks: List<u8>) {
   expect problem == "no problem" or problem.starts_with("line 3: ")
 }
 
-test "a name that no glyph can have is noted where it's first used" {
-  parsed = parse(
-    letters + """
-      class half: *.hlaf kaa.half
-      replace a: [ka viram] !consonnant|ssa -> *.half
-      move b: [viram] -> left over halves
-      join c: uni915 + sing
-      """
-  )
-  expect parsed.unknown_names == [
-    (3, "*.hlaf"),
-    (3, "kaa.half"),
-    (4, "viram"),
-    (4, "consonnant"),
-    (5, "halves"),
-    (6, "uni915"),
-    (6, "sing"),
-  ]
-}
-
-test "names that rules make, and those of unlisted characters, are known" {
-  file = letters + """
-    remove a: edge [ka.alt.half|k.alt|*.half|*.alt.half|uni200B|u1F600] *
-    replace b: [ka] -> *.alt *.half k *
-    """
-  expect parse(file).unknown_names == [(3, "ka.alt.half"), (3, "k.alt")]
-  expect parse(file.replace("[ka]", "[ka|k|*.alt]")).unknown_names.is_empty()
-  expect samples.devanagari().unknown_names.is_empty()
-  expect parse("remove x: [*]").unknown_names.is_empty()
-}
-
-test "a listed letter's default name is noted, since no glyph has it" {
-  expect parse("letters l: zwnj=U+200C\nremove x: [uni200C]").unknown_names == [(2, "uni200C")]
-}
-
-test "an ending is noted unless some glyph can have all of it" {
-  expect parse("{letters}replace h: [ka] -> *.half\nremove x: [*.nukat.half]").unknown_names
-    == [(4, "*.nukat.half")]
-  expect parse("remove x: [*200B]").unknown_names.is_empty()
-}
-
-test "a name that a rule makes isn't noted because a longer ending fits it too" {
-  parsed =
-    parse("letters l: ka.alt=k\nreplace a: [*] -> *.half *.alt.half\nremove b: [ka.alt.half]")
-  expect parsed.unknown_names.is_empty()
-}
-
 test "a letter can't have another character's default name" {
   expect problem_in("letters joiner: uni200C=U+200D")
     == "line 3: 'uni200C' is reserved for the character U+200C"

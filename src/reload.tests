@@ -60,7 +60,7 @@ test "a mistake in an edited file leaves the rules and the step as they were" {
   expect screen.app.shaped.font.rules.size == samples.devanagari().rules.size
 }
 
-test "a name that's misspelled in an edited file is pointed out" {
+test "a name that's misspelled in an edited file is warned of" {
   var screen = Screen(samples.devanagari(), "कि")
   io.save("font.rules", "remove x: [zwjj]")
   _ = screen.press("r")

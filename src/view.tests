@@ -321,28 +321,6 @@ test "another cluster starts at its first character, and keeps the selected rule
   expect hindi("स्थिक", rule: "kssa").press("\tn\t{down}").details().contains("[ja virama nya]")
 }
 
-test "a misspelled name is pointed out at the start" {
-  var screen = Screen(font_file.parse("remove x: [zwjj|zwnjj]"), "a", (100, 24))
-  expect screen.look()
-    .text()
-    .contains(
-      "Line 1 uses zwjj, which isn't a class, a letter or a rule's result. The file has 1 more like it."
-    )
-}
-
-test "the warning names the first word in the file, and wraps if it's too long for a row" {
-  font = font_file.parse("""
-    letters l: a=a
-    move m: zz[a]!yy|zz -> right over ww|l
-    join j: yy+vv
-    class k: zz
-    """)
-  expect Screen(font, "a").look().rows()[22..] == [
-    "Line 2 uses zz, which isn't a class, a letter or a rule's result. The file has 3",
-    "more like it.",
-  ]
-}
-
 test "any key but a page key closes the help, and does nothing else" {
   expect hindi("किला").press("?").text().contains("Press any other key to go back.")
   expect hindi("किला").press("?{each("n", "?", down, "\r")}").text() == hindi("किला").look().text()

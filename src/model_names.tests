@@ -1,22 +1,21 @@
-// Compares what's said about names with a plain model of the names that are given, written from
-// README.md, and with the glyphs that headlines really become.
+// Plain models of the names that a font gives, written from README.md, and random fonts to try them
+// on. name_checks.tests compares the program with them.
 import random { Rng }
 import ./font_file
 import ./shaping
-import ./statement { Problem }
 
 type Place { words: List<Text>, is_negated: Bool }
-type Maker { before: List<Place>, target: List<Place>, outputs: List<Text> }
+pub type Maker { before: List<Place>, target: List<Place>, outputs: List<Text> }
 
 // The character c isn't listed, and stands for all that aren't. The rules start on line 5.
 const declarations = "letters l: a=a b=b\nletters m: ed=e\nclass k: b *.y\njoin j: * + *\n"
-const typed: List<Text> = ["a", "b", "ed", "uni0063"]
+pub const typed: List<Text> = ["a", "b", "ed", "uni0063"]
 const words: List<Text> = ["a", "b", "l", "k", "n", "a.x", "uni0063", "*", "*.x", "*y", "edge"]
 
 // Endings overlap, so that a name can be made in several ways.
-const results: List<Text> = ["*", "*.x", "*.x", "*.y", "*.x.y", "*.", "*x", "n", "b.x"]
+pub const results: List<Text> = ["*", "*.x", "*.x", "*.y", "*.x.y", "*.", "*x", "n", "b.x"]
 
-fn pick(edit rng: Rng, items: [Text]) -> List<Text> {
+pub fn pick(edit rng: Rng, items: [Text]) -> List<Text> {
   List.filled_by(rng.between(1, 2), _ => items[rng.below(items.size)])
 }
 
@@ -26,7 +25,7 @@ fn some_places(edit rng: Rng, low: Int, high: Int) -> List<Place> {
   })
 }
 
-fn some_makers(edit rng: Rng, outputs: [Text]) -> List<Maker> {
+pub fn some_makers(edit rng: Rng, outputs: [Text]) -> List<Maker> {
   List.filled_by(rng.between(1, 5), _ => {
     before = some_places(edit rng, 0, 1)
     target = some_places(edit rng, 1, 2)
@@ -38,7 +37,7 @@ fn written(places: [Place]) -> Text {
   places.map(it => "{if it.is_negated { "!" } else { "" }}{it.words.join("|")}").join(" ")
 }
 
-fn file_for(makers: [Maker]) -> Text {
+pub fn file_for(makers: [Maker]) -> Text {
   var file: Text = declarations
   for i, maker in makers {
     pattern = "{written(maker.before)} [{written(maker.target)}]"
@@ -64,7 +63,7 @@ fn Maker.lengthened(self, name: Str) -> List<Text> {
 }
 
 // Returns every given name of up to 11 letters.
-fn given_names(makers: [Maker]) -> Set<Text> {
+pub fn given_names(makers: [Maker]) -> Set<Text> {
   in_full = makers.flat_map(it => it.outputs).filter(it => not it.starts_with("*"))
   var names = Set.of(typed + in_full), done = 0
   while done < names.size {
@@ -77,7 +76,7 @@ fn given_names(makers: [Maker]) -> Set<Text> {
 }
 
 // Returns the name of each glyph, at any step, of all the clusters of up to three letters.
-fn produced_names(file: Str) -> Set<Text> {
+pub fn produced_names(file: Str) -> Set<Text> {
   font = font_file.parse(file)
   letters = ["", "a", "b", "c", "e"]
   var names = Set<Text>()
@@ -93,33 +92,23 @@ fn produced_names(file: Str) -> Set<Text> {
   names
 }
 
-// Returns those of the names that are warned of, if a class lists them all.
-fn warned_of(file: Str, names: [Text]) -> List<Text> {
-  noted = font_file.parse("class asked: {names.join(" ")}\n{file}").unknown_names
-  noted.filter(it => it.0 == 1).map(it => it.1)
-}
+// Returns every name of up to `most` letters that the endings can make of the stems.
+pub fn all_names(stems: [Text], endings: [Text], most: Int) -> Set<Text> {
+  var names = Set.of(stems), done = 0
+  while done < names.size {
+    for ending in endings {
+      name = "{names.key_at(done)}{ending}"
+      if name.size <= most { names.add(name) }
+    }
 
-test "a glyph's name is warned of just when it isn't given" {
-  var rng = random.new(u64.wrap(each(0..300)))
-  makers = some_makers(edit rng, results)
-  endings = ["", ".x", ".y", ".", "x"]
-  var names = typed + ["n", "z", "uni0061"]
-  for _ in 0..2 {
-    names = Set.of(names.flat_map(name => endings.map(it => "{name}{it}"))).keys()
+    done += 1
   }
 
-  given = given_names(makers)
-  expect warned_of(file_for(makers), names) == names.filter(it => not given.has(it))
-}
-
-test "no name that a headline produces is warned of" {
-  var rng = random.new(u64.wrap(each(0..100)))
-  file = file_for(some_makers(edit rng, results))
-  expect warned_of(file, produced_names(file).keys()).is_empty()
+  names
 }
 
 // Returns the mistakes that may be reported: those of the earliest rule that makes a reserved name.
-fn clashes(makers: [Maker], reserved: [Text]) -> List<Text> {
+pub fn clashes(makers: [Maker], reserved: [Text]) -> List<Text> {
   given = given_names(makers).keys()
   for i, maker in makers {
     made = given.flat_map(it => maker.lengthened(it)).filter(it => reserved.has(it))
@@ -131,29 +120,4 @@ fn clashes(makers: [Maker], reserved: [Text]) -> List<Text> {
   }
 
   []
-}
-
-// Returns whether the file was refused.
-fn compare_clashes(seed: Int) -> Bool {
-  var rng = random.new(u64.wrap(seed))
-  makers = some_makers(edit rng, results + ["*ge"])
-  classes = Set.of(pick(edit rng, ["a.y", "b.x.y", "a.x.x", "n.x", "ed.x", "uni0063.y", "ax"]))
-  file =
-    file_for(makers) + classes.map(it => "{["class", "letters"][rng.below(2)]} {it}:\n").join("")
-  reserved = classes.keys() + ["edge"]
-
-  expected = clashes(makers, reserved)
-  produced = produced_names(file) catch Problem(problem) {
-    expect expected.has(problem.text())
-    return true
-  }
-
-  expect not reserved.any(it => produced.has(it))
-  expect expected.is_empty()
-  false
-}
-
-test "no glyph has a class's name or edge, and just the files that give one are refused" {
-  refused = List.filled_by(200, seed => compare_clashes(seed)).count(it => it)
-  expect 40 <= refused <= 160  // Both outcomes are well tried.
 }
