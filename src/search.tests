@@ -1,3 +1,4 @@
+// Which clusters are hits for a text. search_screen.tests has the keys and the messages.
 import ./font_file
 import ./samples
 import ./shaping

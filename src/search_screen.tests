@@ -1,4 +1,5 @@
-// Searching with /, at 80 columns and 24 rows unless a test says otherwise.
+// The prompt that / opens, where a search goes and what it says, at 80 columns and 24 rows unless a
+// test says otherwise.
 import ./font_file
 import ./samples
 import ./screen { Screen, backspace, down, end_key, escape, page_down, right }
