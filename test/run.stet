@@ -8,6 +8,20 @@ import extra/tui
 
 const rules: [u8] = embed "../examples/devanagari.rules"
 
+// Linux allows 128 KiB in one argument, and this is nearly that.
+const longest_headline = "आर्थिक स्थिति ".repeat(3400)
+
+fn main() {
+  check_readme_example()
+  check_long_headlines()
+  check_switch_in_longest_headline()
+  check_long_searches()
+  check_crowd_of_matches()
+  check_reload_times()
+  check_reload_of_huge_class()
+  check_runaway_rules()
+}
+
 // Plays the program's output on `screen`, which is a terminal emulator, until that shows `text`.
 fn wait_for(terminal: net.Conn, edit screen: tui.Pane, text: Str) {
   while not screen.frame(0).text().contains(text) {
@@ -90,7 +104,7 @@ fn han_letter(n: Size) -> Text { "h{n}=U+{(0x20000 + n).hex(5).upper_ascii()}" }
 fn han_class(count: Size) -> Text { lines(count, n => "letters han: {han_letter(n)}") }
 
 // Makes each thing that a file or a headline can have large, in turn.
-fn time_reloads() {
+fn check_reload_times() {
   letters = lines(60_000, n => "letters c{n}: {han_letter(n)}")
   expect_quick_reload("many classes of letters", letters)
   expect_quick_reload("a class of classes", "{letters}class all: {words(60_000, n => "c{n}")}")
@@ -99,45 +113,54 @@ fn time_reloads() {
   expect_quick_reload("many joins", lines(10_000, n => "join j{n}: * + *"))
   expect_quick_reload("many features", lines(5000, n => "feature f{n}:"))
   expect_quick_reload("many rules", letters + lines(5000, n => "replace r{n}: [h{n}] -> *.e{n}"))
-  expect_quick_reload("many clusters", rules, "आर्थिक स्थिति ".repeat(3400))
+  expect_quick_reload("many clusters", rules, longest_headline)
   expect_quick_reload("many steps", rules, "{"स्".repeat(500)}ति")
   expect_quick_reload("a long line of letters", "letters han: {words(20_992, han_letter)}")
   expect_quick_reload("many lines of letters", han_class(20_992))
 }
 
-fn main() {
+fn check_readme_example() {
   io.save("font.rules", rules)
-
-  // The example in README.md.
   play("शिक्\u{200c}षा नीति", [
     ("n\x1b[B\x1b[B", "Blocked by zwnj(5)."),
     ("r", "Reloaded the rules."),
   ])
+}
 
-  // Nearly the 128 KiB that Linux allows in one argument, and then a single huge cluster.
-  play("आर्थिक स्थिति ".repeat(3400), [("n", "Cluster 2 of 23800")])
+// The longest headline, and then a single huge cluster.
+fn check_long_headlines() {
+  io.save("font.rules", rules)
+  play(longest_headline, [("n", "Cluster 2 of 23800")])
   play("{"स्".repeat(500)}ति", [(" ", "Step 2 of 501"), ("\t", "This is character 1, sa")])
+}
 
-  // A switch shapes all of the longest headline again.
-  play("आर्थिक स्थिति ".repeat(3400), [
+// A switch shapes all of the longest headline again.
+fn check_switch_in_longest_headline() {
+  io.save("font.rules", rules)
+  play(longest_headline, [
     ("f", "3400 clusters changed, the first being cluster 2. conjuncts is off."),
     ("r", "Reloaded the rules."),
     ("n", "Cluster 2 of 23800, off: conjuncts"),
   ])
+}
 
-  // Searches of the longest headline, by a name and by pasting all of it.
-  play("आर्थिक स्थिति ".repeat(3400), [
+// Searches of the longest headline, by a name and by pasting all of it.
+fn check_long_searches() {
+  io.save("font.rules", rules)
+  play(longest_headline, [
     ("/qr", "Find: qr"),
     ("\x1b", "q quit"),
     ("/reph\r", "Found reph: 1 of 3400"),
     ("/\r", "Cluster 9 of 23800"),
-    (pasted_search("आर्थिक स्थिति ".repeat(3400)), "<U+0924><U+093F> : 1 of 1"),
+    (pasted_search(longest_headline), "<U+0924><U+093F> : 1 of 1"),
   ])
 
   // The slowest search: half of a headline that's all one letter.
   play("a".repeat(130_000), [(pasted_search("a".repeat(65_000)), "aaa: 2 of 65001")])
+}
 
-  // Far more rules match than the screen has room for.
+// Far more rules match than the screen has room for.
+fn check_crowd_of_matches() {
   var crowd = ""
   for n in 1..=2000 { crowd.add("remove akhand-ligature-{n}: [*]\n") }
   io.save("font.rules", crowd)
@@ -146,16 +169,18 @@ fn main() {
     ("a{"\x1b[6~".repeat(100)}", "akhand-ligature-2000 on line 2000, outranked"),
     (" ", "q quit"),
   ])
+}
 
-  time_reloads()
-
-  // One huge class, reloaded as it was, and without its last line.
+// One huge class, reloaded as it was, and without its last line.
+fn check_reload_of_huge_class() {
   for count in [60_000, 59_999] {
     io.save("font.rules", han_class(60_000))
     play("a", [("r", "Reloaded the rules.")], edited: han_class(count))
   }
+}
 
-  // Rules that run away. Without the limit, the first took 22 s and the second used up memory.
+// Without the limit, the first file took 22 s and the second used up memory.
+fn check_runaway_rules() {
   var doubling = "letters l: a=a b=b\n", ladder = "letters l: g0=a\nremove end: [g16]\n"
   for n in 1..=13 { doubling.add("replace s{n}: [a] -> * *\n") }
   for n in reverse 1..=16 { ladder.add("replace d{n}: [g{n - 1}] -> g{n} g{n}\n") }
