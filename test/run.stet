@@ -123,8 +123,11 @@ fn check_readme_example() {
   io.save("font.rules", rules)
   play("शिक्\u{200c}षा नीति", [
     ("n\x1b[B\x1b[B", "Blocked by zwnj(5)."),
+    ("\t\x1b[B\x1b[B", "It's removed by joiners."),
     ("r", "Reloaded the rules."),
   ])
+
+  play("शिक्षा नीति", [("", "│ k_ssa aa_sign")])
 }
 
 // The longest headline, and then a single huge cluster.
