@@ -7,7 +7,7 @@ import ./name_checks { Classes, check_glyph_name }
 import ./rule { Action, Output, Outputs, Pattern, Rule }
 import ./statement {
   Body, Mistake, Place, Problem, Statement, WrittenAction, WrittenLetter, WrittenRule, check_name,
-  ending_of, split_file,
+  ending_of, split_file, split_letters,
 }
 
 type Reader {
@@ -62,7 +62,7 @@ fn Reader.read_pass(edit self, pass: Pass, all: [Statement], edit problems: List
 
 fn Reader.read(edit self, statement: Statement) {
   match statement.body {
-    :letters(letters) => @read_letters(statement.name, letters)
+    :letters(text) => @read_letters(statement.name, split_letters(text))
     :class(members) => @read_class(statement.name, members)
     :join(before, next) => {
       @font.joins.push(Join { before: @sets_for(before), next: @set_for(next) })

@@ -21,7 +21,7 @@ pub data Statement { line: Int, name: Str, body: Body }
 
 // The large parts are boxed, since a file may have tens of thousands of short lines.
 pub type Body =
-  | letters(List<WrittenLetter>)
+  | letters(text: Str)  // for `split_letters`
   | class(members: List<Str>)
   | join(before: List<Place>, next: Box<Place>)
   | feature(has_body: Bool)
@@ -82,7 +82,7 @@ fn split_line(line: Int, head: [Str], after_colon: Str?) -> Statement {
 
 fn split_body(keyword: Keyword, body: Str) -> Body {
   match keyword {
-    :letters => :letters(body.words().map(it => split_letter(it)))
+    :letters => :letters(body)
     :class => :class(body.words().list())
     :join => split_join(body)
     :feature => :feature(not body.is_empty())
@@ -101,9 +101,12 @@ fn split_body(keyword: Keyword, body: Str) -> Body {
   }
 }
 
-fn split_letter(word: Str) -> WrittenLetter {
-  (name, code) = word.cut('=')
-  WrittenLetter { name, code }
+// Only the reader needs a line's letters, so it asks for them then, and they aren't kept.
+pub fn split_letters(text: Str) -> List<WrittenLetter> {
+  text.words().map(word => {
+    (name, code) = word.cut('=')
+    WrittenLetter { name, code }
+  })
 }
 
 fn split_join(body: Str) -> Body {
